@@ -1,0 +1,53 @@
+// The wind over the whole globe at one instant, which is the sum of its breezes and whirls.
+import vectors { vec3 }
+import ./sphere { Vector }
+
+// One breeze or whirl. Its wind blows toward `pull` and around `spin`, and fades with the distance
+// from `center`. `reach` is its radius, measured straight through the globe.
+pub type Gust { center: Vector, reach: F64, pull: Vector, spin: Vector }
+
+// Angles are in radians. `heading` is a direction along the surface at `center`.
+pub fn Gust.breeze(center: Vector, radius: F64, strength: F64, heading: Vector) -> Gust {
+  Gust { center, reach: chord(radius), pull: heading * strength, spin: Vector.zero() }
+}
+
+// A positive strength turns counterclockwise, and `inflow` bends its wind toward the center.
+pub fn Gust.whirl(center: Vector, radius: F64, strength: F64, inflow: F64) -> Gust {
+  reach = chord(radius)
+
+  // The profile x / (1 + x²)² peaks at 0.325, so this makes the top speed about `strength`.
+  gain = strength / (0.325 * reach)
+  Gust {
+    center,
+    reach,
+    pull: center * (gain.abs() * inflow.sin()),
+    spin: center * (gain * inflow.cos()),
+  }
+}
+
+fn chord(angle: F64) -> F64 { 2.0 * (angle / 2.0).sin() }
+
+// It's a quarter at the gust's radius. It never reaches 0, so no region is left without wind.
+fn Gust.weight(self, point: Vector) -> F64 {
+  spread = 1.0 + (point - @center).length_squared() / (@reach * @reach)
+  1.0 / (spread * spread)
+}
+
+// Gusts can cancel exactly, along a line or everywhere. This draught, which is well above rounding
+// errors and far below anything visible, breaks such a calm into points that can be counted.
+const draught: Vector = vec3(0.61e-11, 0.53e-11, 0.59e-11)
+
+// The strengths of the gusts should be at most about 1, to keep them in scale with the draught.
+pub data Wind { gusts: List<Gust> }
+
+// Returns the wind's velocity, which always lies along the surface.
+pub fn Wind.at(self, point: Vector) -> Vector {
+  var pull = draught, spin = Vector.zero()
+  for gust in @gusts {
+    weight = gust.weight(point)
+    pull += gust.pull * weight
+    spin += gust.spin * weight
+  }
+
+  sphere.along_surface(pull, point) + spin.cross(point)
+}
