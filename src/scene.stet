@@ -1,0 +1,83 @@
+// What the lecturer placed on the globe, and how it changes over one loop. A time is a fraction of
+// the loop, from 0 to 1.
+import math { pi }
+import ./sphere { Place, Vector }
+import ./wind { Gust, Wind }
+
+pub type Shape = breeze | whirl
+
+// How a gust stands at one time. Angles are in degrees. Only a breeze uses `toward`, which is a
+// compass bearing, and only a whirl uses `inflow`.
+pub data Pose {
+  time: F64 = 0.0,
+  place: Place,
+  radius: F64 = 40.0,
+  strength: F64 = 1.0,
+  toward: F64 = 90.0,
+  inflow: F64 = 0.0,
+}
+
+// One gust's part in the scene. Its poses are in order of time, and the first is at time 0. After
+// the last, it returns to the first.
+pub data Role { shape: Shape, poses: List<Pose> } where not poses.is_empty()
+
+pub data Scene { title: Text, roles: List<Role> }
+
+// Strengths only matter in relation to each other, so they're scaled to make the greatest 1.
+pub fn Scene.wind_at(self, time: F64) -> Wind {
+  require 0.0 <= time <= 1.0
+
+  strengths = @roles.flat_map(role => role.poses.map(pose => pose.strength.abs()))
+  strongest = strengths.filter(strength => strength > 0.0).max() else 1.0
+
+  // The end of the loop is exactly its start, with no rounding between them.
+  Wind { gusts: @roles.map(role => role.gust_at(time.floor_mod(1.0), strongest)) }
+}
+
+fn Role.gust_at(self, time: F64, strongest: F64) -> Gust {
+  at = @poses.find_last_where(pose => pose.time <= time) else panic("the first pose is at time 0")
+  from = @poses[at]
+  to = @poses.get(at + 1) else Pose { ..@poses[0], time: 1.0 }
+  progress = ease((time - from.time) / (to.time - from.time))
+
+  (center, heading) = travel(from, to, progress)
+  radius = mix(from.radius, to.radius, progress).to_radians()
+  strength = mix(from.strength / strongest, to.strength / strongest, progress)
+  match @shape {
+    :breeze => Gust.breeze(center, radius, strength, heading)
+    :whirl =>
+      Gust.whirl(center, radius, strength, mix(from.inflow, to.inflow, progress).to_radians())
+  }
+}
+
+fn ease(fraction: F64) -> F64 { fraction * fraction * (3.0 - 2.0 * fraction) }
+
+fn mix(a: F64, b: F64, fraction: F64) -> F64 { a + (b - a) * fraction }
+
+// Whether two places are opposite each other, so that no route between them is the shortest.
+pub fn are_opposite(a: Place, b: Place) -> Bool {
+  sphere.angle_between(a.point(), b.point()) > pi - 1e-6
+}
+
+// Returns the position and the heading, part of the way along the great circle between two poses.
+// Blending compass bearings would spin a breeze as it passed a pole. So the heading is carried
+// along the route, and then twisted by whatever it needs to arrive right.
+fn travel(from: Pose, to: Pose, progress: F64) -> (Vector, Vector) {
+  (start, end) = (from.place.point(), to.place.point())
+  axis = start.cross(end).normalize() else start
+  distance = sphere.angle_between(start, end)
+
+  carried = sphere.rotate(from.heading(), axis, distance)
+  twist = carried.cross(to.heading()).dot(end).atan2(carried.dot(to.heading()))
+  twisted = sphere.rotate(from.heading(), start, twist * progress)
+  (
+    sphere.rotate(start, axis, distance * progress),
+    sphere.rotate(twisted, axis, distance * progress),
+  )
+}
+
+fn Pose.heading(self) -> Vector {
+  compass = @place.compass()
+  bearing = @toward.floor_mod(360.0).to_radians()
+  compass.north * bearing.cos() + compass.east * bearing.sin()
+}
