@@ -2,6 +2,9 @@
 import vectors { vec3 }
 import ./sphere { Vector }
 
+// A smaller gust would be hidden by its own marker, and would slow the search for calm points.
+pub const min_radius_degrees = 2.0
+
 // One breeze or whirl. Its wind blows toward `pull` and around `spin`, and fades with the distance
 // from `center`. `reach` is its radius, measured straight through the globe.
 pub type Gust { center: Vector, reach: F64, pull: Vector, spin: Vector }
