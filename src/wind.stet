@@ -54,3 +54,13 @@ pub fn Wind.at(self, point: Vector) -> Vector {
 
   sphere.along_surface(pull, point) + spin.cross(point)
 }
+
+// Returns a distance, in radians, over which no gust's own wind changes much near `point`.
+pub fn Wind.smooth_distance(self, point: Vector) -> F64 {
+  var nearest = 0.09
+  for gust in @gusts {
+    nearest = min(nearest, (point - gust.center).length_squared() + gust.reach * gust.reach)
+  }
+
+  nearest.sqrt() / 3.0
+}
