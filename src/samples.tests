@@ -1,5 +1,6 @@
-// Winds for the tests of several modules. Angles are in degrees here.
+// Winds and scenes for the tests of several modules. Angles are in degrees here.
 import random
+import ./scene { Pose, Role, Scene, Shape }
 import ./sphere { Place, Vector }
 import ./wind { Gust, Wind }
 
@@ -34,4 +35,26 @@ pub fn random_wind(seed: u32) -> Wind {
   }
 
   Wind { gusts }
+}
+
+// Returns from one to four gusts, each with two poses that have nothing in common.
+pub fn random_scene(seed: u32) -> Scene {
+  var rng = random.new(seed), roles = List<Role>()
+  for _ in 0..=rng.below(4) {
+    poses: List<Pose> = [random_pose(edit rng, 0.0), random_pose(edit rng, 0.5)]
+    roles.push(Role { shape: Shape.all[rng.below(2)], poses })
+  }
+
+  Scene { title: "Random", roles }
+}
+
+fn random_pose(edit rng: random.Rng, time: F64) -> Pose {
+  Pose {
+    time,
+    place: Place { latitude: rng.float() * 180.0 - 90.0, longitude: rng.float() * 360.0 - 180.0 },
+    radius: 2.0 * 90.0.pow(rng.float()),
+    strength: rng.float() * 2.0 - 1.0,
+    toward: rng.float() * 360.0,
+    inflow: rng.float() * 180.0 - 90.0,
+  }
 }
