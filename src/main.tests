@@ -1,0 +1,67 @@
+// These tests run the real main on a simulated machine.
+import server/scenarios { CommandResult, run_command }
+
+const storm = """
+  title A passing storm
+  breeze at 0N 0E radius 180
+  whirl at 0N 0E radius 20 strength 0
+    50% strength 3
+  """
+
+fn with_scenes(body: fn()) {
+  files = [("storm", storm), ("spin", "whirl at 90N 0E"), ("bad", "whirl at 0N 0E\n50% radius 0")]
+  scenarios.run(main, autostart: false, files: files.map(x => (x.0, x.1.bytes)), body)
+}
+
+test "a steady wind's report" with scenarios {
+  expected = """
+    Wind on a Hairy Globe
+
+    At the start: 2 whirls = 2
+      #1 whirl +1 at 90.0N 0.0E
+      #2 whirl +1 at 90.0S 0.0E
+
+    None appears, cancels or changes its kind.
+
+    Calm points in a frame: 2. Their winding numbers always total 2.
+
+    """
+  with_scenes(() => {
+    expect run_command("spin --frames 1") == CommandResult { stdout: expected }
+  })
+}
+
+test "a changing wind's report" with scenarios {
+  expected = """
+    A passing storm
+
+    At the start: 1 source + 1 sink = 2
+      #1 source +1 at 0.0N 90.0W
+      #2 sink +1 at 0.0N 90.0E
+
+    During the loop:
+      19.18%  #3 saddle -1 appears at 11.8N 0.0E
+      19.18%  #4 whirl +1 appears at 11.7N 0.0E
+      80.82%  #3 saddle -1 cancels at 11.8N 0.0E
+      80.82%  #4 whirl +1 cancels at 11.7N 0.0E
+
+    Calm points in a frame: 2 to 4. Their winding numbers always total 2.
+
+    """
+  with_scenes(() => {
+    expect run_command("storm --frames 2") == CommandResult { stdout: expected }
+  })
+}
+
+test "each failure has a message and an exit code" with scenarios {
+  with_scenes(() => {
+    expect run_command("bad") == CommandResult {
+      exit_code: 2,
+      stderr: "hairy-globe: bad:2: radius must be from 2 to 180, but found 0\n",
+    }
+
+    expect run_command("gone")
+      == CommandResult { exit_code: 1, stderr: "hairy-globe: \"gone\": no such file or folder\n" }
+    expect run_command("spin --frames 0").exit_code == 2
+  })
+}
