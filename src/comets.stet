@@ -9,7 +9,7 @@ import ./wind { Wind }
 
 // From the weakest wind to the strongest.
 const colors: List<Text> = [
-  "#3a6fb0", "#3f86c4", "#469dd4", "#55b4e0", "#6fc9e8", "#93dcef", "#bdecf6", "#ecfbff",
+  "#4a88d6", "#4f9be2", "#55aeea", "#62c0ee", "#7ad1f1", "#9be1f4", "#bdecf6", "#ecfbff",
 ]
 
 // A comet fills this much of the stretch from its head back to the next one's.
@@ -20,21 +20,22 @@ type Comet { ribs: List<Rib>, power: F64 }
 
 // Each time `beat` goes up by 1, every comet has moved up to where the one ahead of it was.
 pub fn draw(frame: Frame, spacing: Spacing, beat: F64, views: [View]) -> Html {
-  var lines = "", outlines = List<Text>.filled(colors.size, "")
+  var lines = "", fading_lines = "", outlines = List<Text>.filled(colors.size, "")
   for index, spots in frame.coat.streaks {
     hair = frame.hairs[index]
     points = spots.map(spot => spot.point())
-    if hair.vigor > 0.5 {
-      for view in views { lines.add(view.line(points)) }
-    }
-
+    edit path = if hair.vigor > 0.5 { lines } else { fading_lines }
+    for view in views { path.add(view.line(points)) }
     for comet in comets_along(points, hair, frame.wind, spacing, beat) {
       color = (comet.power * F64(colors.size)).to_int_clamped(0, colors.size - 1)
       for view in views { outlines[color].add(view.ribbon(comet.ribs)) }
     }
   }
 
-  var paths: List<Html> = ["<path class='hair' d='{lines}'/>"]
+  var paths: List<Html> = [
+    "<path class='hair' d='{lines}'/>",
+    "<path class='hair fading' d='{fading_lines}'/>",
+  ]
   for index, outline in outlines {
     if not outline.is_empty() { paths.push("<path fill='{colors[index]}' d='{outline}'/>") }
   }
@@ -77,10 +78,10 @@ fn comets_along(
   while head - comet_share < end {
     (from, to) = (max(head - comet_share, start), min(head, end))
     strength = power(wind, locate(points, phases, (from + to) / 2.0).middle)
-    widest = min(spacing, 6.0).to_radians() * (0.055 + 0.06 * strength) * hair.vigor
+    widest = min(spacing, 6.0).to_radians() * (0.075 + 0.055 * strength) * hair.vigor
 
     // Two extra stops round off the head.
-    stops = phases + [from, to, head - 0.05, head - 0.015]
+    stops = [from, to, head - 0.05, head - 0.015][..] + phases
     ribs = stops.filter(phase => from <= phase <= to).sorted().map(phase => {
       behind = head - phase
       body = (1.0 - behind / comet_share) * min(behind / 0.05, 1.0).sqrt()

@@ -2,24 +2,70 @@ import cli
 import io
 import printf
 import system
+import ./film { Film, Settings }
 import ./report
 import ./scene_file
+import ./sphere { Place }
 import ./story
+import ./streak
 
-// Follows the calm points of a wind that covers a globe.
+// Follows the calm points of a wind that covers a globe, and draws it as a loop of SVG frames.
 data Options {
   scene: cli.File,
-  frames: FrameCount = 180,  // how many frames the loop has
+  out: cli.File?,                 // the folder to save the pictures in
+  frames: FrameCount = 180,       // how many frames the loop has
+  seconds: Seconds = 12.0,        // how long the loop lasts
+  spacing: streak.Spacing = 3.5,  // the degrees between streaks
+  latitude: Latitude = 22.0,      // the degrees north that the near side faces
+  longitude: Longitude = 0.0,     // the degrees east that it faces at the start
+  turns: Int = 1,                 // how many times the globe turns in a loop
 }
 
-Options is cli.Cli { scene as "SCENE" }
+Options is cli.Cli { scene as "SCENE", out as "-o --out FOLDER" }
 
+// A frame's name has four digits.
 type FrameCount = Int where 1 <= it <= 9999
+type Seconds = F64 where 0.0 < it < F64.infinity(), "must be above 0"
+type Latitude = F64 where -90.0 <= it <= 90.0, "must be from -90 to 90"
+type Longitude = F64 where -180.0 <= it <= 180.0, "must be from -180 to 180"
+
+fn Options.settings(self) -> Settings {
+  Settings {
+    frame_count: @frames,
+    seconds: @seconds,
+    spacing: @spacing,
+    facing: Place { latitude: @latitude, longitude: @longitude },
+    turns: @turns,
+  }
+}
 
 fn run(options: Options) {
   scene = scene_file.parse(io.read_text(options.scene.path()))
   followed = story.follow(scene, options.frames)
+  if options.out is some(folder) {
+    io.make_folders(folder.path())
+    save(Film(scene, options.settings()), options.frames, folder.path())
+  }
+
   io.write_stdout(report.report(printf.replace_control_chars(scene.title), followed))
+}
+
+fn frame_name(index: Int) -> Text { "frame-{index.zero_pad(4)}.svg" }
+
+fn save(film: Film, frame_count: Int, folder: Path) {
+  for index in 0..frame_count {
+    io.save("{folder}/{frame_name(index)}", film.document(film.draw(index)), durable: false)
+  }
+
+  // Frames left over from a longer run would be played as part of this one.
+  for name in io.list_names(folder) {
+    index = name.trim_prefix("frame-").trim_suffix(".svg").parse_digits(10) else continue
+    if FrameCount.of(index) is some(number)
+        and number >= frame_count
+        and name == frame_name(number) {
+      io.remove("{folder}/{name}", durable: false)
+    }
+  }
 }
 
 fn main() -> u8 {

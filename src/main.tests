@@ -1,5 +1,5 @@
 // These tests run the real main on a simulated machine.
-import server/scenarios { CommandResult, run_command }
+import server/scenarios { CommandResult, read_file, run_command, write_file }
 
 const storm = """
   title A passing storm
@@ -62,6 +62,24 @@ test "each failure has a message and an exit code" with scenarios {
 
     expect run_command("gone")
       == CommandResult { exit_code: 1, stderr: "hairy-globe: \"gone\": no such file or folder\n" }
-    expect run_command("spin --frames 0").exit_code == 2
+    for option in ["--frames 0", "--spacing 0.5", "--seconds 0", "--latitude 91", "--turns 0.5"] {
+      expect run_command("spin {option}").exit_code == 2
+    }
+
+    expect run_command("spin --frames 1 -o storm").exit_code == 1
+  })
+}
+
+test "a shorter run removes the frames that are left over, and nothing else" with scenarios {
+  with_scenes(() => {
+    expect run_command("spin -o film --frames 3 --spacing 30").exit_code == 0
+    others = ["film/frame-7.svg", "film/0007.svg", "film/frame-0007.png", "film/frame-10007.svg"]
+    for name in others { write_file(name, "mine") }
+    expect read_file("film/frame-0002.svg") is not none
+
+    expect run_command("spin -o film --frames 2 --spacing 30").exit_code == 0
+    expect read_file("film/frame-0001.svg") is some(svg) and svg.starts_with("<svg")
+    expect read_file("film/frame-0002.svg") is none
+    for name in others { expect read_file(name) == "mine" }
   })
 }

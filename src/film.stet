@@ -1,0 +1,106 @@
+// Lays out the pictures. Both halves of the globe are shown, so that every calm point can be
+// counted.
+import markup
+import math { tau }
+import vectors { vec2 }
+import ./comb { Frame }
+import ./comets
+import ./scene { Scene }
+import ./sphere { Compass, Place, Vector }
+import ./streak { Spacing }
+import ./view { View }
+
+// The near side starts centered on `facing`, and the globe turns east `turns` times in a loop.
+pub data Settings { frame_count: Int, seconds: F64, spacing: Spacing, facing: Place, turns: Int }
+  where frame_count >= 1
+
+pub type Film { title: Text, settings: Settings, frames: List<Frame> }
+
+const style: Html = embed "style.html"
+
+pub fn Film.new(scene: Scene, settings: Settings) -> Film {
+  winds = List.filled_by(settings.frame_count, index => scene.wind_at(settings.time_of(index)))
+  Film { title: scene.title, settings, frames: comb.comb(winds, settings.spacing) }
+}
+
+fn Settings.time_of(self, index: Int) -> F64 { F64(index) / F64(@frame_count) }
+
+fn Settings.views_at(self, time: F64) -> List<View> {
+  eye = Compass.at(
+    @facing.latitude.to_radians(),
+    @facing.longitude.to_radians() - tau * F64(@turns) * time,
+  )
+  near = View { eye, center: vec2(335.0, 342.0), radius: 265.0 }
+  [near, near.from_behind(vec2(945.0, 342.0))]
+}
+
+// How many places each comet moves up in a loop. It's a whole number, so that the loop closes. With
+// under five frames to a beat, the comets would seem to stand still or run backward.
+fn Settings.beats(self) -> F64 {
+  max(min(@seconds * 0.9, F64(@frame_count) / 5.0).floor(), 1.0)
+}
+
+// Draws all that changes from frame to frame.
+pub fn Film.draw(self, index: Int) -> Html {
+  time = @settings.time_of(index)
+  views = @settings.views_at(time)
+  streaks = comets.draw(@frames[index], @settings.spacing, @settings.beats() * time, views)
+  "{views.map(grid)}\n{streaks}\n{views.map(shade_and_poles)}"
+}
+
+// Returns a whole SVG file that has `content` over the backdrop.
+pub fn Film.document(self, content: Html) -> Text {
+  globes = @settings.views_at(0.0).map(globe)
+  svg: Html = """
+    <svg xmlns="http://www.w3.org/2000/svg" viewBox="0 0 1280 720" style="background: #060b17">
+    {style}
+    <rect width="1280" height="720" fill="#060b17"/>
+    <text class="title" x="640" y="46">{@title}</text>
+    <text class="note" x="60" y="100">near side</text>
+    <text class="note" x="1220" y="100" text-anchor="end">far side</text>
+    {globes}
+    {content}
+    </svg>
+
+    """
+  svg.xml()
+}
+
+fn globe(view: View) -> Html {
+  (x, y) = (view.center.x, view.center.y)
+  """
+    <circle cx="{x}" cy="{y}" r="{view.radius + 24.0}" fill="url(#air)"/><circle cx="{x}" cy="{y}" r="{view.radius}" fill="url(#sea)"/>
+    """
+}
+
+// Meridians and parallels, 30 degrees apart, show the globe turning.
+fn grid(view: View) -> Html {
+  var path = ""
+  for longitude in 0..360 by 30 {
+    path.add(view.line(List.filled_by(91, step => point_at(step * 2 - 90, longitude))))
+  }
+
+  for latitude in -60..=60 by 30 {
+    path.add(view.line(List.filled_by(181, step => point_at(latitude, step * 2))))
+  }
+
+  "<path class='grid' d='{path}'/>"
+}
+
+fn point_at(latitude: Int, longitude: Int) -> Vector {
+  Place { latitude: F64(latitude), longitude: F64(longitude) }.point()
+}
+
+fn shade_and_poles(half: View) -> Html {
+  var parts: List<Html> = [
+    "<circle cx='{half.center.x}' cy='{half.center.y}' r='{half.radius}' fill='url(#shade)'/>",
+  ]
+  for (letter, pole) in [("N", point_at(90, 0)), ("S", point_at(-90, 0))] {
+    at = view.rounded(half.project(pole) + vec2(0.0, 4.5))
+    if half.shows(pole) {
+      parts.push("<text class='pole' x='{at.x}' y='{at.y}'>{letter}</text>")
+    }
+  }
+
+  "{parts}"
+}

@@ -1,0 +1,30 @@
+import ./samples { degrees_apart }
+import ./scene_file { parse }
+
+fn settings_for(frame_count: Int, turns: Int = 1) -> Settings {
+  Settings {
+    frame_count,
+    seconds: 12.0,
+    spacing: 25.0,
+    facing: Place { latitude: 20.0, longitude: 10.0 },
+    turns,
+  }
+}
+
+test "the globe and the comets end the loop where they began" {
+  settings = settings_for(each(1, 7, 180), turns: each(-2, 0, 1))
+  expect degrees_apart(settings.views_at(1.0)[0].eye.point, settings.facing.point()) < 1e-9
+  expect settings.beats() >= 1.0 and settings.beats().floor() == settings.beats()
+}
+
+test "the globe turns east, so the near side moves to the right" {
+  settings = settings_for(10)
+  near = settings.views_at(0.05)[0]
+  expect near.project(settings.facing.point()).x > near.center.x
+}
+
+test "a title can't break the file" {
+  film = Film(parse("title <b> & \u{1} more\nwhirl at 0N 0E"), settings_for(1))
+  svg = film.document(film.draw(0))
+  expect svg.contains("&lt;b&gt; &amp; ") and not svg.contains("\u{1}")
+}

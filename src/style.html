@@ -1,0 +1,25 @@
+<style>
+  text { font-family: "Helvetica Neue", Helvetica, Arial, sans-serif; fill: #e8eef7 }
+  .title { font-size: 27px; font-weight: bold; text-anchor: middle }
+  .note { font-size: 14px; fill: #7f93b2 }
+  .grid { fill: none; stroke: #9db8e0; stroke-opacity: 0.3; stroke-width: 0.8; stroke-dasharray: 2 4 }
+  .hair { fill: none; stroke: #5b9fe3; stroke-opacity: 0.6; stroke-width: 0.8 }
+  .fading { stroke-opacity: 0.35 }
+  .pole { font-size: 13px; font-weight: bold; text-anchor: middle; stroke: #0a1730; stroke-width: 4; paint-order: stroke }
+</style>
+<defs>
+  <radialGradient id="sea" cx="0.4" cy="0.34" r="0.72">
+    <stop offset="0" stop-color="#16386a"/>
+    <stop offset="1" stop-color="#081329"/>
+  </radialGradient>
+  <radialGradient id="shade">
+    <stop offset="0.72" stop-color="#060d1d" stop-opacity="0"/>
+    <stop offset="0.93" stop-color="#060d1d" stop-opacity="0.3"/>
+    <stop offset="1" stop-color="#060d1d" stop-opacity="0.7"/>
+  </radialGradient>
+  <radialGradient id="air">
+    <stop offset="0.91" stop-color="#3f86e0" stop-opacity="0.5"/>
+    <stop offset="0.95" stop-color="#3f86e0" stop-opacity="0.14"/>
+    <stop offset="1" stop-color="#3f86e0" stop-opacity="0"/>
+  </radialGradient>
+</defs>
