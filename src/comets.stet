@@ -81,7 +81,7 @@ fn comets_along(
     widest = min(spacing, 6.0).to_radians() * (0.075 + 0.055 * strength) * hair.vigor
 
     // Two extra stops round off the head.
-    stops = [from, to, head - 0.05, head - 0.015][..] + phases
+    stops = phases.filter(phase => from < phase < to) + [from, to, head - 0.05, head - 0.015]
     ribs = stops.filter(phase => from <= phase <= to).sorted().map(phase => {
       behind = head - phase
       body = (1.0 - behind / comet_share) * min(behind / 0.05, 1.0).sqrt()

@@ -5,8 +5,11 @@ import math { tau }
 import vectors { vec2 }
 import ./comb { Frame }
 import ./comets
+import ./marks
+import ./report
 import ./scene { Scene }
 import ./sphere { Compass, Place, Vector }
+import ./story { Story }
 import ./streak { Spacing }
 import ./view { View }
 
@@ -14,13 +17,15 @@ import ./view { View }
 pub data Settings { frame_count: Int, seconds: F64, spacing: Spacing, facing: Place, turns: Int }
   where frame_count >= 1
 
-pub type Film { title: Text, settings: Settings, frames: List<Frame> }
+pub type Film { title: Text, settings: Settings, frames: List<Frame>, story: Story }
 
 const style: Html = embed "style.html"
 
-pub fn Film.new(scene: Scene, settings: Settings) -> Film {
+pub fn Film.new(scene: Scene, story: Story, settings: Settings) -> Film {
+  require story.censuses.size == settings.frame_count + 1
+
   winds = List.filled_by(settings.frame_count, index => scene.wind_at(settings.time_of(index)))
-  Film { title: scene.title, settings, frames: comb.comb(winds, settings.spacing) }
+  Film { title: scene.title, settings, frames: comb.comb(winds, settings.spacing), story }
 }
 
 fn Settings.time_of(self, index: Int) -> F64 { F64(index) / F64(@frame_count) }
@@ -45,7 +50,14 @@ pub fn Film.draw(self, index: Int) -> Html {
   time = @settings.time_of(index)
   views = @settings.views_at(time)
   streaks = comets.draw(@frames[index], @settings.spacing, @settings.beats() * time, views)
-  "{views.map(grid)}\n{streaks}\n{views.map(shade_and_poles)}"
+  calms = @story.censuses[index].points.map(point => point.calm)
+  """
+    {views.map(grid)}
+    {streaks}
+    {views.map(shade_and_poles)}
+    {marks.draw(calms, views)}
+    <text class="tally" x="640" y="640">{report.tally(calms).replace("-", "−")}</text>
+    """
 }
 
 // Returns a whole SVG file that has `content` over the backdrop.

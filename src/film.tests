@@ -11,6 +11,11 @@ fn settings_for(frame_count: Int, turns: Int = 1) -> Settings {
   }
 }
 
+fn film_of(text: Str, frame_count: Int) -> Film {
+  scene = parse(text)
+  Film(scene, story.follow(scene, frame_count), settings_for(frame_count))
+}
+
 test "the globe and the comets end the loop where they began" {
   settings = settings_for(each(1, 7, 180), turns: each(-2, 0, 1))
   expect degrees_apart(settings.views_at(1.0)[0].eye.point, settings.facing.point()) < 1e-9
@@ -24,7 +29,21 @@ test "the globe turns east, so the near side moves to the right" {
 }
 
 test "a title can't break the file" {
-  film = Film(parse("title <b> & \u{1} more\nwhirl at 0N 0E"), settings_for(1))
+  film = film_of("title <b> & \u{1} more\nwhirl at 0N 0E", 1)
   svg = film.document(film.draw(0))
   expect svg.contains("&lt;b&gt; &amp; ") and not svg.contains("\u{1}")
+}
+
+test "in every frame, the labels that are drawn add up to two, as the tally says" {
+  film =
+    film_of("breeze at 0N 0E radius 180\nwhirl at 0N 0E radius 20 strength 0\n50% strength 3", 4)
+  for index in 0..4 {
+    svg = film.draw(index).text()
+    expect svg.count(" +1</text>") - svg.count(" −1</text>") == 2
+    for label in [">source +1<", ">sink +1<"] { expect svg.count(label) == 1 }
+    storm = if index == 0 { 0 } else { 1 }
+    for label in [">whirl +1<", ">saddle −1<", ">1 whirl + 1 source + 1 sink − 1 saddle = 2<"] {
+      expect svg.count(label) == storm
+    }
+  }
 }

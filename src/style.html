@@ -6,6 +6,16 @@
   .hair { fill: none; stroke: #5b9fe3; stroke-opacity: 0.6; stroke-width: 0.8 }
   .fading { stroke-opacity: 0.35 }
   .pole { font-size: 13px; font-weight: bold; text-anchor: middle; stroke: #0a1730; stroke-width: 4; paint-order: stroke }
+  .whirl { color: #ffd166 }
+  .source { color: #7bf1a8 }
+  .sink { color: #d0b0ff }
+  .saddle { color: #ff7a8e }
+  .symbol { fill: none; stroke: currentColor; stroke-width: 1.7; stroke-linecap: round; stroke-linejoin: round }
+  .symbol circle { fill: #060b17 }
+  .leader { stroke: currentColor; stroke-width: 1.2 }
+  .label rect { fill: currentColor }
+  .label text { fill: #060b17; font-size: 15px; font-weight: bold; text-anchor: middle }
+  .tally { font-size: 22px; text-anchor: middle }
 </style>
 <defs>
   <radialGradient id="sea" cx="0.4" cy="0.34" r="0.72">

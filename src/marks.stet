@@ -1,0 +1,75 @@
+// Marks and labels the calm points.
+import markup
+import vectors { vec2 }
+import ./calm { Calm, Kind }
+import ./view { Pixel, View, rounded }
+
+// Each calm point is marked on the first view that shows it.
+pub fn draw(calms: [Calm], views: [View]) -> Html {
+  anchors = calms.map(calm => {
+    half = views.first_where(each => each.shows(calm.point)) else panic("the views cover the globe")
+    rounded(half.project(calm.point))
+  })
+
+  var taken = anchors.map(anchor => Area { center: anchor, half_size: vec2(12.0, 12.0) })
+  var leaders = List<Html>(), symbols = List<Html>(), labels = List<Html>()
+  for index, calm in calms {
+    (anchor, name, text) = (anchors[index], calm.kind.name, calm.label().replace("-", "−"))
+    area = place_label(anchor, text.char_count(), calm.kind is :saddle, taken)
+    taken.push(area)
+
+    (center, corner, size) =
+      (area.center, rounded(area.center - area.half_size), area.half_size * 2.0)
+    leaders.push("<path class='{name} leader' d='M{anchor.x} {anchor.y}L{center.x} {center.y}'/>")
+    symbols.push(symbol(calm.kind, anchor))
+    labels.push(
+      "<g class='{name} label'><rect x='{corner.x}' y='{corner.y}' width='{size.x}' height='{size.y}' rx='11'/><text x='{center.x}' y='{center.y + 5.0}'>{text}</text></g>"
+    )
+  }
+
+  "{leaders}{symbols}{labels}"
+}
+
+// The shapes tell the kinds apart without their colors.
+table glyph(kind: Kind) -> Str {
+  :whirl  => "M0 0a1.5 1.5 0 0 1 3 0a3.5 3.5 0 0 1 -7 0a5.3 5.3 0 0 1 9 -3.8"
+  :source => "M0 -3V-7M0 3V7M-3 0H-7M3 0H7M2.5 2.5l2 2M-2.5 2.5l-2 2M2.5 -2.5l2 -2M-2.5 -2.5l-2 -2"
+  :sink   => "M-4.5 -2.5H4.5L0 5.5Z"
+  :saddle => "M-4.5 -4.5l9 9M4.5 -4.5l-9 9"
+}
+
+pub fn symbol(kind: Kind, at: Pixel) -> Html {
+  "<g class='{kind.name} symbol' transform='translate({at.x} {at.y})'><circle r='10'/><path d='{glyph(kind)}'/></g>"
+}
+
+type Area { center: Pixel, half_size: Pixel }
+
+fn Area.overlap(self, other: Area) -> F64 {
+  depth = (@half_size + other.half_size - (@center - other.center).abs()).max(Pixel.zero())
+  depth.x * depth.y
+}
+
+// Where a label may go, from its calm point, with the best first.
+const label_offsets: List<Pixel> = [
+  vec2(0.0, -30.0),
+  vec2(0.0, 30.0),
+  vec2(58.0, 0.0),
+  vec2(-58.0, 0.0),
+  vec2(56.0, -30.0),
+  vec2(-56.0, -30.0),
+  vec2(56.0, 30.0),
+  vec2(-56.0, 30.0),
+  vec2(0.0, -56.0),
+  vec2(0.0, 56.0),
+]
+
+// Picks the place that covers least of what's there. Saddles prefer to have their labels below,
+// since they're born right beside a point of another kind.
+fn place_label(anchor: Pixel, letters: Int, prefers_below: Bool, taken: [Area]) -> Area {
+  half_size = vec2(F64(letters) * 4.0 + 7.0, 11.0)
+  sense = if prefers_below { -1.0 } else { 1.0 }
+  choices =
+    label_offsets.map(offset => Area { center: rounded(anchor + offset * sense), half_size })
+  choices.min_by(choice => taken.sum(other => choice.overlap(other)))
+    else panic("there are choices")
+}
