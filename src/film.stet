@@ -11,6 +11,7 @@ import ./scene { Scene }
 import ./sphere { Compass, Place, Vector }
 import ./story { Story }
 import ./streak { Spacing }
+import ./traces
 import ./view { View }
 
 // The near side starts centered on `facing`, and the globe turns east `turns` times in a loop.
@@ -55,6 +56,7 @@ pub fn Film.draw(self, index: Int) -> Html {
     {views.map(grid)}
     {streaks}
     {views.map(shade_and_poles)}
+    {traces.draw(@story, index, views)}
     {marks.draw(calms, views)}
     <text class="tally" x="640" y="640">{report.tally(calms).replace("-", "−")}</text>
     """

@@ -1,7 +1,7 @@
 // Follows the calm points around the loop, as they appear, drift and cancel.
 import ./calm { Calm }
 import ./scene { Scene }
-import ./sphere
+import ./sphere { Vector }
 
 // A calm point keeps its id for as long as it lasts. Ids count from 1.
 pub data Tracked { id: Int, calm: Calm }
@@ -39,6 +39,25 @@ pub fn follow(scene: Scene, frame_count: Int) -> Story {
   }
 
   Story { censuses, events: follower.events }
+}
+
+// Returns where a calm point of a frame is, and then where it was in up to `count` earlier frames.
+// Before the first frame comes the last.
+pub fn Story.trail(self, frame: Int, point: Tracked, count: Int) -> List<Vector> {
+  var trail: List<Vector> = [point.calm.point], at = frame, id = point.id
+  for _ in 0..count {
+    if at == 0 {
+      index = @censuses[0].points.find_where(each => each.id == id) else panic("it's in this frame")
+      at = @censuses.size - 1
+      id = @censuses[at].points[index].id
+    }
+
+    at -= 1
+    earlier = @censuses[at].points.first_where(each => each.id == id) else break
+    trail.push(earlier.calm.point)
+  }
+
+  trail
 }
 
 fn Census.of(time: F64, calms: [Calm], id_of: fn(Int) -> Int) -> Census {

@@ -49,6 +49,21 @@ test "a whirl keeps its id as it races over the pole" {
   expect start?.id == later?.id
 }
 
+test "a trail goes back over the start of the loop, as far as the birth" {
+  // This storm is born at 69%, and cancels at 31% of the next loop.
+  story = follow(
+    parse("breeze at 0N 0E radius 180\nwhirl at 0N 0E radius 20 strength 3\n50% strength 0"),
+    10,
+  )
+  saddle = story.censuses[1].points.first_where(point => point.calm.kind is :saddle)
+    else panic("it's there")
+  expected = [1, 0, 9, 8, 7].flat_map(
+    frame => story.censuses[frame].points.filter(point => point.calm.kind is :saddle)
+  )
+  expect story.trail(1, saddle, 9) == expected.map(point => point.calm.point)
+  expect story.trail(1, saddle, 2).size == 3
+}
+
 test "a whirl that tightens becomes a sink, and its opposite a source" {
   story = follow(parse("whirl at 0N 0E\n50% inflow 90"), 4)
   expect story.events.size == 4

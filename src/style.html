@@ -16,6 +16,8 @@
   .label rect { fill: currentColor }
   .label text { fill: #060b17; font-size: 15px; font-weight: bold; text-anchor: middle }
   .tally { font-size: 22px; text-anchor: middle }
+  .trail { fill: currentColor; fill-opacity: 0.6 }
+  .ripple { fill: none; stroke: currentColor; stroke-width: 2.5 }
 </style>
 <defs>
   <radialGradient id="sea" cx="0.4" cy="0.34" r="0.72">
