@@ -11,6 +11,7 @@ import ./scene { Scene }
 import ./sphere { Compass, Place, Vector }
 import ./story { Story }
 import ./streak { Spacing }
+import ./timeline
 import ./traces
 import ./view { View }
 
@@ -18,7 +19,7 @@ import ./view { View }
 pub data Settings { frame_count: Int, seconds: F64, spacing: Spacing, facing: Place, turns: Int }
   where frame_count >= 1
 
-pub type Film { title: Text, settings: Settings, frames: List<Frame>, story: Story }
+pub type Film { title: Text, settings: Settings, frames: List<Frame>, story: Story, chart: Html }
 
 const style: Html = embed "style.html"
 
@@ -26,7 +27,13 @@ pub fn Film.new(scene: Scene, story: Story, settings: Settings) -> Film {
   require story.censuses.size == settings.frame_count + 1
 
   winds = List.filled_by(settings.frame_count, index => scene.wind_at(settings.time_of(index)))
-  Film { title: scene.title, settings, frames: comb.comb(winds, settings.spacing), story }
+  Film {
+    title: scene.title,
+    settings,
+    frames: comb.comb(winds, settings.spacing),
+    story,
+    chart: timeline.draw(story),
+  }
 }
 
 fn Settings.time_of(self, index: Int) -> F64 { F64(index) / F64(@frame_count) }
@@ -57,6 +64,7 @@ pub fn Film.draw(self, index: Int) -> Html {
     {streaks}
     {views.map(shade_and_poles)}
     {traces.draw(@story, index, views)}
+    {timeline.cursor(time)}
     {marks.draw(calms, views)}
     <text class="tally" x="640" y="640">{report.tally(calms).replace("-", "−")}</text>
     """
@@ -73,6 +81,7 @@ pub fn Film.document(self, content: Html) -> Text {
     <text class="note" x="60" y="100">near side</text>
     <text class="note" x="1220" y="100" text-anchor="end">far side</text>
     {globes}
+    {@chart}
     {content}
     </svg>
 

@@ -18,6 +18,9 @@
   .tally { font-size: 22px; text-anchor: middle }
   .trail { fill: currentColor; fill-opacity: 0.6 }
   .ripple { fill: none; stroke: currentColor; stroke-width: 2.5 }
+  .bar { fill: currentColor; fill-opacity: 0.8 }
+  .axis { stroke: #7f93b2; stroke-width: 0.8 }
+  .cursor { stroke: #ffffff; stroke-width: 2 }
 </style>
 <defs>
   <radialGradient id="sea" cx="0.4" cy="0.34" r="0.72">
