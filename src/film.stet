@@ -70,6 +70,29 @@ pub fn Film.draw(self, index: Int) -> Html {
     """
 }
 
+// Wraps a frame's drawing so that it shows only during its part of the loop. A viewer that can't
+// animate shows the first frame.
+pub fn Film.timed(self, index: Int, drawing: Html) -> Html {
+  (start, end) = (@settings.time_of(index), @settings.time_of(index + 1))
+  display: Literal = if index == 0 { "inline" } else { "none" }
+  """
+    <g display="{display}">
+    {show_between(start, end, @settings.seconds)}
+    {drawing}
+    </g>
+
+    """
+}
+
+// Html takes no data in an animation's attributes. Only numbers go in here, so none needs escaping.
+fn show_between(start: F64, end: F64, seconds: F64) -> Html {
+  markup.any_html("""
+    <animate attributeName="display" values="none;inline;none" calcMode="discrete"
+      keyTimes="0;{start.to_fixed(6)};{end.to_fixed(6)}"
+      dur="{seconds.without_exponent()}s" repeatCount="indefinite"/>
+    """)
+}
+
 // Returns a whole SVG file that has `content` over the backdrop.
 pub fn Film.document(self, content: Html) -> Text {
   globes = @settings.views_at(0.0).map(globe)

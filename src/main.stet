@@ -1,5 +1,6 @@
 import cli
 import io
+import markup
 import printf
 import system
 import ./film { Film, Settings }
@@ -53,9 +54,14 @@ fn run(options: Options) {
 fn frame_name(index: Int) -> Text { "frame-{index.zero_pad(4)}.svg" }
 
 fn save(film: Film, frame_count: Int, folder: Path) {
+  var animation: Html = ""
   for index in 0..frame_count {
-    io.save("{folder}/{frame_name(index)}", film.document(film.draw(index)), durable: false)
+    drawing = film.draw(index)
+    io.save("{folder}/{frame_name(index)}", film.document(drawing), durable: false)
+    animation.add(film.timed(index, drawing))
   }
+
+  io.save("{folder}/loop.svg", film.document(animation), durable: false)
 
   // Frames left over from a longer run would be played as part of this one.
   for name in io.list_names(folder) {

@@ -83,3 +83,15 @@ test "a shorter run removes the frames that are left over, and nothing else" wit
     for name in others { expect read_file(name) == "mine" }
   })
 }
+
+test "loop.svg shows each frame in turn, with no gap" with scenarios {
+  with_scenes(() => {
+    expect run_command("spin -o film --frames 4 --spacing 30 --seconds 2.5").exit_code == 0
+    svg = read_file("film/loop.svg") else panic("it wasn't saved")
+    times = svg.split_text("keyTimes=\"").list()[1..].map(rest => rest.cut('"').0)
+    expect times == [
+      "0;0.000000;0.250000", "0;0.250000;0.500000", "0;0.500000;0.750000", "0;0.750000;1.000000",
+    ]
+    expect svg.count("dur=\"2.5s\" repeatCount=\"indefinite\"") == 4
+  })
+}
