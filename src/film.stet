@@ -41,7 +41,7 @@ fn Settings.time_of(self, index: Int) -> F64 { F64(index) / F64(@frame_count) }
 fn Settings.views_at(self, time: F64) -> List<View> {
   eye = Compass.at(
     @facing.latitude.to_radians(),
-    @facing.longitude.to_radians() - tau * F64(@turns) * time,
+    @facing.longitude.to_radians() - tau * (F64(@turns) * time).floor_mod(1.0),
   )
   near = View { eye, center: vec2(335.0, 342.0), radius: 265.0 }
   [near, near.from_behind(vec2(945.0, 342.0))]

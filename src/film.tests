@@ -17,7 +17,7 @@ fn film_of(text: Str, frame_count: Int) -> Film {
 }
 
 test "the globe and the comets end the loop where they began" {
-  settings = settings_for(each(1, 7, 180), turns: each(-2, 0, 1))
+  settings = settings_for(each(1, 7, 180), turns: each(-2, 0, 1, Int.max_value()))
   expect degrees_apart(settings.views_at(1.0)[0].eye.point, settings.facing.point()) < 1e-9
   expect settings.beats() >= 1.0 and settings.beats().floor() == settings.beats()
 }
