@@ -3,33 +3,65 @@ import ./sphere { Vector }
 import ./wind { Wind }
 import ./winding { Knot }
 
-pub type Kind = whirl | source | sink | saddle
-
-pub data Calm { point: Vector, winding: Int, kind: Kind }
-
-pub fn find_calms(wind: Wind) -> List<Calm> {
-  claim result.sum(calm => calm.winding) == 2
-  claim every calm in result {
-    calm.winding != 0 and (calm.kind is :saddle) == (calm.winding < 0)
-  }
-
-  // However a globe is combed, there's somewhere that it fails.
-  claim not result.is_empty()
-
-  winding.find_knots(wind)
-    .map(knot => Calm { point: knot.point, winding: knot.winding, kind: classify(wind, knot) })
+pub table Kind | winding: Int {
+  whirl        | 1
+  source       | 1
+  sink         | 1
+  saddle       | -1
 }
 
-// Near a calm point the wind is a linear map of the offset. Its eigenvalues' real part is how fast
-// the air moves out, and their imaginary part is how fast it goes round. The greater one decides.
-fn classify(wind: Wind, knot: Knot) -> Kind {
-  if knot.winding < 0 { return :saddle }
+pub data Calm { point: Vector, kind: Kind }
 
-  right = knot.point.unit_perpendicular() else panic("a point has length 1")
-  up = knot.point.cross(right)
-  (rightward, upward) = (slope(wind, knot.point, right), slope(wind, knot.point, up))
+pub fn Calm.winding(self) -> Int { @kind.winding }
+
+pub fn find_calms(wind: Wind) -> List<Calm> {
+  claim result.sum(calm => calm.winding()) == 2
+
+  // However a globe is combed, there's somewhere that it fails.
+  claim any calm in result { calm.kind is not :saddle }
+
+  knots = winding.find_knots(wind)
+  var calms = List<Calm>()
+  for index, knot in knots {
+    invariant calms.sum(calm => calm.winding()) == knots[..index].sum(each => each.winding)
+
+    calms.append(calms_of(wind, knot))
+  }
+
+  calms
+}
+
+// A knot that winds several times is that many calm points in one place. One that winds twice
+// forward is a dipole, where the air leaves on one side and returns on the other.
+fn calms_of(wind: Wind, knot: Knot) -> List<Calm> {
+  claim result.sum(calm => calm.winding()) == knot.winding
+
+  if knot.winding == 1 {
+    return [Calm { point: knot.point, kind: classify(wind, knot.point) }]
+  }
+
+  var calms = List<Calm>()
+  for index in 0..knot.winding.abs() {
+    invariant calms.sum(calm => calm.winding()) == if knot.winding < 0 { -index } else { index }
+
+    kind: Kind = if knot.winding < 0 { :saddle } else if index % 2 == 0 { :source } else { :sink }
+    calms.push(Calm { point: knot.point, kind })
+  }
+
+  calms
+}
+
+// Takes a point that winds once. Near it the wind is a linear map of the offset. Its eigenvalues'
+// real part is how fast the air moves out, and their imaginary part is how fast it goes round. The
+// greater one decides.
+fn classify(wind: Wind, point: Vector) -> Kind {
+  claim result.winding == 1
+
+  right = point.unit_perpendicular() else panic("a point has length 1")
+  up = point.cross(right)
+  (rightward, upward) = (slope(wind, point, right), slope(wind, point, up))
   divergence = rightward.dot(right) + upward.dot(up)
-  determinant = rightward.cross(upward).dot(knot.point)
+  determinant = rightward.cross(upward).dot(point)
 
   // On a calm ring the determinant is lost in rounding. The wind there shears, and nothing flows
   // out.
@@ -48,5 +80,5 @@ fn slope(wind: Wind, point: Vector, direction: Vector) -> Vector {
 
 // Such as "saddle -1".
 pub fn Calm.label(self) -> Text {
-  "{@kind.name} {if @winding > 0 { "+" } else { "" }}{@winding}"
+  "{@kind.name} {if @winding() > 0 { "+" } else { "" }}{@winding()}"
 }

@@ -39,3 +39,10 @@ test "whirls with no inflow make no source or sink, even on a calm ring" {
   expect find_calms(wind).map(calm => calm.kind.name).sorted()
     == ["saddle", "whirl", "whirl", "whirl"]
 }
+
+test "a dipole is a source and a sink in one place" {
+  wind = Wind { gusts: [east_breeze(0.0, 0.0, 40.0), east_breeze(0.0, 180.0, 40.0)] }
+  calms = find_calms(wind)
+  expect calms.map(calm => calm.label()) == ["source +1", "sink +1"]
+  expect calms.all(calm => degrees_apart(calm.point, point_at(0.0, 90.0)) < 0.1)
+}

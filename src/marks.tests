@@ -10,7 +10,7 @@ test "a calm point is marked once, where it is, even on the horizon" {
     (point_at(0.0, 210.0), "translate(450 100)"),
     (vectors.vec3(0.0, 0.0, 1.0), "translate(100 0)"),
   ] {
-    svg = draw([Calm { point, winding: -1, kind: :saddle }], views).text()
+    svg = draw([Calm { point, kind: :saddle }], views).text()
     expect svg.count(">saddle −1<") == 1 and svg.count("symbol") == 1 and svg.contains(position)
   }
 }

@@ -29,11 +29,11 @@ pub fn report(title: Str, story: Story) -> Text {
   lines.join("\n") + "\n"
 }
 
-// Such as "2 whirls + 1 sink - 1 saddle = 2". A calm point that winds twice counts as two.
+// Such as "2 whirls + 1 sink - 1 saddle = 2".
 pub fn tally(calms: [Calm]) -> Text {
   var text = ""
   for kind in Kind.all {
-    total = calms.filter(calm => calm.kind == kind).sum(calm => calm.winding)
+    total = calms.filter(calm => calm.kind == kind).sum(calm => calm.winding())
     if total == 0 { continue }
     if not text.is_empty() {
       text.add(if total > 0 { " + " } else { " - " })
@@ -42,7 +42,7 @@ pub fn tally(calms: [Calm]) -> Text {
     text.add(total.abs().with_noun(kind.name, "{kind.name}s"))
   }
 
-  "{text} = {calms.sum(calm => calm.winding)}"
+  "{text} = {calms.sum(calm => calm.winding())}"
 }
 
 fn event_line(event: Event) -> Text {

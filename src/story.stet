@@ -8,7 +8,7 @@ pub data Tracked { id: Int, calm: Calm }
 
 // All the calm points at one time.
 pub type Census { pub readonly time: F64, pub readonly points: List<Tracked> }
-  claim @points.sum(point => point.calm.winding) == 2
+  claim @points.sum(point => point.calm.winding()) == 2
 
 pub type Change = appears | cancels | becomes(calm.Kind)
 
@@ -61,11 +61,12 @@ pub fn Story.trail(self, frame: Int, point: Tracked, count: Int) -> List<Vector>
 }
 
 fn Census.of(time: F64, calms: [Calm], id_of: fn(Int) -> Int) -> Census {
-  proved require calms.sum(calm => calm.winding) == 2
+  proved require calms.sum(calm => calm.winding()) == 2
 
   var points = List<Tracked>()
   for index, calm in calms {
-    invariant points.sum(point => point.calm.winding) == calms[..index].sum(each => each.winding)
+    invariant points.sum(point => point.calm.winding())
+      == calms[..index].sum(each => each.winding())
 
     points.push(Tracked { id: id_of(index), calm })
   }
@@ -78,7 +79,7 @@ type Follower { latest: Census, last_id: Int, events: List<Event> = [] }
 // Moves on to `time`, when the calm points are `calms`. If anything more than a short drift has
 // happened, it looks halfway first, which pins down when that was.
 fn Follower.advance(edit self, scene: Scene, time: F64, calms: [Calm]) {
-  proved require calms.sum(calm => calm.winding) == 2
+  proved require calms.sum(calm => calm.winding()) == 2
 
   before = @latest.points.map(point => point.calm)
   origins = match_up(before, calms)
@@ -139,16 +140,16 @@ fn match_up(before: [Calm], after: [Calm]) -> List<Int?> {
   var pairs = List<(F64, Int, Int)>()
   for from, earlier in before {
     for to, later in after {
-      if earlier.winding == later.winding { pairs.push((distance(earlier, later), from, to)) }
+      if earlier.winding() == later.winding() { pairs.push((distance(earlier, later), from, to)) }
     }
   }
 
-  var origins = List<Int?>.filled(after.size, none), left_over = before.sum(calm => calm.winding)
+  var origins = List<Int?>.filled(after.size, none), left_over = before.sum(calm => calm.winding())
   for (apart, from, to) in pairs.sorted_by(pair => pair.0) {
     if origins[to] is not none or origins.has(from) { continue }
-    if apart <= max_drift or left_over.sign() == before[from].winding.sign() {
+    if apart <= max_drift or left_over.sign() == before[from].winding() {
       origins[to] = from
-      left_over -= before[from].winding
+      left_over -= before[from].winding()
     }
   }
 

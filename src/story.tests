@@ -24,7 +24,7 @@ test "a storm is born with a saddle, and the same two cancel" {
     (events.filter(e => e.change is :appears), events.filter(e => e.change is :cancels))
   for pair in [births, deaths] {
     expect pair.map(event => event.point.id).sorted() == [3, 4]
-    expect pair.map(event => event.point.calm.winding).sorted() == [-1, 1]
+    expect pair.map(event => event.point.calm.winding()).sorted() == [-1, 1]
     expect pair[0].time == pair[1].time
     expect degrees_apart(pair[0].point.calm.point, pair[1].point.calm.point) < 1.0
   }
@@ -95,7 +95,7 @@ test "the events account for every calm point, and none comes or goes alone" (se
   for event in story.events.filter(each => each.change is :appears | :cancels) {
     together =
       story.events.filter(other => other.time == event.time and other.change == event.change)
-    expect together.sum(other => other.point.calm.winding) == 0
+    expect together.sum(other => other.point.calm.winding()) == 0
   }
 
   expect story.censuses[5].points.map(point => point.calm)

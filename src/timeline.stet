@@ -64,14 +64,12 @@ fn bars_of(frames: [Census]) -> List<Bar> {
 fn rows_of(census: Census) -> List<(Int, Kind)> {
   var rows = List<(Int, Kind)>(), above = 0, below = 0
   for point in census.points.sorted_by(each => each.id) {
-    for _ in 0..point.calm.winding.abs() {
-      if point.calm.winding > 0 {
-        rows.push((above, point.calm.kind))
-        above += 1
-      } else {
-        below -= 1
-        rows.push((below, point.calm.kind))
-      }
+    if point.calm.winding() > 0 {
+      rows.push((above, point.calm.kind))
+      above += 1
+    } else {
+      below -= 1
+      rows.push((below, point.calm.kind))
     }
   }
 

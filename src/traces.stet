@@ -60,7 +60,7 @@ fn ripple(event: Event, time: F64) -> (F64, F64)? {
   if age >= 1.0 { return none }
 
   // The two of a pair get rings of different sizes, so that both colors show.
-  widest = if event.point.calm.winding > 0 { 0.22 } else { 0.17 }
+  widest = if event.point.calm.winding() > 0 { 0.22 } else { 0.17 }
   match event.change {
     :appears => (widest * age.sqrt(), 1.0 - age)
     :cancels => (widest * (1.0 - age), 1.0 - age / 2.0)

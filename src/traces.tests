@@ -3,7 +3,7 @@ import ./samples { point_at }
 import ./story { Change, Tracked }
 
 fn event_at(time: F64, change: Change) -> Event {
-  calm = Calm { point: point_at(0.0, 0.0), winding: 1, kind: :whirl }
+  calm = Calm { point: point_at(0.0, 0.0), kind: :whirl }
   Event { time, point: Tracked { id: 1, calm }, change }
 }
 
