@@ -34,7 +34,7 @@ pub fn follow(scene: Scene, frame_count: Int) -> Story {
   var censuses: List<Census> = [first]
   for frame in 1..=frame_count {
     time = F64(frame) / F64(frame_count)
-    follower.advance(scene, time, calm.find_calms(scene.wind_at(time)))
+    follower.advance(scene, time, follower.latest.calms_at(scene, time))
     censuses.push(follower.latest)
   }
 
@@ -74,6 +74,19 @@ fn Census.of(time: F64, calms: [Calm], id_of: fn(Int) -> Int) -> Census {
   Census { time, points }
 }
 
+// Returns the calm points at another time. The search is slow if the wind is calm along a whole
+// line, so it isn't repeated while the wind stays the same.
+fn Census.calms_at(self, scene: Scene, time: F64) -> List<Calm> {
+  claim result.sum(calm => calm.winding()) == 2
+
+  wind = scene.wind_at(time)
+  if wind == scene.wind_at(@time) {
+    @points.map(point => point.calm)
+  } else {
+    calm.find_calms(wind)
+  }
+}
+
 type Follower { latest: Census, last_id: Int, events: List<Event> = [] }
 
 // Moves on to `time`, when the calm points are `calms`. If anything more than a short drift has
@@ -86,7 +99,7 @@ fn Follower.advance(edit self, scene: Scene, time: F64, calms: [Calm]) {
   step = time - @latest.time
   if step > longest_step or (step > shortest_step and not only_drifts(before, calms, origins)) {
     halfway = time - step / 2.0
-    @advance(scene, halfway, calm.find_calms(scene.wind_at(halfway)))
+    @advance(scene, halfway, @latest.calms_at(scene, halfway))
     @advance(scene, time, calms)
     return
   }

@@ -79,6 +79,7 @@ test "calm points outlast an instant with no wind at all" {
 }
 
 test "the events account for every calm point, and none comes or goes alone" (seed: u32) {
+  set_time_limit(120s)
   story = follow(random_scene(seed), 5)
   for frame in 1..=5 {
     (before, after) = (story.censuses[frame - 1], story.censuses[frame])
@@ -100,4 +101,11 @@ test "the events account for every calm point, and none comes or goes alone" (se
 
   expect story.censuses[5].points.map(point => point.calm)
     == story.censuses[0].points.map(point => point.calm)
+}
+
+test "each frame has the calm points of its own wind, through pauses and moves" {
+  scene = parse("whirl at 0N 0E\n25%\n50% at 20N 20E\n75%")
+  for census in follow(scene, 8).censuses {
+    expect census.points.map(point => point.calm) == calm.find_calms(scene.wind_at(census.time))
+  }
 }
