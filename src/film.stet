@@ -96,11 +96,12 @@ fn show_between(start: F64, end: F64, seconds: F64) -> Html {
 // Returns a whole SVG file that has `content` over the backdrop.
 pub fn Film.document(self, content: Html) -> Text {
   globes = @settings.views_at(0.0).map(globe)
+  title_size = min(27, 2000 / (@title.char_count() + 1) + 1)
   svg: Html = """
     <svg xmlns="http://www.w3.org/2000/svg" viewBox="0 0 1280 720" style="background: #060b17">
     {style}
     <rect width="1280" height="720" fill="#060b17"/>
-    <text class="title" x="640" y="46">{@title}</text>
+    <text class="title" x="640" y="46" font-size="{title_size}">{@title}</text>
     <text class="note" x="60" y="100">near side</text>
     <text class="note" x="1220" y="100" text-anchor="end">far side</text>
     {globes}

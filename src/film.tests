@@ -47,3 +47,10 @@ test "in every frame, the labels that are drawn add up to two, as the tally says
     }
   }
 }
+
+test "a long title is set smaller, so that it fits" {
+  expect film_of("title Short\nwhirl at 0N 0E", 1).document("").contains("font-size=\"27\"")
+  expect film_of("title {"Long ".repeat(30)}\nwhirl at 0N 0E", 1)
+    .document("")
+    .contains("font-size=\"14\"")
+}

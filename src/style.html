@@ -1,6 +1,6 @@
 <style>
   text { font-family: "Helvetica Neue", Helvetica, Arial, sans-serif; fill: #e8eef7 }
-  .title { font-size: 27px; font-weight: bold; text-anchor: middle }
+  .title { font-weight: bold; text-anchor: middle }
   .note { font-size: 14px; fill: #7f93b2 }
   .grid { fill: none; stroke: #9db8e0; stroke-opacity: 0.3; stroke-width: 0.8; stroke-dasharray: 2 4 }
   .hair { fill: none; stroke: #5b9fe3; stroke-opacity: 0.6; stroke-width: 0.8 }
