@@ -6,6 +6,8 @@
 - Winds can cancel along a whole line, or everywhere, and then there are no separate calm points to
   count. Here a draught that's far too faint to see always blows, and breaks such a calm into
   points. The owner might prefer to have the line drawn, or the scene refused.
+- One point can wind twice, as where two equal breezes oppose each other, and none of the four
+  labels fits it. Here it's shown as a source and a sink in the same place.
 
 ## Rules that must always hold
 1. The winding numbers of the calm points total exactly two, in every frame.
@@ -14,3 +16,17 @@
 4. Streaks stay on the surface and follow the wind, over the poles as anywhere else.
 5. Streaks are evenly spaced: none crowds a neighbor, and no patch is left bald.
 6. The animation loops without a jump.
+
+## Other rules
+- Calm points less than about a tenth of a degree apart count as being in one place, so a pair
+  appears and cancels at that distance.
+- If there's no wind at all in a frame, it shows the draught, which blows from 36S 139W to 36N 41E.
+  A calm point leaps there and back, and keeps its number.
+- The report looks at least 200 times in a loop, however few frames there are. A pair that comes and
+  goes between two looks isn't reported.
+- A pair's +1 often changes kind just after it appears or before it cancels. The report lists that too.
+- A streak ends half a spacing from a neighbor or from its own earlier turn, at a bend that's too
+  tight to follow, or about eight spacings from where it was seeded.
+- A gust can't move straight to the opposite side of the globe, since no route is the shortest. The
+  scene has to give a place on the way.
+- A scene whose winds cancel along a line that keeps changing takes up to a minute, and not seconds.
