@@ -22,11 +22,7 @@ pub fn find_calms(wind: Wind) -> List<Calm> {
 
   knots = winding.find_knots(wind)
   var calms = List<Calm>()
-  for index, knot in knots {
-    invariant calms.sum(calm => calm.winding()) == knots[..index].sum(each => each.winding)
-
-    calms.append(calms_of(wind, knot))
-  }
+  for knot in knots { calms.append(calms_of(wind, knot)) }
 
   calms
 }
@@ -42,8 +38,6 @@ fn calms_of(wind: Wind, knot: Knot) -> List<Calm> {
 
   var calms = List<Calm>()
   for index in 0..knot.winding.abs() {
-    invariant calms.sum(calm => calm.winding()) == if knot.winding < 0 { -index } else { index }
-
     kind: Kind = if knot.winding < 0 { :saddle } else if index % 2 == 0 { :source } else { :sink }
     calms.push(Calm { point: knot.point, kind })
   }

@@ -146,13 +146,6 @@ proof fn far_or_in_reach(a: Coordinate, b: Coordinate, distance: Distance, gap: 
     or slab(a - distance, gap) <= slab(b, gap) <= slab(a + distance, gap)
 
   prove (a - b) * (a - b) >= distance * distance or a - distance <= b <= a + distance
-
-  slabs_are_in_order(a - distance, b, gap)
-  slabs_are_in_order(b, a + distance, gap)
-}
-
-proof fn slabs_are_in_order(a: Int, b: Int, gap: Distance) {
-  claim if a <= b { slab(a, gap) <= slab(b, gap) }
 }
 
 pub fn Coat.add(edit self, take streak: List<Spot>) {

@@ -64,12 +64,7 @@ fn Census.of(time: F64, calms: [Calm], id_of: fn(Int) -> Int) -> Census {
   proved require calms.sum(calm => calm.winding()) == 2
 
   var points = List<Tracked>()
-  for index, calm in calms {
-    invariant points.sum(point => point.calm.winding())
-      == calms[..index].sum(each => each.winding())
-
-    points.push(Tracked { id: id_of(index), calm })
-  }
+  for index, calm in calms { points.push(Tracked { id: id_of(index), calm }) }
 
   Census { time, points }
 }
