@@ -95,3 +95,45 @@ test "loop.svg shows each frame in turn, with no gap" with scenarios {
     expect svg.count("dur=\"2.5s\" repeatCount=\"indefinite\"") == 4
   })
 }
+
+const calm_ring = "whirl at 90N 0E radius 30 strength -1\nwhirl at 90N 0E radius 120"
+
+test "gusts that cancel for a stretch of time are refused, and the folder is left alone"
+    with scenarios {
+  (text, words) = each(
+    (calm_ring, "along a line"),
+    ("breeze at 0N 0E\nbreeze at 0N 180E", "along a line"),
+    ("whirl at 30N 0E\n40% strength 0\n60% strength 0", "no wind"),
+  )
+  with_scenes(() => {
+    expect run_command("spin -o film --frames 2 --spacing 30").exit_code == 0
+    names = ["film/frame-0000.svg", "film/frame-0001.svg", "film/loop.svg"]
+    saved = names.map(name => read_file(name))
+
+    write_file("calm", text)
+    result = run_command("calm -o film --frames 1 --spacing 30")
+    expect result.exit_code == 2 and result.stdout == "" and result.stderr.contains(words)
+    expect names.map(name => read_file(name)) == saved
+  })
+}
+
+test "a scene that only comes close to a calm line is drawn" with scenarios {
+  expected = """
+    Wind on a Hairy Globe
+
+    At the start: 3 whirls - 1 saddle = 2
+      #1 whirl +1 at 42.4N 0.0E
+      #2 whirl +1 at 19.9N 0.0E
+      #3 saddle -1 at 2.0S 0.0E
+      #4 whirl +1 at 21.1S 180.0E
+
+    None appears, cancels or changes its kind.
+
+    Calm points in a frame: 4. Their winding numbers always total 2.
+
+    """
+  with_scenes(() => {
+    write_file("close", "whirl at 20N 0E radius 15\nwhirl at 21N 0E radius 60 strength -0.5")
+    expect run_command("close") == CommandResult { stdout: expected }
+  })
+}
