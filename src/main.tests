@@ -1,5 +1,7 @@
 // These tests run the real main on a simulated machine.
+import random
 import server/scenarios { CommandResult, read_file, run_command, write_file }
+import ./samples { calm_circle, calm_everywhere }
 
 const storm = """
   title A passing storm
@@ -135,5 +137,24 @@ test "a scene that only comes close to a calm line is drawn" with scenarios {
   with_scenes(() => {
     write_file("close", "whirl at 20N 0E radius 15\nwhirl at 21N 0E radius 60 strength -0.5")
     expect run_command("close") == CommandResult { stdout: expected }
+  })
+}
+
+// A breeze hides the calm for all but 1% of the loop.
+test "any calm that lasts is refused, with its kind and a time when it's so" (seed: u32)
+    with scenarios {
+  var rng = random.new(seed)
+  is_line = rng.below(4) > 0
+  gusts = if is_line { calm_circle(edit rng) } else { calm_everywhere(edit rng) }
+  start = 1.0 + rng.float() * 97.0
+  breeze = "breeze at 10S 70W\n{start}% strength 0\n{start + 1.0}% strength 0"
+  with_scenes(() => {
+    write_file("calm", "{gusts.join("\n")}\n{breeze}")
+    result = run_command("calm --frames {1 + rng.below(9)}")
+    expect result.exit_code == 2 and result.stdout == ""
+    expect result.stderr.contains("along a line") == is_line
+    expect result.stderr.contains("no wind") != is_line
+    percent = result.stderr.cut('%').0.cut_last(' ').1?.to_float() else panic("it gives no time")
+    expect start <= percent <= start + 1.0
   })
 }

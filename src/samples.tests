@@ -58,3 +58,47 @@ fn random_pose(edit rng: random.Rng, time: F64) -> Pose {
     inflow: rng.float() * 180.0 - 90.0,
   }
 }
+
+// Returns the lines of a scene file for two gusts that cancel along a circle. It may have any size
+// from a fifth of a degree up, and there may be no calm point inside it.
+pub fn calm_circle(edit rng: random.Rng) -> List<Text> {
+  (latitude, longitude) = (rng.float() * 90.0, rng.float() * 180.0)
+  place = "at {latitude}N {longitude}E"
+  (small, large) = (2.0 * 30.0.pow(rng.float()), 70.0 + rng.float() * 110.0)
+  edge = point_at(90.0 - 0.2 * 800.0.pow(rng.float()), 0.0)
+  speed_ratio = speed_at(edge, whirl(point_at(90.0, 0.0), small))
+    / speed_at(edge, whirl(point_at(90.0, 0.0), large))
+  match rng.below(4) {
+    0 => [
+      "whirl {place} radius {small}",
+      "whirl {place} radius {large} strength {-speed_ratio}",
+    ]
+    1 => {
+      ratio = speed_at(edge, east_breeze(90.0, 0.0, small))
+        / speed_at(edge, east_breeze(90.0, 0.0, large))
+      toward = "toward {rng.float() * 360.0}"
+      [
+        "breeze {place} radius {small} {toward}",
+        "breeze {place} radius {large} {toward} strength {-ratio}",
+      ]
+    }
+    2 => {
+      rest = "radius {small} inflow {rng.float() * 180.0 - 90.0}"
+      ["whirl {place} {rest}", "whirl at {latitude}S {180.0 - longitude}W {rest}"]
+    }
+    else => [
+      "breeze {place} radius {small}",
+      "breeze at {5.0 + rng.float() * 85.0}S {longitude}E radius {small} toward W",
+    ]
+  }
+}
+
+fn speed_at(point: Vector, gust: Gust) -> F64 { Wind { gusts: [gust] }.at(point).length() }
+
+// Returns the lines for gusts that cancel everywhere, though rounding may leave a trace.
+pub fn calm_everywhere(edit rng: random.Rng) -> List<Text> {
+  shape = Shape.all[rng.below(2)].name
+  gust = "{shape} at {rng.float() * 90.0}S 40W radius {2.0 * 90.0.pow(rng.float())}"
+  (a, b) = (F64(rng.below(10)), F64(rng.below(10)))
+  [a, b, -a - b].map(tenths => "{gust} strength {tenths / 10.0}")
+}
