@@ -69,10 +69,7 @@ pub fn calm_circle(edit rng: random.Rng) -> List<Text> {
   speed_ratio = speed_at(edge, whirl(point_at(90.0, 0.0), small))
     / speed_at(edge, whirl(point_at(90.0, 0.0), large))
   match rng.below(4) {
-    0 => [
-      "whirl {place} radius {small}",
-      "whirl {place} radius {large} strength {-speed_ratio}",
-    ]
+    0 => ["whirl {place} radius {small}", "whirl {place} radius {large} strength {-speed_ratio}"]
     1 => {
       ratio = speed_at(edge, east_breeze(90.0, 0.0, small))
         / speed_at(edge, east_breeze(90.0, 0.0, large))
@@ -101,4 +98,13 @@ pub fn calm_everywhere(edit rng: random.Rng) -> List<Text> {
   gust = "{shape} at {rng.float() * 90.0}S 40W radius {2.0 * 90.0.pow(rng.float())}"
   (a, b) = (F64(rng.below(10)), F64(rng.below(10)))
   [a, b, -a - b].map(tenths => "{gust} strength {tenths / 10.0}")
+}
+
+// Returns the lines for gusts that are evenly spaced round the equator, with every other one
+// reversed. The more there are, the more nearly they cancel around the poles.
+pub fn wreath(gust: Str, count: Int) -> List<Text> {
+  List.filled_by(count, index => {
+    east = 360 * index / count - 180
+    "{gust} at 0N {east.abs()}{if east < 0 { "W" } else { "E" }} strength {1 - index % 2 * 2}"
+  })
 }

@@ -6,12 +6,19 @@ import ./sphere { Vector }
 pub const min_radius_degrees = 2.0
 
 // One breeze or whirl. Its wind blows toward `pull` and around `spin`, and fades with the distance
-// from `center`. `reach` is its radius, measured straight through the globe.
-pub type Gust { center: Vector, reach: F64, pull: Vector, spin: Vector }
+// from `center`. `reach` is its radius, measured straight through the globe. `force` is the length
+// of `pull` and `spin` together.
+pub type Gust { center: Vector, reach: F64, force: F64, pull: Vector, spin: Vector }
 
 // Angles are in radians. `heading` is a direction along the surface at `center`.
 pub fn Gust.breeze(center: Vector, radius: F64, strength: F64, heading: Vector) -> Gust {
-  Gust { center, reach: chord(radius), pull: heading * strength, spin: Vector.zero() }
+  Gust {
+    center,
+    reach: chord(radius),
+    force: strength.abs(),
+    pull: heading * strength,
+    spin: Vector.zero(),
+  }
 }
 
 // A positive strength turns counterclockwise, and `inflow` bends its wind toward the center.
@@ -23,6 +30,7 @@ pub fn Gust.whirl(center: Vector, radius: F64, strength: F64, inflow: F64) -> Gu
   Gust {
     center,
     reach,
+    force: gain.abs(),
     pull: center * (gain.abs() * inflow.sin()),
     spin: center * (gain * inflow.cos()),
   }
@@ -45,14 +53,29 @@ pub data Wind { gusts: List<Gust> }
 
 // Returns the wind's velocity, which always lies along the surface.
 pub fn Wind.at(self, point: Vector) -> Vector {
-  var pull = draught, spin = Vector.zero()
+  @blend(point).velocity + sphere.along_surface(draught, point)
+}
+
+// Returns the velocity as a share of all that the gusts bring to `point`. So it's tiny only where
+// they cancel, and not where they're just weak or far away.
+pub fn Wind.share_at(self, point: Vector) -> Vector {
+  Blend { velocity, force } = @blend(point)
+  if force == 0.0 { velocity } else { velocity.map(part => part / force) }
+}
+
+// `force` is the total of the gusts' forces at a point, before any of them cancel.
+type Blend { velocity: Vector, force: F64 }
+
+inline fn Wind.blend(self, point: Vector) -> Blend {
+  var pull = Vector.zero(), spin = Vector.zero(), force = 0.0
   for gust in @gusts {
     weight = gust.weight(point)
     pull += gust.pull * weight
     spin += gust.spin * weight
+    force += gust.force * weight
   }
 
-  sphere.along_surface(pull, point) + spin.cross(point)
+  Blend { velocity: sphere.along_surface(pull, point) + spin.cross(point), force }
 }
 
 // Returns a distance, in radians, over which no gust's own wind changes much near `point`.

@@ -1,0 +1,139 @@
+// Finds out whether a wind's gusts cancel everywhere or along a line. Then it has no separate calm
+// points to count.
+//
+// A line needn't wind, and can be tiny, so this quarters every cell of the globe whose wind isn't
+// steady. From each of the smallest it slides down to a calm spot, and tries to walk on from there.
+import arrays
+import vectors { vec3 }
+import ./sphere { Vector }
+import ./wind { Wind }
+
+// From the worst to the best.
+pub type Clarity = no_wind | calm_line | clear
+
+// Gusts cancel where less than this share of them is left. Rounding leaves up to about 1e-14.
+const calm_share = 1e-12
+
+// These are in radians. A stride is short enough to go round the smallest circle that isn't one
+// knot.
+const smallest_cell = 0.008
+const stride = 0.0004
+
+// A calm line has no ends, so even a tiny circle can be walked for this many strides.
+const line_strides = 1000
+
+pub fn clarity(wind: Wind) -> Clarity {
+  if probes.all(point => Spot.at(wind, point).is_calm()) { return :no_wind }
+  search_all(wind, octants.map(corners => arrays.map(corners, point => Spot.at(wind, point))))
+}
+
+const probes: List<Vector> = sphere.even_points(64)
+
+const octants: List<[Vector; 3]> = List.filled_by(8, index => {
+  [x, y, z] = arrays.map([1, 2, 4], bit => if index & bit == 0 { 1.0 } else { -1.0 })
+  [vec3(x, 0.0, 0.0), vec3(0.0, y, 0.0), vec3(0.0, 0.0, z)]
+})
+
+type Spot { point: Vector, share: Vector }
+
+// Takes any point near the surface.
+fn Spot.at(wind: Wind, near: Vector) -> Spot {
+  point = sphere.unit(near)
+  Spot { point, share: wind.share_at(point) }
+}
+
+fn Spot.is_calm(self) -> Bool { @share.length() < calm_share }
+
+// The corners of a triangle.
+type Cell = [Spot; 3]
+
+fn search_all(wind: Wind, cells: [Cell]) -> Clarity {
+  if cells.any(cell => search(wind, cell) is :calm_line) { :calm_line } else { :clear }
+}
+
+fn search(wind: Wind, cell: Cell) -> Clarity {
+  [a, b, c] = cell
+  ab = Spot.at(wind, a.point + b.point)
+  bc = Spot.at(wind, b.point + c.point)
+  ca = Spot.at(wind, c.point + a.point)
+  spots = [a, b, c, ab, bc, ca]
+  middle = sphere.unit(a.point + b.point + c.point)
+  size = (a.point - b.point).length()
+  if size < 3.0 * wind.smooth_distance(middle) and is_steady(spots) { return :clear }
+  if size > smallest_cell {
+    return search_all(wind, [[a, ab, ca], [ab, b, bc], [ca, bc, c], [bc, ca, ab]])
+  }
+
+  if calm_strides(wind, middle) == line_strides { :calm_line } else { :clear }
+}
+
+fn is_steady(spots: [Spot; 6]) -> Bool {
+  var total = Vector.zero()
+  for spot in spots { total += spot.share }
+  mean = total * (1.0 / 6.0)
+  spots.all(spot => (spot.share - mean).length_squared() < mean.length_squared() / 4.0)
+}
+
+// Returns how far a calm line near `start` can be followed, up to `line_strides`.
+fn calm_strides(wind: Wind, start: Vector) -> Int {
+  var here = settle(wind, start) else return 0
+  var heading = here.cross(Slopes.at(wind, here).steepest())
+  for count in 0..line_strides {
+    ahead = here + (heading.normalize() else return count) * stride
+    next = settle(wind, ahead) else return count
+    if (next - ahead).length() > stride / 2.0 { return count }
+
+    // Some lone calm points are so flat that they have room to walk about in. A line is thin.
+    heading = next - here
+    aside = next.cross(heading) * 0.5
+    if Spot.at(wind, next + aside).is_calm() or Spot.at(wind, next - aside).is_calm() {
+      return count
+    }
+
+    here = next
+  }
+
+  line_strides
+}
+
+// Slides straight down to a calm line by Newton's method, which at least halves the wind each time.
+// It gives up when that stops, as it does at the bottom of a line that's only nearly calm.
+fn settle(wind: Wind, start: Vector) -> Vector? {
+  var spot = Spot.at(wind, start)
+  while not spot.is_calm() {
+    slopes = Slopes.at(wind, spot.point)
+    across = slopes.steepest()
+    slope = slopes.along(across)
+    if slope.length_squared() == 0.0 { return none }
+    next = Spot.at(wind, spot.point - across * (spot.share.dot(slope) / slope.length_squared()))
+    if next.share.length() > spot.share.length() / 2.0 { return none }
+    spot = next
+  }
+
+  spot.point
+}
+
+// How fast the wind's share changes, going from a point in two directions at right angles.
+type Slopes { right: Vector, up: Vector, rightward: Vector, upward: Vector }
+
+fn Slopes.at(wind: Wind, point: Vector) -> Slopes {
+  right = point.unit_perpendicular() else panic("a point has length 1")
+  up = point.cross(right)
+  step = 1e-5
+  [rightward, upward] = arrays.map([right * step, up * step], offset => {
+    (Spot.at(wind, point + offset).share - Spot.at(wind, point - offset).share) * (0.5 / step)
+  })
+
+  Slopes { right, up, rightward, upward }
+}
+
+fn Slopes.along(self, direction: Vector) -> Vector {
+  @rightward * direction.dot(@right) + @upward * direction.dot(@up)
+}
+
+// Returns the direction in which the wind changes fastest. On a calm line, that's straight across.
+fn Slopes.steepest(self) -> Vector {
+  excess = @rightward.length_squared() - @upward.length_squared()
+  angle = (2.0 * @rightward.dot(@upward)).atan2(excess) / 2.0
+  @right * angle.cos() + @up * angle.sin()
+}
