@@ -1,13 +1,7 @@
 # Notes
 
 ## Open questions about the spec
-- The spec doesn't say where a spiral stops being a whirl and becomes a source or a sink. Here it's
-  a whirl if the wind goes round it faster than it goes in or out.
-- Winds can cancel along a whole line, or everywhere, and then there are no separate calm points to
-  count. Here a draught that's far too faint to see always blows, and breaks such a calm into
-  points. The owner might prefer to have the line drawn, or the scene refused.
-- One point can wind twice, as where two equal breezes oppose each other, and none of the four
-  labels fits it. Here it's shown as a source and a sink in the same place.
+None.
 
 ## Rules that must always hold
 1. The winding numbers of the calm points total exactly two, in every frame.
@@ -16,8 +10,12 @@
 4. Streaks stay on the surface and follow the wind, over the poles as anywhere else.
 5. Streaks are evenly spaced: none crowds a neighbor, and no patch is left bald.
 6. The animation loops without a jump.
+7. A scene isn't refused just because its wind is faint, in one place or at one time.
 
 ## Other rules
+- A spiral is a whirl while it goes round faster than it goes in or out.
+- A lone point that winds twice is shown as a source and a sink in one place.
+- Gusts count as canceling where less than a trillionth of what they bring to that place is left.
 - Calm points less than about a tenth of a degree apart count as being in one place, so a pair
   appears and cancels at that distance.
 - If there's no wind at all in a frame, it shows the draught, which blows from 36S 139W to 36N 41E.
@@ -29,4 +27,3 @@
   tight to follow, or about eight spacings from where it was seeded.
 - A gust can't move straight to the opposite side of the globe, since no route is the shortest. The
   scene has to give a place on the way.
-- A scene whose winds cancel along a line that keeps changing takes up to a minute, and not seconds.

@@ -9,6 +9,7 @@ import ./scene_file
 import ./sphere { Place }
 import ./story
 import ./streak
+import ./weather
 
 // Follows the calm points of a wind that covers a globe, and draws it as a loop of SVG frames.
 data Options {
@@ -41,6 +42,12 @@ fn Options.settings(self) -> Settings {
 }
 
 fn run(options: Options) {
+  // A scene that's refused changes no file and prints no report.
+  claim before io.make_folders(_) { story.follow returned _ }
+  claim before io.save(_, _) { story.follow returned _ }
+  claim before io.remove(_) { story.follow returned _ }
+  claim before io.write_stdout(_) { story.follow returned _ }
+
   scene = scene_file.parse(io.read_text(options.scene.path()))
   followed = story.follow(scene, options.frames)
   if options.out is some(folder) {
@@ -82,6 +89,7 @@ fn main() -> u8 {
         line = if mistake.line is some(number) { ":{number}" } else { "" }
         complain(2, "{options.scene.text()}{line}: {mistake.message}")
       }
+      weather.LastingCalm(calm) => complain(2, "{options.scene.text()}: {calm.message()}")
       io.Error(failure) => complain(1, "{failure}")
     }
   }

@@ -2,6 +2,7 @@
 import ./calm { Calm }
 import ./scene { Scene }
 import ./sphere { Vector }
+import ./weather { Weather }
 
 // A calm point keeps its id for as long as it lasts. Ids count from 1.
 pub data Tracked { id: Int, calm: Calm }
@@ -26,15 +27,17 @@ const max_drift = 0.05
 const longest_step = 1.0 / 200.0
 const shortest_step = 1e-5
 
+// Fails if the scene has no calm points to follow for a stretch of time.
 pub fn follow(scene: Scene, frame_count: Int) -> Story {
   require frame_count >= 1
 
-  first = Census.of(0.0, calm.find_calms(scene.wind_at(0.0)), index => index + 1)
+  weather = Weather.of(scene)
+  first = Census.of(0.0, calm.find_calms(weather.wind_at(0.0)), index => index + 1)
   var follower = Follower { latest: first, last_id: first.points.size }
   var censuses: List<Census> = [first]
   for frame in 1..=frame_count {
     time = F64(frame) / F64(frame_count)
-    follower.advance(scene, time, follower.latest.calms_at(scene, time))
+    follower.advance(weather, time, follower.latest.calms_at(weather, time))
     censuses.push(follower.latest)
   }
 
@@ -69,13 +72,13 @@ fn Census.of(time: F64, calms: [Calm], id_of: fn(Int) -> Int) -> Census {
   Census { time, points }
 }
 
-// Returns the calm points at another time. The search is slow if the wind is calm along a whole
+// Returns the calm points at another time. The search is slow if the wind is nearly calm along a
 // line, so it isn't repeated while the wind stays the same.
-fn Census.calms_at(self, scene: Scene, time: F64) -> List<Calm> {
+fn Census.calms_at(self, weather: Weather, time: F64) -> List<Calm> {
   claim result.sum(calm => calm.winding()) == 2
 
-  wind = scene.wind_at(time)
-  if wind == scene.wind_at(@time) {
+  wind = weather.wind_at(time)
+  if wind == weather.wind_at(@time) {
     @points.map(point => point.calm)
   } else {
     calm.find_calms(wind)
@@ -86,7 +89,7 @@ type Follower { latest: Census, last_id: Int, events: List<Event> = [] }
 
 // Moves on to `time`, when the calm points are `calms`. If anything more than a short drift has
 // happened, it looks halfway first, which pins down when that was.
-fn Follower.advance(edit self, scene: Scene, time: F64, calms: [Calm]) {
+fn Follower.advance(edit self, weather: Weather, time: F64, calms: [Calm]) {
   proved require calms.sum(calm => calm.winding()) == 2
 
   before = @latest.points.map(point => point.calm)
@@ -94,8 +97,8 @@ fn Follower.advance(edit self, scene: Scene, time: F64, calms: [Calm]) {
   step = time - @latest.time
   if step > longest_step or (step > shortest_step and not only_drifts(before, calms, origins)) {
     halfway = time - step / 2.0
-    @advance(scene, halfway, @latest.calms_at(scene, halfway))
-    @advance(scene, time, calms)
+    @advance(weather, halfway, @latest.calms_at(weather, halfway))
+    @advance(weather, time, calms)
     return
   }
 
