@@ -54,3 +54,13 @@ test "a long title is set smaller, so that it fits" {
     .document("")
     .contains("font-size=\"14\"")
 }
+
+test "a frame with no wind has the streaks of the wind just after it" {
+  film = film_of("whirl at 30N 0E strength 0\n50% strength 1", 4)
+  for spots in film.frames[0].coat.streaks {
+    distances = spots.map(spot => degrees_apart(spot.point(), point_at(30, 0)))
+    expect distances.all(distance => distance.is_near(distances[0], 0.01))
+  }
+
+  expect film.frames[0].coat.streaks.size == film.frames[1].coat.streaks.size
+}

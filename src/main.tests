@@ -158,3 +158,64 @@ test "any calm that lasts is refused, with its kind and a time when it's so" (se
     expect start <= percent <= start + 1.0
   })
 }
+
+fn report_of(text: Str, options: Str = "") -> Text {
+  write_file("scene", text)
+  result = run_command("scene {options}")
+  expect result.exit_code == 0
+  result.stdout
+}
+
+fn quiet_report(first: Str, second: Str) -> Text {
+  """
+    Wind on a Hairy Globe
+
+    At the start: 2 whirls = 2
+      #1 whirl +1 at {first}
+      #2 whirl +1 at {second}
+
+    None appears, cancels or changes its kind.
+
+    Calm points in a frame: 2. Their winding numbers always total 2.
+
+    """
+}
+
+test "an instant with no wind adds no event" with scenarios {
+  with_scenes(() => {
+    standing = quiet_report("30.0N 0.0E", "30.0S 180.0E")
+    expect report_of("whirl at 30N 0E strength 0\n50% strength 1") == standing
+    expect report_of("whirl at 30N 0E\n50% strength -1", "--frames 8") == standing
+
+    meeting = """
+      whirl at 0N 40W radius 20
+        50% at 0N 0E
+      whirl at 0N 40E radius 20 strength -1
+        50% at 0N 0E
+      """
+    expect report_of(meeting) == quiet_report("0.0N 40.3W", "0.0N 40.3E")
+  })
+}
+
+test "when a breeze reverses, its source and sink change their kinds where they stand"
+    with scenarios {
+  expected = """
+    Wind on a Hairy Globe
+
+    At the start: 1 source + 1 sink = 2
+      #1 source +1 at 0.0N 90.0W
+      #2 sink +1 at 0.0N 90.0E
+
+    During the loop:
+      25.00%  #1 source +1 becomes a sink at 0.0N 90.0W
+      25.00%  #2 sink +1 becomes a source at 0.0N 90.0E
+      75.00%  #1 sink +1 becomes a source at 0.0N 90.0W
+      75.00%  #2 source +1 becomes a sink at 0.0N 90.0E
+
+    Calm points in a frame: 2. Their winding numbers always total 2.
+
+    """
+  with_scenes(() => {
+    expect report_of("breeze at 0N 0E radius 180\n50% strength -1") == expected
+  })
+}
