@@ -59,13 +59,13 @@ fn random_pose(edit rng: random.Rng, time: F64) -> Pose {
   }
 }
 
-// Returns the lines of a scene file for two gusts that cancel along a circle. It may have any size
-// from a fifth of a degree up, and there may be no calm point inside it.
-pub fn calm_circle(edit rng: random.Rng) -> List<Text> {
+// Returns the lines of a scene file for two gusts that cancel along a circle. There may be no calm
+// point inside it. Neither the circle nor a gust has a radius below `smallest`.
+pub fn calm_circle(edit rng: random.Rng, smallest: F64 = 0.2) -> List<Text> {
   (latitude, longitude) = (rng.float() * 90.0, rng.float() * 180.0)
   place = "at {latitude}N {longitude}E"
-  (small, large) = (2.0 * 30.0.pow(rng.float()), 70.0 + rng.float() * 110.0)
-  edge = point_at(90.0 - 0.2 * 800.0.pow(rng.float()), 0.0)
+  (small, large) = (size_between(max(smallest, 2.0), 60.0, edit rng), 70.0 + rng.float() * 110.0)
+  edge = point_at(90.0 - size_between(smallest, 160.0, edit rng), 0.0)
   speed_ratio = speed_at(edge, whirl(point_at(90.0, 0.0), small))
     / speed_at(edge, whirl(point_at(90.0, 0.0), large))
   match rng.below(4) {
@@ -88,6 +88,10 @@ pub fn calm_circle(edit rng: random.Rng) -> List<Text> {
       "breeze at {5.0 + rng.float() * 85.0}S {longitude}E radius {small} toward W",
     ]
   }
+}
+
+fn size_between(low: F64, high: F64, edit rng: random.Rng) -> F64 {
+  low * (high / low).pow(rng.float())
 }
 
 fn speed_at(point: Vector, gust: Gust) -> F64 { Wind { gusts: [gust] }.at(point).length() }

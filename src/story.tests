@@ -1,4 +1,6 @@
-import ./samples { degrees_apart, point_at, random_scene }
+import random
+import ./samples { calm_circle, calm_everywhere, degrees_apart, point_at, random_scene }
+import ./scene { Pose, Role }
 import ./scene_file { parse }
 
 const passing_storm = """
@@ -108,4 +110,51 @@ test "each frame has the calm points of its own wind, through pauses and moves" 
   for census in follow(scene, 8).censuses {
     expect census.points.map(point => point.calm) == calm.find_calms(scene.wind_at(census.time))
   }
+}
+
+fn expect_same_calms(census: Census, expected: [Calm], degrees: F64) {
+  expect census.points.size == expected.size
+  for calm in expected {
+    expect census.points.any(point => {
+      point.calm.kind == calm.kind and degrees_apart(point.calm.point, calm.point) < degrees
+    })
+  }
+}
+
+test "making the whole wind fainter, even down to nothing, changes no label" (seed: u32) {
+  set_time_limit(120s)
+  var rng = random.new(seed)
+  steady = Scene {
+    title: "",
+    roles: random_scene(seed).roles.map(role => Role { ..role, poses: [role.poses[0]] }),
+  }
+
+  faint = [0.0, 0.0, 1e-9, 1e-14, 1e-200][rng.below(5)]
+  time = [0.25, 0.5, 0.1 + 0.8 * rng.float()][rng.below(3)]
+  factors = if rng.below(2) == 0 { [1.0, faint] } else { [faint, 1.0] }
+  roles = steady.roles.map(role => {
+    pose = role.poses[0]
+    poses: List<Pose> = [
+      Pose { ..pose, strength: pose.strength * factors[0] },
+      Pose { ..pose, time, strength: pose.strength * factors[1] },
+    ]
+    Role { ..role, poses }
+  })
+
+  story = follow(Scene { title: "", roles }, 4)
+  expect story.events.is_empty()
+  expected = calm.find_calms(steady.wind_at(0.0))
+  for census in story.censuses { expect_same_calms(census, expected, 0.001) }
+}
+
+// The breeze dies away and comes back just as it was, so nothing really differs.
+test "any calm that lasts an instant shows the wind just after it, and adds no event" (seed: u32) {
+  set_time_limit(120s)
+  var rng = random.new(seed)
+  gusts = if rng.below(4) > 0 { calm_circle(edit rng, 30.0) } else { calm_everywhere(edit rng) }
+  breeze = "breeze at 12.3N 45.6W toward 78 radius 180\n50% strength 0"
+  scene = parse("{gusts.join("\n")}\n{breeze}")
+  story = follow(scene, 2)
+  expect not story.events.any(event => event.time.is_near(0.5, 1e-4))
+  expect_same_calms(story.censuses[1], calm.find_calms(scene.wind_at(0.5001)), 0.5)
 }
