@@ -20,9 +20,10 @@ pub fn find_calms(wind: Wind) -> List<Calm> {
   // However a globe is combed, there's somewhere that it fails.
   claim any calm in result { calm.kind is not :saddle }
 
-  knots = winding.find_knots(wind)
+  amplified = wind.amplified()
+  knots = winding.find_knots(amplified)
   var calms = List<Calm>()
-  for knot in knots { calms.append(calms_of(wind, knot)) }
+  for knot in knots { calms.append(calms_of(amplified, knot)) }
 
   calms
 }
@@ -53,20 +54,24 @@ fn classify(wind: Wind, point: Vector) -> Kind {
 
   right = point.unit_perpendicular() else panic("a point has length 1")
   up = point.cross(right)
-  (rightward, upward) = (slope(wind, point, right), slope(wind, point, up))
+
+  // Where the gusts all but cancel, what changes over a short step is mostly rounding.
+  faintest = 1e-6 * wind.blend(point).force
+  is_faint = [right, up].all(direction => slope(wind, point, direction, 1e-5).length() < faintest)
+  step = if is_faint { 1e-3 } else { 1e-5 }
+  (rightward, upward) = (slope(wind, point, right, step), slope(wind, point, up, step))
   divergence = rightward.dot(right) + upward.dot(up)
   determinant = rightward.cross(upward).dot(point)
 
-  // On a calm ring the determinant is lost in rounding. The wind there shears, and nothing flows
-  // out.
+  // On a nearly calm ring the determinant is lost in rounding. The wind there shears, and nothing
+  // flows out.
   rounding = 1e-8 * (rightward.length_squared() + upward.length_squared())
   if divergence * divergence < 2.0 * max(determinant, rounding) { return :whirl }
   if divergence > 0.0 { :source } else { :sink }
 }
 
 // Returns how fast the wind changes, going from `point` in `direction`.
-fn slope(wind: Wind, point: Vector, direction: Vector) -> Vector {
-  step = 1e-5
+fn slope(wind: Wind, point: Vector, direction: Vector, step: F64) -> Vector {
   ahead = wind.at(sphere.unit(point + direction * step))
   behind = wind.at(sphere.unit(point - direction * step))
   (ahead - behind) * (0.5 / step)

@@ -1,4 +1,5 @@
-import ./samples { degrees_apart, east_breeze, point_at, whirl }
+import ./samples { degrees_apart, east_breeze, nearly_calm_ring, point_at, whirl, wreath }
+import ./scene_file { parse }
 
 fn label_near(wind: Wind, point: Vector, degrees: F64 = 0.01) -> Text {
   calm = find_calms(wind).first_where(each => degrees_apart(each.point, point) < degrees)
@@ -33,16 +34,40 @@ test "two whirls that turn the same way have a saddle between them" {
   expect label_near(wind, point_at(0.0, 30.0), degrees: 2.0) == "whirl +1"
 }
 
-test "whirls with no inflow make no source or sink, even on a calm ring" {
-  north = point_at(90.0, 0.0)
-  wind = Wind { gusts: [whirl(north, 10.0), whirl(north, 90.0, strength: -0.5)] }
-  expect find_calms(wind).map(calm => calm.kind.name).sorted()
+test "whirls with no inflow make no source or sink, even on a nearly calm ring" {
+  expect find_calms(nearly_calm_ring()).map(calm => calm.kind.name).sorted()
     == ["saddle", "whirl", "whirl", "whirl"]
 }
 
+// The first two cancel along a circle, and the third blows across that everywhere.
 test "a dipole is a source and a sink in one place" {
-  wind = Wind { gusts: [east_breeze(0.0, 0.0, 40.0), east_breeze(0.0, 180.0, 40.0)] }
+  across = east_breeze(0.0, -90.0, strength: 1e-9)
+  wind = Wind { gusts: [east_breeze(0.0, 0.0, 40.0), east_breeze(0.0, 180.0, 40.0), across] }
   calms = find_calms(wind)
   expect calms.map(calm => calm.label()) == ["source +1", "sink +1"]
   expect calms.all(calm => degrees_apart(calm.point, point_at(0.0, 90.0)) < 0.1)
+}
+
+test "a very flat calm point is a few saddles, close together" {
+  count = each(6, 12, 24)
+  calms = find_calms(parse(wreath("whirl", count).join("\n")).wind_at(0.0))
+  saddles = calms.filter(calm => calm.kind is :saddle)
+  expect saddles.size == count - 2 and calms.size == 2 * count - 2
+  expect saddles.all(calm => calm.point.z.abs() > 0.95)
+}
+
+test "the labels don't depend on how faint the wind is" {
+  center = point_at(30.0, 0.0)
+  wind = Wind { gusts: [whirl(center, 2.0, strength: each(1e-6, 1e-12, 1e-250), inflow: 60.0)] }
+  expect label_near(wind, center) == "sink +1"
+  expect label_near(wind, center * -1.0) == "source +1"
+}
+
+test "spirals that all but cancel each other still get the right labels" {
+  beside = point_at(10.0, each(1e-5, 1e-8, 1e-9))
+  for (inflow, kinds) in [(44.0, [Kind.whirl, Kind.whirl]), (46.0, [Kind.sink, Kind.source])] {
+    first = whirl(point_at(10.0, 0.0), 40.0, 1.0, inflow)
+    calms = find_calms(Wind { gusts: [first, whirl(beside, 40.0, -1.0, -inflow)] })
+    expect calms.map(calm => calm.kind) == kinds
+  }
 }

@@ -17,6 +17,13 @@ pub fn east_breeze(latitude: F64, longitude: F64, radius: F64 = 90.0, strength: 
   Gust.breeze(compass.point, radius.to_radians(), strength, compass.east)
 }
 
+// The whirls cancel along a parallel, and the breeze is only just enough to break that calm.
+pub fn nearly_calm_ring() -> Wind {
+  north = point_at(90.0, 0.0)
+  breeze = east_breeze(90.0, 0.0, strength: 1e-10)
+  Wind { gusts: [whirl(north, 10.0), whirl(north, 90.0, strength: -0.5), breeze] }
+}
+
 // Returns from one to eight gusts, of every size that a scene allows.
 pub fn random_wind(seed: u32) -> Wind {
   var rng = random.new(seed), gusts = List<Gust>()

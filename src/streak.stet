@@ -68,10 +68,10 @@ fn extend(edit spots: List<Spot>, wind: Wind, coat: Coat, spacing: Spacing, sens
 // Takes one Runge-Kutta step in the wind's direction, in three dimensions, and lands on the
 // surface.
 fn advance(wind: Wind, point: Vector, step: F64) -> Vector? {
-  a = try wind.at(point).normalize()
-  b = try wind.at(sphere.unit(point + a * (step / 2.0))).normalize()
-  c = try wind.at(sphere.unit(point + b * (step / 2.0))).normalize()
-  d = try wind.at(sphere.unit(point + c * step)).normalize()
+  a = try wind.share_at(point).normalize()
+  b = try wind.share_at(sphere.unit(point + a * (step / 2.0))).normalize()
+  c = try wind.share_at(sphere.unit(point + b * (step / 2.0))).normalize()
+  d = try wind.share_at(sphere.unit(point + c * step)).normalize()
   if a.dot(b) < sharpest_turn or c.dot(d) < sharpest_turn or b.dot(c) < sharpest_turn {
     return none
   }

@@ -1,5 +1,4 @@
 // The wind over the whole globe at one instant, which is the sum of its breezes and whirls.
-import vectors { vec3 }
 import ./sphere { Vector }
 
 // A smaller gust would be hidden by its own marker, and would slow the search for calm points.
@@ -44,17 +43,10 @@ fn Gust.weight(self, point: Vector) -> F64 {
   1.0 / (spread * spread)
 }
 
-// Gusts can cancel exactly, along a line or everywhere. This draught, which is well above rounding
-// errors and far below anything visible, breaks such a calm into points that can be counted.
-const draught: Vector = vec3(0.61e-11, 0.53e-11, 0.59e-11)
-
-// The strengths of the gusts should be at most about 1, to keep them in scale with the draught.
 pub data Wind { gusts: List<Gust> }
 
 // Returns the wind's velocity, which always lies along the surface.
-pub fn Wind.at(self, point: Vector) -> Vector {
-  @blend(point).velocity + sphere.along_surface(draught, point)
-}
+pub fn Wind.at(self, point: Vector) -> Vector { @blend(point).velocity }
 
 // Returns the velocity as a share of all that the gusts bring to `point`. So it's tiny only where
 // they cancel, and not where they're just weak or far away.
@@ -64,9 +56,9 @@ pub fn Wind.share_at(self, point: Vector) -> Vector {
 }
 
 // `force` is the total of the gusts' forces at a point, before any of them cancel.
-type Blend { velocity: Vector, force: F64 }
+pub data Blend { velocity: Vector, force: F64 }
 
-inline fn Wind.blend(self, point: Vector) -> Blend {
+pub inline fn Wind.blend(self, point: Vector) -> Blend {
   var pull = Vector.zero(), spin = Vector.zero(), force = 0.0
   for gust in @gusts {
     weight = gust.weight(point)
@@ -76,6 +68,20 @@ inline fn Wind.blend(self, point: Vector) -> Blend {
   }
 
   Blend { velocity: sphere.along_surface(pull, point) + spin.cross(point), force }
+}
+
+// Returns the same wind, scaled so that its greatest force is 1. The speeds of a very faint wind
+// would otherwise round to 0 when they're squared.
+pub fn Wind.amplified(self) -> Wind {
+  greatest = @gusts.map(gust => gust.force).filter(force => force > 0.0).max() else 1.0
+  Wind {
+    gusts: @gusts.map(gust => Gust {
+      ..gust,
+      force: gust.force / greatest,
+      pull: gust.pull.map(part => part / greatest),
+      spin: gust.spin.map(part => part / greatest),
+    }),
+  }
 }
 
 // Returns a distance, in radians, over which no gust's own wind changes much near `point`.

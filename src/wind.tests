@@ -1,3 +1,4 @@
+import vectors { vec3 }
 import ./samples { east_breeze, point_at, random_wind, whirl }
 import ./sphere { Compass }
 

@@ -145,8 +145,9 @@ fn halve(wind: Wind, patch: Patch) -> (Patch, Patch) {
   }
 }
 
-// The wind at one position on the chart. Both are given as (east, north).
-type Sample { position: Vec2<F64>, wind: Vec2<F64>, smooth_distance: F64 }
+// The wind at one position on the chart. Both are given as (east, north). `rounding` is about how
+// far off the wind may be.
+type Sample { position: Vec2<F64>, wind: Vec2<F64>, rounding: F64, smooth_distance: F64 }
 
 // The chart is tilted at an arbitrary angle. People put whirls on the poles and the equator, and
 // those shouldn't lie right on its lines.
@@ -163,12 +164,19 @@ fn tilt(vector: Vector) -> Vector {
     + chart_axis.point * vector.z
 }
 
+// Around a very flat calm point, only rounding errors are left of the wind, and they'd wind every
+// which way. The search adds this share of the gusts' force to drown them. It's a tenth of the
+// share at which they count as canceling, and it's no part of the wind that's drawn.
+const dither: Vector = vec3(0.61e-13, 0.53e-13, 0.59e-13)
+
 fn sample(wind: Wind, longitude: F64, latitude: F64) -> Sample {
   compass = chart(longitude, latitude)
-  velocity = wind.at(compass.point)
+  blend = wind.blend(compass.point)
+  velocity = blend.velocity + dither * blend.force
   Sample {
     position: vec2(longitude, latitude),
     wind: vec2(velocity.dot(compass.east), velocity.dot(compass.north)),
+    rounding: blend.force * F64.epsilon(),
     smooth_distance: wind.smooth_distance(compass.point),
   }
 }
@@ -186,7 +194,8 @@ fn swings(wind: Wind, from: Sample, to: Sample) -> Int {
 
   middle = midway(wind, from, to)
   bend = (middle.wind - from.wind.mix(to.wind, 0.5)).length()
-  if length <= middle.smooth_distance and bend < least_speed(from.wind, to.wind) / 4.0 {
+  tolerance = max(least_speed(from.wind, to.wind) / 4.0, middle.rounding)
+  if length <= middle.smooth_distance and bend <= tolerance {
     return direct_swing(from.wind, to.wind)
   }
 

@@ -1,4 +1,4 @@
-import ./samples { degrees_apart, east_breeze, point_at, random_wind, whirl }
+import ./samples { degrees_apart, east_breeze, nearly_calm_ring, point_at, random_wind, whirl }
 
 // A plain model: walks a circle in small steps, and adds up how far the wind turns. The circle is
 // flattened onto the plane that touches the globe at its center.
@@ -91,24 +91,26 @@ test "a newborn pair is found while it's still a fraction of a degree apart" {
   expect degrees_apart(pair[0].point, pair[1].point) < 0.2
 }
 
-// The draught blows north across the whole equator, so no point on it stays calm.
-test "a calm equator isn't taken for a row of calm points" {
+// The inflow blows north across the whole equator, so no point on it stays calm.
+test "a nearly calm equator isn't taken for a row of calm points" {
   radius = each(2.0, 40.0, 180.0)
   (north, south) = (point_at(90.0, 0.0), point_at(-90.0, 0.0))
-  knots = find_knots(Wind { gusts: [whirl(north, radius), whirl(south, radius)] })
+  inflow = whirl(north, radius, strength: 1e-10, inflow: 90.0)
+  knots = find_knots(Wind { gusts: [whirl(north, radius), whirl(south, radius), inflow] })
   expect knots.size == 2 and has_knot(knots, north, 1) and has_knot(knots, south, 1)
 }
 
-// The draught blows into this ring on one side and out on the other, and along it in between.
-test "a small calm ring breaks into one pair" {
-  north = point_at(90.0, 0.0)
-  knots = find_knots(Wind { gusts: [whirl(north, 10.0), whirl(north, 90.0, strength: -0.5)] })
+// The breeze blows into this ring on one side and out on the other, and along it in between.
+test "a small, nearly calm ring has one pair" {
+  knots = find_knots(nearly_calm_ring())
   on_ring = knots.filter(knot => knot.point.z.abs() < 0.999)
   expect knots.size == 4 and on_ring.map(knot => knot.winding).sorted() == [-1, 1]
 }
 
-test "winds that cancel everywhere leave the draught's two calm points" {
+test "winds that cancel everywhere leave the two calm points of the faintest breeze" {
   center = point_at(10.0, 20.0)
-  expect find_knots(Wind { gusts: [whirl(center), whirl(center, strength: -1.0)] }).size == 2
-  expect find_knots(Wind { gusts: [] }).size == 2
+  breeze = east_breeze(0.0, 0.0, strength: 1e-8)
+  knots = find_knots(Wind { gusts: [whirl(center), breeze, whirl(center, strength: -1.0)] })
+  expect knots.size == 2
+  expect has_knot(knots, point_at(0.0, 90.0), 1) and has_knot(knots, point_at(0.0, -90.0), 1)
 }
