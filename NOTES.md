@@ -10,7 +10,8 @@ None.
 4. Streaks stay on the surface and follow the wind, over the poles as anywhere else.
 5. Streaks are evenly spaced: none crowds a neighbor, and no patch is left bald.
 6. The animation loops without a jump.
-7. A scene isn't refused just because its wind is faint, in one place or at one time.
+7. Every streak, label and event comes from the wind that the scene describes.
+8. A scene isn't refused just because its wind is faint, in one place or at one time.
 
 ## Other rules
 - A spiral is a whirl while it goes round faster than it goes in or out.
@@ -18,8 +19,9 @@ None.
 - Gusts count as canceling where less than a trillionth of what they bring to that place is left.
 - Calm points less than about a tenth of a degree apart count as being in one place, so a pair
   appears and cancels at that distance.
-- If there's no wind at all in a frame, it shows the draught, which blows from 36S 139W to 36N 41E.
-  A calm point leaps there and back, and keeps its number.
+- An instant of calm takes in the moments around it when the gusts all but cancel. What differs across
+  it is reported at the first of those, which can be 0.01% or so early if the wind returns very slowly.
+- What differs across an instant at the start of the loop is reported at 100.00%.
 - The report looks at least 200 times in a loop, however few frames there are. A pair that comes and
   goes between two looks isn't reported.
 - A pair's +1 often changes kind just after it appears or before it cancels. The report lists that too.

@@ -7,7 +7,6 @@ import ./comb { Frame }
 import ./comets
 import ./marks
 import ./report
-import ./scene { Scene }
 import ./sphere { Compass, Place, Vector }
 import ./story { Story }
 import ./streak { Spacing }
@@ -23,12 +22,12 @@ pub type Film { title: Text, settings: Settings, frames: List<Frame>, story: Sto
 
 const style: Html = embed "style.html"
 
-pub fn Film.new(scene: Scene, story: Story, settings: Settings) -> Film {
+pub fn Film.new(title: Str, story: Story, settings: Settings) -> Film {
   require story.censuses.size == settings.frame_count + 1
 
-  winds = List.filled_by(settings.frame_count, index => scene.wind_at(settings.time_of(index)))
+  winds = story.censuses[..settings.frame_count].map(census => census.wind)
   Film {
-    title: scene.title,
+    title,
     settings,
     frames: comb.comb(winds, settings.spacing),
     story,

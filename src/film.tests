@@ -13,7 +13,7 @@ fn settings_for(frame_count: Int, turns: Int = 1) -> Settings {
 
 fn film_of(text: Str, frame_count: Int) -> Film {
   scene = parse(text)
-  Film(scene, story.follow(scene, frame_count), settings_for(frame_count))
+  Film(scene.title, story.follow(scene, frame_count), settings_for(frame_count))
 }
 
 test "the globe and the comets end the loop where they began" {

@@ -8,8 +8,16 @@ import vectors { vec3 }
 import ./sphere { Vector }
 import ./wind { Wind }
 
-// From the worst to the best.
-pub type Clarity = no_wind | calm_line | clear
+// From the worst to the best. A wind is blurred if it's so close to one of the first two that its
+// gusts cancel over a patch, or along a piece of a line. Its calm points can't be placed well.
+pub table Clarity | is_countable: Bool {
+  no_wind         | false
+  calm_line       | false
+  blurred         | true
+  clear           | true
+}
+
+pub fn Clarity.is_worse_than(self, other: Clarity) -> Bool { Int(self) < Int(other) }
 
 // Gusts cancel where less than this share of them is left. Rounding leaves up to about 1e-14.
 const calm_share = 1e-12
@@ -21,6 +29,7 @@ const stride = 0.0004
 
 // A calm line has no ends, so even a tiny circle can be walked for this many strides.
 const line_strides = 1000
+const blur_strides = 10
 
 pub fn clarity(wind: Wind) -> Clarity {
   if probes.all(point => Spot.at(wind, point).is_calm()) { return :no_wind }
@@ -48,7 +57,14 @@ fn Spot.is_calm(self) -> Bool { @share.length() < calm_share }
 type Cell = [Spot; 3]
 
 fn search_all(wind: Wind, cells: [Cell]) -> Clarity {
-  if cells.any(cell => search(wind, cell) is :calm_line) { :calm_line } else { :clear }
+  var worst = Clarity.clear
+  for cell in cells {
+    found = search(wind, cell)
+    if found is :calm_line { return found }
+    if found.is_worse_than(worst) { worst = found }
+  }
+
+  worst
 }
 
 fn search(wind: Wind, cell: Cell) -> Clarity {
@@ -57,6 +73,8 @@ fn search(wind: Wind, cell: Cell) -> Clarity {
   bc = Spot.at(wind, b.point + c.point)
   ca = Spot.at(wind, c.point + a.point)
   spots = [a, b, c, ab, bc, ca]
+  if spots.all(spot => spot.is_calm()) { return :blurred }
+
   middle = sphere.unit(a.point + b.point + c.point)
   size = (a.point - b.point).length()
   if size < 3.0 * wind.smooth_distance(middle) and is_steady(spots) { return :clear }
@@ -64,7 +82,14 @@ fn search(wind: Wind, cell: Cell) -> Clarity {
     return search_all(wind, [[a, ab, ca], [ab, b, bc], [ca, bc, c], [bc, ca, ab]])
   }
 
-  if calm_strides(wind, middle) == line_strides { :calm_line } else { :clear }
+  strides = calm_strides(wind, middle)
+  if strides == line_strides {
+    :calm_line
+  } else if strides >= blur_strides {
+    :blurred
+  } else {
+    :clear
+  }
 }
 
 fn is_steady(spots: [Spot; 6]) -> Bool {

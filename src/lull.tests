@@ -50,5 +50,7 @@ test "a line is found even if the wind blows the same way on both sides" {
 }
 
 test "a very flat calm point isn't a line" {
-  expect clarity_of(wreath("whirl radius {each(10, 40, 90)}", each(4, 6, 8, 12, 18, 24))) == :clear
+  gust = "whirl radius {each(10, 40, 90)}"
+  expect clarity_of(wreath(gust, each(4, 6, 8))) == :clear
+  expect clarity_of(wreath(gust, each(12, 18, 24))) == :blurred
 }

@@ -52,7 +52,7 @@ fn run(options: Options) {
   followed = story.follow(scene, options.frames)
   if options.out is some(folder) {
     io.make_folders(folder.path())
-    save(Film(scene, followed, options.settings()), options.frames, folder.path())
+    save(Film(scene.title, followed, options.settings()), options.frames, folder.path())
   }
 
   io.write_stdout(report.report(printf.replace_control_chars(scene.title), followed))

@@ -42,12 +42,23 @@ fn Role.gust_at(self, time: F64, strongest: F64) -> Gust {
 
   (center, heading) = travel(from, to, progress)
   radius = mix(from.radius, to.radius, progress).to_radians()
-  strength = mix(from.strength / strongest, to.strength / strongest, progress)
+  strength = strength_at(from, to, time, strongest)
   match @shape {
     :breeze => Gust.breeze(center, radius, strength, heading)
     :whirl =>
       Gust.whirl(center, radius, strength, mix(from.inflow, to.inflow, progress).to_radians())
   }
+}
+
+// When gusts die away together, the wind depends on the ratios of their tiny strengths. So this
+// works from the nearer pose, which keeps those precise. At a time that's within rounding of when
+// the strength is 0, it's exactly 0.
+fn strength_at(from: Pose, to: Pose, time: F64, strongest: F64) -> F64 {
+  (near, far) = if time - from.time <= to.time - time { (from, to) } else { (to, from) }
+  (start, end) = (near.strength / strongest, far.strength / strongest)
+  fraction = (time - near.time) / (far.time - near.time)
+  strength = mix(start, end, ease(fraction))
+  if strength.abs() < (end - start).abs() * fraction * 1e-12 { 0.0 } else { strength }
 }
 
 fn ease(fraction: F64) -> F64 { fraction * fraction * (3.0 - 2.0 * fraction) }

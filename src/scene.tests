@@ -56,3 +56,12 @@ test "strengths of any size give a finite wind" {
   ])
   expect scene.wind_at(0.1).at(point_at(10.0, 10.0)).length() < 1.0
 }
+
+test "a strength is exactly 0 at a time that only rounding keeps from it" {
+  (from, to, time) = each(
+    (pose(0.1, 0.0, 0.0), pose(0.7, 0.0, 0.0, strength: -1.0), 0.4),
+    (pose(0.0, 0.0, 0.0), pose(0.3.nextafter(1.0), 0.0, 0.0, strength: 0.0), 0.3),
+  )
+  expect strength_at(from, to, time, 1.0) == 0.0
+  expect strength_at(from, to, time - 1e-9, 1.0) > 0.0
+}

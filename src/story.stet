@@ -3,12 +3,17 @@ import ./calm { Calm }
 import ./scene { Scene }
 import ./sphere { Vector }
 import ./weather { Weather }
+import ./wind { Wind }
 
 // A calm point keeps its id for as long as it lasts. Ids count from 1.
 pub data Tracked { id: Int, calm: Calm }
 
-// All the calm points at one time.
-pub type Census { pub readonly time: F64, pub readonly points: List<Tracked> }
+// The wind that's shown at one time, and all its calm points.
+pub type Census {
+  pub readonly time: F64,
+  pub readonly wind: Wind,
+  pub readonly points: List<Tracked>,
+}
   claim @points.sum(point => point.calm.winding()) == 2
 
 pub type Change = appears | cancels | becomes(calm.Kind)
@@ -32,12 +37,20 @@ pub fn follow(scene: Scene, frame_count: Int) -> Story {
   require frame_count >= 1
 
   weather = Weather.of(scene)
-  first = Census.of(0.0, calm.find_calms(weather.wind_at(0.0)), index => index + 1)
+  wind = weather.wind_at(0.0)
+  start = Look { time: 0.0, wind, calms: calm.find_calms(wind) }
+  first = Census.of(start, index => index + 1)
   var follower = Follower { latest: first, last_id: first.points.size }
   var censuses: List<Census> = [first]
   for frame in 1..=frame_count {
     time = F64(frame) / F64(frame_count)
-    follower.advance(weather, time, follower.latest.calms_at(weather, time))
+    look = if frame == frame_count {
+      Look { ..copy start, time }
+    } else {
+      follower.latest.look_at(weather, time)
+    }
+
+    follower.advance(weather, look)
     censuses.push(follower.latest)
   }
 
@@ -63,47 +76,42 @@ pub fn Story.trail(self, frame: Int, point: Tracked, count: Int) -> List<Vector>
   trail
 }
 
-fn Census.of(time: F64, calms: [Calm], id_of: fn(Int) -> Int) -> Census {
-  proved require calms.sum(calm => calm.winding()) == 2
+// A census whose calm points have no ids yet.
+type Look { time: F64, wind: Wind, calms: List<Calm> }
+  claim @calms.sum(calm => calm.winding()) == 2
 
+fn Census.of(look: Look, id_of: fn(Int) -> Int) -> Census {
   var points = List<Tracked>()
-  for index, calm in calms { points.push(Tracked { id: id_of(index), calm }) }
+  for index, calm in look.calms { points.push(Tracked { id: id_of(index), calm }) }
 
-  Census { time, points }
+  Census { time: look.time, wind: look.wind, points }
 }
 
-// Returns the calm points at another time. The search is slow if the wind is nearly calm along a
-// line, so it isn't repeated while the wind stays the same.
-fn Census.calms_at(self, weather: Weather, time: F64) -> List<Calm> {
-  claim result.sum(calm => calm.winding()) == 2
-
-  wind = weather.wind_at(time)
-  if wind == weather.wind_at(@time) {
-    @points.map(point => point.calm)
-  } else {
-    calm.find_calms(wind)
-  }
+// Looks at another time. The search is slow if the wind is nearly calm along a line, so it isn't
+// repeated while the wind stays the same.
+fn Census.look_at(self, weather: Weather, time: F64) -> Look {
+  wind = weather.wind_at(time, @wind)
+  calms = if wind == @wind { @points.map(point => point.calm) } else { calm.find_calms(wind) }
+  Look { time, wind, calms }
 }
 
 type Follower { latest: Census, last_id: Int, events: List<Event> = [] }
 
-// Moves on to `time`, when the calm points are `calms`. If anything more than a short drift has
-// happened, it looks halfway first, which pins down when that was.
-fn Follower.advance(edit self, weather: Weather, time: F64, calms: [Calm]) {
-  proved require calms.sum(calm => calm.winding()) == 2
-
+// Moves on to `look`. If anything more than a short drift has happened, it looks halfway first,
+// which pins down when that was.
+fn Follower.advance(edit self, weather: Weather, look: Look) {
   before = @latest.points.map(point => point.calm)
-  origins = match_up(before, calms)
-  step = time - @latest.time
-  if step > longest_step or (step > shortest_step and not only_drifts(before, calms, origins)) {
-    halfway = time - step / 2.0
-    @advance(weather, halfway, @latest.calms_at(weather, halfway))
-    @advance(weather, time, calms)
+  origins = match_up(before, look.calms)
+  step = look.time - @latest.time
+  if step > longest_step
+      or (step > shortest_step and not only_drifts(before, look.calms, origins)) {
+    @advance(weather, @latest.look_at(weather, look.time - step / 2.0))
+    @advance(weather, look)
     return
   }
 
-  ids = @record_events(time, calms, origins)
-  @latest = Census.of(time, calms, index => ids[index])
+  ids = @record_events(look.time, look.calms, origins)
+  @latest = Census.of(look, index => ids[index])
 }
 
 // Returns an id for each of `calms`.

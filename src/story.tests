@@ -77,7 +77,7 @@ test "a whirl that tightens becomes a sink, and its opposite a source" {
 
 test "calm points outlast an instant with no wind at all" {
   story = follow(parse("whirl at 0N 0E\n50% strength -1"), 4)
-  expect story.events.all(event => event.change is :becomes(_))
+  expect story.events.is_empty()
 }
 
 test "the events account for every calm point, and none comes or goes alone" (seed: u32) {
@@ -157,4 +157,49 @@ test "any calm that lasts an instant shows the wind just after it, and adds no e
   story = follow(scene, 2)
   expect not story.events.any(event => event.time.is_near(0.5, 1e-4))
   expect_same_calms(story.censuses[1], calm.find_calms(scene.wind_at(0.5001)), 0.5)
+}
+
+fn happenings(story: Story) -> List<Text> {
+  story.events
+    .map(event => "{(event.time * 100.0).to_fixed(2)} {event.point.calm.kind} {event.change}")
+    .sorted()
+}
+
+test "what differs across an instant's calm line is reported, whether or not a frame lands on it" {
+  ring = "whirl at 90N 0E radius 30 strength -1\nwhirl at 90N 0E radius 120"
+  scene = parse("{ring}\nbreeze at 0N 0E strength 0.3\n49%\n51% strength -0.3\n98%")
+  expect happenings(follow(scene, each(2, 3))).filter(line => line.starts_with("50")) == [
+    "50.00 saddle appears",
+    "50.00 saddle cancels",
+    "50.00 whirl appears",
+    "50.00 whirl cancels",
+  ]
+}
+
+test "a reversal at the start of the loop is reported once, at its end" {
+  story = follow(parse("breeze at 0N 0E strength 0\n25% strength 1\n75% strength -1"), 4)
+  expect happenings(story) == [
+    "100.00 sink becomes(source)",
+    "100.00 source becomes(sink)",
+    "50.00 sink becomes(source)",
+    "50.00 source becomes(sink)",
+  ]
+}
+
+test "a short stretch with no wind is an instant" {
+  scene = parse("breeze at 0N 0E\n49.9% strength 0\n50.1% strength 0\n70% strength -1")
+  story = follow(scene, 2)
+  expect happenings(story).map(line => line.cut(' ').0) == ["49.90", "49.90", "85.00", "85.00"]
+  expect_same_calms(story.censuses[1], calm.find_calms(scene.wind_at(0.7)), 0.001)
+}
+
+test "three whirls that meet add no event, though they all but cancel for a while" {
+  scene = parse("""
+    whirl at 0N 10W radius 180
+      50% at 0N 0E
+    whirl at 0N 0E radius 180 strength -2
+    whirl at 0N 10E radius 180
+      50% at 0N 0E
+    """)
+  expect follow(scene, 2).events.is_empty()
 }

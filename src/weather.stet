@@ -1,5 +1,6 @@
-// A scene whose calm points can be counted, because its gusts never cancel for long.
-import ./lull
+// A scene whose calm points can always be counted. Its gusts never cancel for long, and when they
+// do for an instant, it gives the wind just after that.
+import ./lull { Clarity }
 import ./scene { Scene }
 import ./wind { Wind }
 
@@ -17,19 +18,23 @@ pub fn LastingCalm.message(self) -> Text {
   }
 }
 
-// A calm that lasts for 1% of the loop is sure to be there at two checks in a row.
-const check_count = 250
+// Time is divided into ticks, which are short beside the story's shortest step.
+const ticks_in_loop = 400_000
 
-// These are odd times, such as 0.13%, so that two instants don't pass for a stretch.
-fn check_time(index: Int) -> F64 { (F64(index) + 0.325) / F64(check_count) }
+// A calm that lasts for 1% of the loop is sure to be there at two checks in a row. They're at odd
+// times, such as 0.13% and 0.53%, so that two instants don't pass for a stretch.
+const first_check = 520
+const check_interval = 1600
+
+fn time_of(tick: Int) -> F64 { F64(tick % ticks_in_loop) / F64(ticks_in_loop) }
 
 pub fn Weather.of(scene: Scene) -> Weather {
-  var previous = scene.wind_at(check_time(0)), was = lull.clarity(previous)
-  for index in 1..=check_count {
-    wind = scene.wind_at(check_time(index % check_count))
+  var previous = scene.wind_at(time_of(first_check)), was = lull.clarity(previous)
+  for tick in first_check..ticks_in_loop by check_interval {
+    wind = scene.wind_at(time_of(tick + check_interval))
     clarity = if wind == previous { was } else { lull.clarity(wind) }
-    if was is not :clear and clarity is not :clear {
-      fail LastingCalm { time: check_time(index - 1), is_line: was is :calm_line }
+    if not was.is_countable and not clarity.is_countable {
+      fail LastingCalm { time: time_of(tick), is_line: was is :calm_line }
     }
 
     previous = wind
@@ -39,4 +44,34 @@ pub fn Weather.of(scene: Scene) -> Weather {
   Weather { scene }
 }
 
-pub fn Weather.wind_at(self, time: F64) -> Wind { @scene.wind_at(time) }
+// Returns the wind to show at `time`. To save work in a steady wind, pass an earlier answer.
+pub fn Weather.wind_at(self, time: F64, earlier: Wind? = none) -> Wind {
+  wind = @scene.wind_at(time)
+  if wind == earlier { return wind }
+  clarity = lull.clarity(wind)
+  if clarity is :clear { return wind }
+
+  // One of the next two checks is countable. If neither is clear, the blur isn't just an instant's.
+  soon = ((time * F64(ticks_in_loop)).floor().to_int() else panic("a time is finite")) + 2
+  check = first_check + (soon - first_check).round_up(check_interval)
+  (end, goal) = [check, check + check_interval]
+      .map(tick => (tick, @clarity_at(tick)))
+      .max_by(pair => (Int(pair.1), -pair.0))
+    else panic("there are two")
+  if not clarity.is_worse_than(goal) { return wind }
+  @scene.wind_at(time_of(@first_tick(soon, end, goal)))
+}
+
+// Returns the first tick from `start` that's as clear as `goal`, which `end` is.
+fn Weather.first_tick(self, start: Int, end: Int, goal: Clarity) -> Int {
+  if not @clarity_at(start).is_worse_than(goal) { return start }
+  var worse = start, good = end
+  while good - worse > 1 {
+    middle = (worse + good) / 2
+    if @clarity_at(middle).is_worse_than(goal) { worse = middle } else { good = middle }
+  }
+
+  good
+}
+
+fn Weather.clarity_at(self, tick: Int) -> Clarity { lull.clarity(@scene.wind_at(time_of(tick))) }

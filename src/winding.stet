@@ -165,9 +165,9 @@ fn tilt(vector: Vector) -> Vector {
 }
 
 // Around a very flat calm point, only rounding errors are left of the wind, and they'd wind every
-// which way. The search adds this share of the gusts' force to drown them. It's a tenth of the
+// which way. The search adds this share of the gusts' force to drown them. It's far below the
 // share at which they count as canceling, and it's no part of the wind that's drawn.
-const dither: Vector = vec3(0.61e-13, 0.53e-13, 0.59e-13)
+const dither: Vector = vec3(0.61e-14, 0.53e-14, 0.59e-14)
 
 fn sample(wind: Wind, longitude: F64, latitude: F64) -> Sample {
   compass = chart(longitude, latitude)
