@@ -203,3 +203,42 @@ test "three whirls that meet add no event, though they all but cancel for a whil
     """)
   expect follow(scene, 2).events.is_empty()
 }
+
+// The first whirl dies away just as the second begins.
+test "a calm point that's elsewhere after an instant of calm leaves no trail across it" {
+  time = each("50%", "45.67%")
+  story = follow(
+    parse("""
+      whirl at 30N 0E strength 0
+        25% strength 1
+        {time} strength 0
+      whirl at 30N 20E strength 0
+        {time}
+        75% strength 1
+      """),
+    10,
+  )
+  expect story.events.is_empty()
+  for frame, census in story.censuses[..10] {
+    for point in census.points {
+      trail = story.trail(frame, point, 3)
+      expect trail.all(earlier => degrees_apart(earlier, point.calm.point) < 0.001)
+    }
+  }
+
+  expect story.trail(3, story.censuses[3].points[0], 3).size == 4
+}
+
+// The first two breezes cancel along a circle, and the third leaves a source and a sink close by.
+test "a source and a sink that come together and part again keep their kinds" {
+  story = follow(
+    parse("""
+      breeze at 0N 0E
+      breeze at 0N 180E
+      breeze at 0N 90{each("W", "E")} strength 0
+        50% strength 0.1
+      """),
+    2,
+  )
+  expect story.events.is_empty()
+}
