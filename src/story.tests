@@ -1,6 +1,6 @@
 import random
 import ./samples { calm_circle, calm_everywhere, degrees_apart, point_at, random_scene }
-import ./scene { Pose, Role }
+import ./scene { Pose, Role, Shape }
 import ./scene_file { parse }
 
 const passing_storm = """
@@ -241,4 +241,42 @@ test "a source and a sink that come together and part again keep their kinds" {
     2,
   )
   expect story.events.is_empty()
+}
+
+test "calm points that share a place keep their kinds, whichever way they part or meet" (
+  seed: u32,
+) {
+  var rng = random.new(seed)
+  place = point_at(20.0, 30.0)
+  together = [calm.Kind.source, calm.Kind.sink].map(kind => Calm { point: place, kind })
+  var apart =
+    together.map(calm => Calm { ..calm, point: point_at(19.5 + rng.float(), 29.5 + rng.float()) })
+  rng.shuffle(edit apart)
+  for (before, after) in [(together, apart), (apart, together)] {
+    expect only_drifts(before, after, match_up(before, after))
+  }
+}
+
+test "where one steady wind gives way to another, no calm point has a trail" (seed: u32) {
+  set_time_limit(120s)
+  var rng = random.new(seed)
+  shape = Shape.all[rng.below(2)].name
+  time = 30.0 + 40.0 * rng.float()
+  story = follow(
+    parse("""
+      {shape} at 0N 0E strength 0
+        25% strength 1
+        {time}% strength 0
+      {shape} at 0N {4.0 + 80.0 * rng.float()}E strength 0
+        {time}%
+        75% strength 1
+      """),
+    4,
+  )
+  for frame, census in story.censuses[..4] {
+    for point in census.points {
+      trail = story.trail(frame, point, 3)
+      expect trail.all(earlier => degrees_apart(earlier, point.calm.point) < 0.001)
+    }
+  }
 }
