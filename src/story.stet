@@ -153,8 +153,9 @@ fn only_drifts(before: [Calm], after: [Calm], origins: [Int?]) -> Bool {
 fn distance(a: Calm, b: Calm) -> F64 { sphere.angle_between(a.point, b.point) }
 
 // Returns, for each of `after`, which of `before` it was, if any. Only equal winding numbers match,
-// nearest first. As the wind dies away for an instant, a calm point can leap across the globe. So
-// distant ones match too, for as long as those that are left over couldn't cancel each other.
+// nearest first, and of two in one place, the one of the same kind. As the wind dies away for an
+// instant, a calm point can leap across the globe. So distant ones match too, for as long as those
+// that are left over couldn't cancel each other.
 fn match_up(before: [Calm], after: [Calm]) -> List<Int?> {
   var pairs = List<(F64, Int, Int)>()
   for from, earlier in before {
@@ -164,7 +165,8 @@ fn match_up(before: [Calm], after: [Calm]) -> List<Int?> {
   }
 
   var origins = List<Int?>.filled(after.size, none), left_over = before.sum(calm => calm.winding())
-  for (apart, from, to) in pairs.sorted_by(pair => pair.0) {
+  pairs.sort_by(((apart, from, to)) => (apart, before[from].kind != after[to].kind))
+  for (apart, from, to) in pairs {
     if origins[to] is not none or origins.has(from) { continue }
     if apart <= max_drift or left_over.sign() == before[from].winding() {
       origins[to] = from
