@@ -21,6 +21,8 @@ None.
   appears and cancels at that distance.
 - An instant of calm takes in the moments around it when the gusts all but cancel. What differs across
   it is reported at the first of those, which can be 0.01% or so early if the wind returns very slowly.
+- If the wind returns with a calm point somewhere else, it leaps there and keeps its number, since
+  it can't cancel alone. That's no event, and it leaves no trail.
 - What differs across an instant at the start of the loop is reported at 100.00%.
 - The report looks at least 200 times in a loop, however few frames there are. A pair that comes and
   goes between two looks isn't reported.

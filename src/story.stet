@@ -21,9 +21,12 @@ pub type Change = appears | cancels | becomes(calm.Kind)
 // For `becomes`, `point` is as it was before.
 pub data Event { time: F64, point: Tracked, change: Change }
 
+// The calm point with this id was somewhere else after an instant of calm, and took no route there.
+pub data Leap { time: F64, id: Int }
+
 // `censuses` has one for each frame, and then one for the end of the loop. That one has the same
 // calm points as the first, in the same order, though their ids may differ.
-pub data Story { censuses: List<Census>, events: List<Event> }
+pub data Story { censuses: List<Census>, events: List<Event>, leaps: List<Leap> }
 
 // Between two looks, a calm point may drift this far, in radians, and still be recognized.
 const max_drift = 0.05
@@ -54,11 +57,11 @@ pub fn follow(scene: Scene, frame_count: Int) -> Story {
     censuses.push(follower.latest)
   }
 
-  Story { censuses, events: follower.events }
+  Story { censuses, events: follower.events, leaps: follower.leaps }
 }
 
 // Returns where a calm point of a frame is, and then where it was in up to `count` earlier frames.
-// Before the first frame comes the last.
+// Before the first frame comes the last. It stops at a leap.
 pub fn Story.trail(self, frame: Int, point: Tracked, count: Int) -> List<Vector> {
   var trail: List<Vector> = [point.calm.point], at = frame, id = point.id
   for _ in 0..count {
@@ -69,6 +72,8 @@ pub fn Story.trail(self, frame: Int, point: Tracked, count: Int) -> List<Vector>
     }
 
     at -= 1
+    (from, to) = (@censuses[at].time, @censuses[at + 1].time)
+    if @leaps.any(leap => leap.id == id and from < leap.time <= to) { break }
     earlier = @censuses[at].points.first_where(each => each.id == id) else break
     trail.push(earlier.calm.point)
   }
@@ -95,7 +100,7 @@ fn Census.look_at(self, weather: Weather, time: F64) -> Look {
   Look { time, wind, calms }
 }
 
-type Follower { latest: Census, last_id: Int, events: List<Event> = [] }
+type Follower { latest: Census, last_id: Int, events: List<Event> = [], leaps: List<Leap> = [] }
 
 // Moves on to `look`. If anything more than a short drift has happened, it looks halfway first,
 // which pins down when that was.
@@ -111,6 +116,14 @@ fn Follower.advance(edit self, weather: Weather, look: Look) {
   }
 
   ids = @record_events(look.time, look.calms, origins)
+  for index, calm in look.calms {
+    if origins[index] is some(origin)
+        and distance(before[origin], calm) > max_drift
+        and weather.has_lull(@latest.time, look.time) {
+      @leaps.push(Leap { time: look.time, id: ids[index] })
+    }
+  }
+
   @latest = Census.of(look, index => ids[index])
 }
 

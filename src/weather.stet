@@ -62,6 +62,15 @@ pub fn Weather.wind_at(self, time: F64, earlier: Wind? = none) -> Wind {
   @scene.wind_at(time_of(@first_tick(soon, end, goal)))
 }
 
+// Whether the gusts cancel at the end of a short step, or at a pose during it. One wind can only
+// give way to another at a pose.
+pub fn Weather.has_lull(self, from: F64, to: F64) -> Bool {
+  times = @scene.roles.flat_map(role => role.poses.map(pose => pose.time))
+  (times.filter(time => from < time < to) + [to]).any(
+    time => lull.clarity(@scene.wind_at(time)) is not :clear
+  )
+}
+
 // Returns the first tick from `start` that's as clear as `goal`, which `end` is.
 fn Weather.first_tick(self, start: Int, end: Int, goal: Clarity) -> Int {
   if not @clarity_at(start).is_worse_than(goal) { return start }
