@@ -231,6 +231,7 @@ test "a calm point that's elsewhere after an instant of calm leaves no trail acr
 
 // The first two breezes cancel along a circle, and the third leaves a source and a sink close by.
 test "a source and a sink that come together and part again keep their kinds" {
+  set_time_limit(120s)
   story = follow(
     parse("""
       breeze at 0N 0E

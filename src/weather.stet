@@ -6,11 +6,11 @@ import ./wind { Wind }
 
 pub type Weather { scene: Scene }
 
-// The gusts cancel at `time`, and for a stretch after it.
+// The gusts cancel at `time`, and for a stretch around it.
 pub data LastingCalm { time: F64, is_line: Bool }
 
 pub fn LastingCalm.message(self) -> Text {
-  when = "at {(@time * 100.0).to_fixed(2)}% of the loop and for a while after"
+  when = "at {(@time * 100.0).to_fixed(2)}% of the loop and for a while around it"
   if @is_line {
     "the gusts cancel along a line {when}, so move a gust a little or add a breeze"
   } else {
@@ -26,22 +26,26 @@ const ticks_in_loop = 400_000
 const first_check = 520
 const check_interval = 1600
 
-fn time_of(tick: Int) -> F64 { F64(tick % ticks_in_loop) / F64(ticks_in_loop) }
+fn time_of(tick: Int) -> F64 { F64(tick.floor_mod(ticks_in_loop)) / F64(ticks_in_loop) }
 
 pub fn Weather.of(scene: Scene) -> Weather {
-  var previous = scene.wind_at(time_of(first_check)), was = lull.clarity(previous)
-  for tick in first_check..ticks_in_loop by check_interval {
-    wind = scene.wind_at(time_of(tick + check_interval))
-    clarity = if wind == previous { was } else { lull.clarity(wind) }
-    if not was.is_countable and not clarity.is_countable {
-      fail LastingCalm { time: time_of(tick), is_line: was is :calm_line }
-    }
+  weather = Weather { scene }
+  var passed: Wind? = none
 
-    previous = wind
-    was = clarity
+  // Of any two checks in a row, this visits one.
+  for tick in first_check..ticks_in_loop by 2 * check_interval {
+    wind = scene.wind_at(time_of(tick))
+    if wind == passed { continue }
+    clarity = lull.clarity(wind)
+    neighbors = [tick - check_interval, tick + check_interval]
+    if clarity.is_countable {
+      passed = wind
+    } else if neighbors.any(neighbor => not weather.clarity_at(neighbor).is_countable) {
+      fail LastingCalm { time: time_of(tick), is_line: clarity is :calm_line }
+    }
   }
 
-  Weather { scene }
+  weather
 }
 
 // Returns the wind to show at `time`. To save work in a steady wind, pass an earlier answer.

@@ -8,9 +8,9 @@ fn refusal(text: Str) -> Text {
 
 test "a refusal says what's wrong, when, and what to do" {
   expect refusal("breeze at 0N 0E\nbreeze at 0N 180E")
-    == "the gusts cancel along a line at 0.13% of the loop and for a while after, so move a gust a little or add a breeze"
+    == "the gusts cancel along a line at 0.13% of the loop and for a while around it, so move a gust a little or add a breeze"
   expect refusal("whirl at 30N 0E\n40% strength 0\n60% strength 0")
-    == "there's no wind at 40.13% of the loop and for a while after, so change a strength, move a gust a little or add a breeze"
+    == "there's no wind at 40.13% of the loop and for a while around it, so change a strength, move a gust a little or add a breeze"
 }
 
 test "a line is refused if it moves, or has no label on it, or comes and goes" {
@@ -26,7 +26,7 @@ test "a line is refused if it moves, or has no label on it, or comes and goes" {
 
 test "a stretch is refused if it runs over the end of the loop" {
   expect refusal("whirl at 0N 0E strength 0\n0.5% strength 0\n50% strength 1\n99.5% strength 0")
-    .contains("no wind at 99.73%")
+    .contains("no wind at 0.13%")
 }
 
 test "an instant isn't refused, even at the time of a check, and nor is a faint stretch" {

@@ -152,7 +152,8 @@ type Sample { position: Vec2<F64>, wind: Vec2<F64>, rounding: F64, smooth_distan
 // The chart is tilted at an arbitrary angle. People put whirls on the poles and the equator, and
 // those shouldn't lie right on its lines.
 fn chart(longitude: F64, latitude: F64) -> Compass {
-  upright = Compass.at(latitude, longitude.floor_mod(tau))
+  // Both sides of the seam are exactly the same line.
+  upright = Compass.at(latitude, if longitude == tau { 0.0 } else { longitude })
   Compass { point: tilt(upright.point), east: tilt(upright.east), north: tilt(upright.north) }
 }
 
