@@ -152,7 +152,12 @@ test "any calm that lasts an instant shows the wind just after it, and adds no e
   set_time_limit(120s)
   var rng = random.new(seed)
   gusts = if rng.below(4) > 0 { calm_circle(edit rng, 30.0) } else { calm_everywhere(edit rng) }
-  breeze = "breeze at 12.3N 45.6W toward 78 radius 180\n50% strength 0"
+  breeze = """
+    breeze at 12.3N 45.6W toward 78 radius 180 strength 0.0004
+      49%
+      50% strength 0
+      51% strength 0.0004
+    """
   scene = parse("{gusts.join("\n")}\n{breeze}")
   story = follow(scene, 2)
   expect not story.events.any(event => event.time.is_near(0.5, 1e-4))
