@@ -17,10 +17,11 @@ None.
 - A spiral is a whirl while it goes round faster than it goes in or out.
 - A lone point that winds twice is shown as a source and a sink in one place.
 - Gusts count as canceling where less than a trillionth of what they bring to that place is left.
+  A strength that's under about 1e-300 of the scene's greatest is lost in rounding.
 - Calm points less than about a tenth of a degree apart count as being in one place, so a pair
-  appears and cancels at that distance.
-- An instant of calm takes in the moments around it when the gusts all but cancel. What differs across
-  it is reported at the first of those, which can be 0.01% or so early if the wind returns very slowly.
+  appears and cancels at that distance. A calm circle as small as that is a place, and not a line.
+- An instant of calm takes in the moments around it when the gusts all but cancel. What differs
+  across it is reported at the first of those, which is a little early if the wind fades very slowly.
 - If the wind returns with a calm point somewhere else, it leaps there and keeps its number, since
   it can't cancel alone. That's no event, and it leaves no trail.
 - What differs across an instant at the start of the loop is reported at 100.00%.
