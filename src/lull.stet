@@ -3,7 +3,6 @@
 //
 // A line needn't wind, and can be tiny, so this quarters every cell of the globe whose wind isn't
 // steady. From each of the smallest it slides down to a calm spot, and tries to walk on from there.
-import arrays
 import vectors { vec3 }
 import ./sphere { Vector }
 import ./wind { Wind }
@@ -33,15 +32,16 @@ const blur_strides = 10
 
 pub fn clarity(wind: Wind) -> Clarity {
   if probes.all(point => Spot.at(wind, point).is_calm()) { return :no_wind }
-  search_all(wind, octants.map(corners => arrays.map(corners, point => Spot.at(wind, point))))
+  var octants = List<Cell>()
+  for (x, y) in [(1.0, 1.0), (1.0, -1.0), (-1.0, 1.0), (-1.0, -1.0)] {
+    (a, b) = (Spot.at(wind, vec3(x, 0.0, 0.0)), Spot.at(wind, vec3(0.0, y, 0.0)))
+    for z in [1.0, -1.0] { octants.push([a, b, Spot.at(wind, vec3(0.0, 0.0, z))]) }
+  }
+
+  search_all(wind, octants)
 }
 
 const probes: List<Vector> = sphere.even_points(64)
-
-const octants: List<[Vector; 3]> = List.filled_by(8, index => {
-  [x, y, z] = arrays.map([1, 2, 4], bit => if index & bit == 0 { 1.0 } else { -1.0 })
-  [vec3(x, 0.0, 0.0), vec3(0.0, y, 0.0), vec3(0.0, 0.0, z)]
-})
 
 type Spot { point: Vector, share: Vector }
 
@@ -144,12 +144,14 @@ type Slopes { right: Vector, up: Vector, rightward: Vector, upward: Vector }
 fn Slopes.at(wind: Wind, point: Vector) -> Slopes {
   right = point.unit_perpendicular() else panic("a point has length 1")
   up = point.cross(right)
-  step = 1e-5
-  [rightward, upward] = arrays.map([right * step, up * step], offset => {
-    (Spot.at(wind, point + offset).share - Spot.at(wind, point - offset).share) * (0.5 / step)
-  })
+  Slopes { right, up, rightward: measure(wind, point, right), upward: measure(wind, point, up) }
+}
 
-  Slopes { right, up, rightward, upward }
+fn measure(wind: Wind, point: Vector, direction: Vector) -> Vector {
+  step = 1e-5
+  (ahead, behind) =
+    (Spot.at(wind, point + direction * step), Spot.at(wind, point - direction * step))
+  (ahead.share - behind.share) * (0.5 / step)
 }
 
 fn Slopes.along(self, direction: Vector) -> Vector {

@@ -1,4 +1,3 @@
-import arrays
 import random
 import ./samples { calm_circle, calm_everywhere, point_at, random_wind, whirl, wreath }
 import ./scene_file { parse }
@@ -37,11 +36,11 @@ test "calm lines that cross are found" {
 
 // The strengths are chosen so that both the wind and its slope are 0 on one parallel.
 test "a line is found even if the wind blows the same way on both sides" {
-  (north, point) = (point_at(90.0, 0.0), point_at(50.0, 0.0))
+  north = point_at(90.0, 0.0)
   radii = [20.0, 50.0, 120.0]
-  speeds = arrays.map([point, point_at(50.001, 0.0), point_at(49.999, 0.0)], at => {
-    [a, b, c] = arrays.map(radii, radius => Wind { gusts: [whirl(north, radius)] }.at(at).y)
-    vec3(a, b, c)
+  speeds = [50.0, 50.001, 49.999].map(latitude => {
+    own = radii.map(radius => Wind { gusts: [whirl(north, radius)] }.at(point_at(latitude, 0.0)).y)
+    vec3(own[0], own[1], own[2])
   })
 
   strengths = sphere.unit(speeds[0].cross(speeds[1] - speeds[2]))
