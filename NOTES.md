@@ -18,8 +18,10 @@ None.
 - A lone point that winds twice is shown as a source and a sink in one place.
 - Gusts count as canceling where less than a trillionth of what they bring to that place is left.
   A strength that's under about 1e-300 of the scene's greatest is lost in rounding.
-- Calm points less than about a tenth of a degree apart count as being in one place, so a pair
-  appears and cancels at that distance. A calm circle as small as that is a place, and not a line.
+- Calm points less than about a tenth of a degree apart count as being in one place. A calm circle
+  as small as that is a place, and not a line.
+- The two of a pair are within a degree of each other when they appear or cancel, however fast they
+  move. Across an instant of calm they can be any distance apart.
 - An instant of calm takes in the moments around it when the gusts all but cancel. What differs
   across it is reported at the first of those, which is a little early if the wind fades very slowly.
 - If the wind returns with a calm point somewhere else, it leaps there and keeps its number, since

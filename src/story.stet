@@ -35,6 +35,11 @@ const max_drift = 0.05
 const longest_step = 1.0 / 200.0
 const shortest_step = 1e-5
 
+// Where the gusts nearly cancel, a calm point can cross the globe within the shortest step. Then we
+// look up to this often, until each pair appears or cancels within `max_parting` radians.
+const racing_step = 1e-11
+const max_parting = 0.017
+
 // Fails if the scene has no calm points to follow for a stretch of time.
 pub fn follow(scene: Scene, frame_count: Int) -> Story {
   require frame_count >= 1
@@ -108,8 +113,15 @@ fn Follower.advance(edit self, weather: Weather, look: Look) {
   before = @latest.points.map(point => point.calm)
   origins = match_up(before, look.calms)
   step = look.time - @latest.time
-  if step > longest_step
-      or (step > shortest_step and not only_drifts(before, look.calms, origins)) {
+  needs_closer_look = if step > shortest_step {
+    step > longest_step or not only_drifts(before, look.calms, origins)
+  } else {
+    step > racing_step
+      and has_jump(before, look.calms, origins)
+      and not weather.touches_lull(@latest.time, look.time)
+  }
+
+  if needs_closer_look {
     @advance(weather, @latest.look_at(weather, look.time - step / 2.0))
     @advance(weather, look)
     return
@@ -161,6 +173,29 @@ fn only_drifts(before: [Calm], after: [Calm], origins: [Int?]) -> Bool {
   }
 
   true
+}
+
+// Whether a calm point has gone too far to be recognized, or came or went with no partner close by.
+fn has_jump(before: [Calm], after: [Calm], origins: [Int?]) -> Bool {
+  var gone = List<Calm>(), new = List<Calm>()
+  for index, calm in before {
+    if not origins.has(index) { gone.push(calm) }
+  }
+
+  for index, calm in after {
+    match origins[index] {
+      some(origin) => if distance(before[origin], calm) > max_drift { return true }
+      none => new.push(calm)
+    }
+  }
+
+  not (are_in_pairs(gone) and are_in_pairs(new))
+}
+
+fn are_in_pairs(calms: [Calm]) -> Bool {
+  calms.all(calm => {
+    calms.any(other => other.winding() != calm.winding() and distance(calm, other) < max_parting)
+  })
 }
 
 fn distance(a: Calm, b: Calm) -> F64 { sphere.angle_between(a.point, b.point) }

@@ -286,3 +286,37 @@ test "where one steady wind gives way to another, no calm point has a trail" (se
     }
   }
 }
+
+fn expect_close_pairs(story: Story) {
+  for event in story.events.filter(each => each.change is :appears | :cancels) {
+    expect story.events.any(other => {
+      other.time == event.time
+        and other.change == event.change
+        and other.point.calm.winding() == -event.point.calm.winding()
+        and degrees_apart(other.point.calm.point, event.point.calm.point) < 1.0
+    })
+  }
+}
+
+test "the two of a pair appear or cancel within a degree of each other" (seed: u32) {
+  set_time_limit(120s)
+  expect_close_pairs(follow(random_scene(seed), 1))
+}
+
+// Around 39.05% and 60.95% the breezes nearly cancel along a line. A pair appears on it, and its
+// saddle rushes 18 degrees to cancel the sink that was there before.
+test "a calm point that races along a nearly calm line keeps its number" {
+  set_time_limit(120s)
+  scene = parse("""
+    breeze at 5.673S 123.419E radius 12.361 strength -0.937 toward 83.4
+      50% at 85.9N 122.183E radius 5.254 strength -0.989 toward 211.2
+    breeze at 89.075N 156.612W radius 97.488 strength -0.828 toward 157.8
+      50% at 26.175S 78.309W radius 2.803 strength 0.116 toward 167.6
+    """)
+  story = follow(scene, 1)
+  expect_close_pairs(story)
+  expect story.events.map(event => "{event.point.id} {event.change}") == [
+    "3 appears", "4 appears", "3 cancels", "2 cancels",
+    "5 appears", "6 appears", "5 cancels", "4 cancels",
+  ]
+}

@@ -75,6 +75,11 @@ pub fn Weather.has_lull(self, from: F64, to: F64) -> Bool {
   )
 }
 
+// The same, or at the step's start. Then the wind that's shown may jump, however short the step is.
+pub fn Weather.touches_lull(self, from: F64, to: F64) -> Bool {
+  @has_lull(from, to) or lull.clarity(@scene.wind_at(from)) is not :clear
+}
+
 // Returns the first tick from `start` that's as clear as `goal`, which `end` is.
 fn Weather.first_tick(self, start: Int, end: Int, goal: Clarity) -> Int {
   if not @clarity_at(start).is_worse_than(goal) { return start }
