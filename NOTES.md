@@ -28,7 +28,8 @@ None.
   it can't cancel alone. That's no event, and it leaves no trail.
 - What differs across an instant at the start of the loop is reported at 100.00%.
 - The report looks at least 200 times in a loop, however few frames there are. A pair that comes and
-  goes between two looks isn't reported.
+  goes between two looks isn't reported. If one of it outlives an older point in that time, and ends up
+  within 3 degrees of where that was, it takes over the older point's number.
 - A pair's +1 often changes kind just after it appears or before it cancels. The report lists that too.
 - A streak ends half a spacing from a neighbor or from its own earlier turn, at a bend that's too
   tight to follow, or about eight spacings from where it was seeded.

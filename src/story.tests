@@ -1,4 +1,5 @@
 import random
+import ./models { Sighting, carry }
 import ./samples { calm_circle, calm_everywhere, degrees_apart, point_at, random_scene }
 import ./scene { Pose, Role, Shape }
 import ./scene_file { parse }
@@ -315,8 +316,56 @@ test "a calm point that races along a nearly calm line keeps its number" {
     """)
   story = follow(scene, 1)
   expect_close_pairs(story)
+  expect check_numbers(scene, story) == 0
   expect story.events.map(event => "{event.point.id} {event.change}") == [
     "3 appears", "4 appears", "3 cancels", "2 cancels",
     "5 appears", "6 appears", "5 cancels", "4 cancels",
   ]
+}
+
+// Carries each calm point on from its birth, and expects every frame to show it there under the
+// same number. Returns how many of them end otherwise than the story says.
+fn check_numbers(scene: Scene, story: Story) -> Int {
+  var births = story.censuses[0].points.map(point => (0.0, point)), unreported = 0
+  for event in story.events.filter(each => each.change is :appears) {
+    births.push((event.time, event.point))
+  }
+
+  for (time, point) in births {
+    var here = Sighting { time, point: point.calm.point }
+    for census in story.censuses.filter(each => each.time > time) {
+      here = carry(scene, here, census.time)
+      if here.time < census.time { break }
+      expect census.points.any(other => {
+        other.id == point.id and degrees_apart(other.calm.point, here.point) < 0.01
+      })
+    }
+
+    ending = story.events.first_where(each => each.point.id == point.id and each.change is :cancels)
+    if ending is some(event) and here.time > event.time - 1e-3 {
+      expect here.time < event.time + 1e-3
+      expect degrees_apart(event.point.calm.point, here.point) < 1.0
+    } else if here.time < 1.0 {
+      unreported += 1
+    }
+  }
+
+  unreported
+}
+
+// One may end unreported, if a pair comes and goes between two looks and leaves its like behind.
+test "a calm point keeps its number for as long as it lives" (seed: u32) {
+  set_time_limit(120s)
+  scene = random_scene(seed)
+  _ = check_numbers(scene, follow(scene, 4))
+}
+
+const storms: Str = embed "../scenes/storms.wind"
+
+test "each calm point of the storms is canceled just when and where it ends" {
+  set_time_limit(120s)
+  scene = parse(storms)
+  story = follow(scene, 12)
+  expect story.events.count(event => event.change is :cancels) >= 6
+  expect check_numbers(scene, story) == 0
 }

@@ -1,3 +1,4 @@
+import ./models { newton }
 import ./samples { degrees_apart, east_breeze, nearly_calm_ring, point_at, random_wind, whirl }
 
 // A plain model: walks a circle in small steps, and adds up how far the wind turns. The circle is
@@ -45,24 +46,6 @@ test "each knot is calm, and winds as the plain model says" (seed: u32) {
   for knot in knots {
     expect turns_around(wind, knot.point, resolution / 2.0) == knot.winding
   }
-}
-
-// Slides downhill to a calm point by Newton's method, which knows nothing of winding numbers.
-fn newton(wind: Wind, start: Vector) -> Vector? {
-  var point = start
-  for _ in 0..30 {
-    right = try point.unit_perpendicular()
-    up = point.cross(right)
-    velocity = wind.at(point)
-    a = (wind.at(sphere.unit(point + right * 1e-7)) - velocity) * 1e7
-    b = (wind.at(sphere.unit(point + up * 1e-7)) - velocity) * 1e7
-    move = (right * b.cross(velocity).dot(point) + up * velocity.cross(a).dot(point))
-      * (1.0 / a.cross(b).dot(point))
-    if move.length() < 1e-9 { return point }
-    point = try (point + move * min(1.0, 0.2 / move.length())).normalize()
-  }
-
-  none
 }
 
 // Only a pair that's within `resolution` may go unreported, and a circle around it winds 0 times.
