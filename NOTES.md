@@ -14,7 +14,8 @@ None.
 8. A scene isn't refused just because its wind is faint, in one place or at one time.
 
 ## Other rules
-- A spiral is a whirl while it goes round faster than it goes in or out.
+- A spiral is a whirl while it goes round at least as fast as it goes in or out, to a millionth. So an
+  inflow of exactly 45 or -45 is a whirl.
 - A lone point that winds twice is shown as a source and a sink in one place.
 - Gusts count as canceling where less than a trillionth of what they bring to that place is left.
   A strength that's under about 1e-300 of the scene's greatest is lost in rounding.

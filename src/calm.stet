@@ -46,9 +46,12 @@ fn calms_of(wind: Wind, knot: Knot) -> List<Calm> {
   calms
 }
 
+// Without this, rounding would decide a tie, and an inflow of 45 could flicker between two kinds.
+const tie_margin = 1e-6
+
 // Takes a point that winds once. Near it the wind is a linear map of the offset. Its eigenvalues'
 // real part is how fast the air moves out, and their imaginary part is how fast it goes round. The
-// greater one decides.
+// greater one decides, and a tie is a whirl.
 fn classify(wind: Wind, point: Vector) -> Kind {
   claim result.winding == 1
 
@@ -66,7 +69,10 @@ fn classify(wind: Wind, point: Vector) -> Kind {
   // On a nearly calm ring the determinant is lost in rounding. The wind there shears, and nothing
   // flows out.
   rounding = 1e-8 * (rightward.length_squared() + upward.length_squared())
-  if divergence * divergence < 2.0 * max(determinant, rounding) { return :whirl }
+  if divergence * divergence < 2.0 * max(determinant * (1.0 + tie_margin), rounding) {
+    return :whirl
+  }
+
   if divergence > 0.0 { :source } else { :sink }
 }
 

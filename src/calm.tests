@@ -1,5 +1,10 @@
-import ./samples { degrees_apart, east_breeze, nearly_calm_ring, point_at, whirl, wreath }
+import random
+import ./models { kind_by_watching, newton }
+import ./samples {
+  degrees_apart, east_breeze, nearly_calm_ring, point_at, random_wind, whirl, wreath,
+}
 import ./scene_file { parse }
+import ./wind { Gust }
 
 fn label_near(wind: Wind, point: Vector, degrees: F64 = 0.01) -> Text {
   calm = find_calms(wind).first_where(each => degrees_apart(each.point, point) < degrees)
@@ -18,14 +23,49 @@ test "a spiral is a whirl until it flows in or out faster than it turns" {
   for (inflow, expected) in [
     (-90.0, "source +1"),
     (-46.0, "source +1"),
+    (-45.001, "source +1"),
+    (-45.0, "whirl +1"),
     (-44.0, "whirl +1"),
     (0.0, "whirl +1"),
     (44.0, "whirl +1"),
+    (45.0, "whirl +1"),
+    (45.001, "sink +1"),
     (46.0, "sink +1"),
     (90.0, "sink +1"),
   ] {
     expect label_near(Wind { gusts: [whirl(center, 30.0, strength, inflow)] }, center) == expected
   }
+}
+
+test "an inflow of 45 is a whirl anywhere, even if another spiral takes most of it away" (
+  seed: u32,
+) {
+  var rng = random.new(seed)
+  center = point_at(rng.float() * 180.0 - 90.0, rng.float() * 360.0)
+  (radius, inflow) = (2.0 * 90.0.pow(rng.float()), [45.0, -45.0][rng.below(2)])
+  for taken in [0.0, 0.9, 0.999] {
+    gusts: List<Gust> = [whirl(center, radius, 1.0, inflow), whirl(center, radius, -taken, -inflow)]
+    expect find_calms(Wind { gusts }).map(calm => calm.kind) == [Kind.whirl, Kind.whirl]
+  }
+}
+
+test "each point is calm, and its kind is what the air around it is seen to do" (seed: u32) {
+  wind = random_wind(seed)
+  for calm in find_calms(wind) {
+    center = newton(wind, calm.point) else panic("there's no calm point near this one")
+    expect degrees_apart(center, calm.point) < 0.001
+    if kind_by_watching(wind, center) is some(name) { expect calm.kind.name == name }
+  }
+}
+
+test "watching the air tells each kind from the others" {
+  center = point_at(0.0, 0.0)
+  for (inflow, name) in [(-90.0, "source"), (-50.0, "source"), (40.0, "whirl"), (50.0, "sink")] {
+    expect kind_by_watching(Wind { gusts: [whirl(center, inflow: inflow)] }, center) == name
+  }
+
+  twins = Wind { gusts: [whirl(point_at(0.0, -30.0), 20.0), whirl(point_at(0.0, 30.0), 20.0)] }
+  expect kind_by_watching(twins, center) == "saddle"
 }
 
 test "two whirls that turn the same way have a saddle between them" {

@@ -1,4 +1,5 @@
 // Slow, plain ways to find out what a wind does. They use nothing of the program but the wind.
+import math { tau }
 import ./scene { Scene }
 import ./sphere { Vector }
 import ./wind { Wind }
@@ -41,3 +42,38 @@ pub fn carry(scene: Scene, start: Sighting, end: F64) -> Sighting {
 
   here
 }
+
+// Names a calm point by watching the air on a tiny circle around it. Air that goes right round is a
+// whirl, if the logarithm of its distance changes less on the way than its angle does. Returns none
+// if that's too close to call.
+pub fn kind_by_watching(wind: Wind, center: Vector) -> Text? {
+  right = center.unit_perpendicular() else panic("a center has length 1")
+  up = center.cross(right)
+  steps = 4000
+  speeds = List.filled_by(steps, step => {
+    angle = tau * F64(step) / F64(steps)
+    out = right * angle.cos() + up * angle.sin()
+    velocity = wind.at(sphere.unit(center + out * 1e-6)) - wind.at(center)
+    Speeds { outward: velocity.dot(out), around: velocity.dot(center.cross(out)) }
+  })
+
+  // Air that can't get round ends up on a line that runs straight in or out.
+  var lines = List<F64>()
+  for step, here in speeds {
+    next = speeds[(step + 1) % steps]
+    if (here.around > 0.0) != (next.around > 0.0) {
+      lines.push(here.outward * next.around.abs() + next.outward * here.around.abs())
+    }
+  }
+
+  if not lines.is_empty() {
+    if lines.all(outward => outward > 0.0) { return "source" }
+    return if lines.all(outward => outward < 0.0) { "sink" } else { "saddle" }
+  }
+
+  slope = speeds.sum(here => here.outward / here.around.abs()) / F64(steps)
+  if slope.abs().is_near(1.0, 0.01) { return none }
+  if slope > 1.0 { "source" } else if slope < -1.0 { "sink" } else { "whirl" }
+}
+
+type Speeds { outward: F64, around: F64 }
