@@ -1,5 +1,6 @@
 // Follows the calm points around the loop, as they appear, drift and cancel.
 import ./calm { Calm }
+import ./matching { distance, has_jump, match_up, max_drift, only_drifts }
 import ./scene { Scene }
 import ./sphere { Vector }
 import ./weather { Weather }
@@ -28,17 +29,13 @@ pub data Leap { time: F64, id: Int }
 // calm points as the first, in the same order, though their ids may differ.
 pub data Story { censuses: List<Census>, events: List<Event>, leaps: List<Leap> }
 
-// Between two looks, a calm point may drift this far, in radians, and still be recognized.
-const max_drift = 0.05
-
 // However few frames there are, we look this often, and up to this often when something happens.
 const longest_step = 1.0 / 200.0
 const shortest_step = 1e-5
 
 // Where the gusts nearly cancel, a calm point can cross the globe within the shortest step. Then we
-// look up to this often, until each pair appears or cancels within `max_parting` radians.
+// look up to this often, until nothing jumps.
 const racing_step = 1e-11
-const max_parting = 0.017
 
 // Fails if the scene has no calm points to follow for a stretch of time.
 pub fn follow(scene: Scene, frame_count: Int) -> Story {
@@ -161,66 +158,4 @@ fn Follower.record_events(edit self, time: F64, calms: [Calm], origins: [Int?]) 
   }
 
   ids
-}
-
-fn only_drifts(before: [Calm], after: [Calm], origins: [Int?]) -> Bool {
-  if before.size != after.size { return false }
-  for index, calm in after {
-    origin = origins[index] else return false
-    if calm.kind != before[origin].kind or distance(before[origin], calm) > max_drift {
-      return false
-    }
-  }
-
-  true
-}
-
-// Whether a calm point has gone too far to be recognized, or came or went with no partner close by.
-fn has_jump(before: [Calm], after: [Calm], origins: [Int?]) -> Bool {
-  var gone = List<Calm>(), new = List<Calm>()
-  for index, calm in before {
-    if not origins.has(index) { gone.push(calm) }
-  }
-
-  for index, calm in after {
-    match origins[index] {
-      some(origin) => if distance(before[origin], calm) > max_drift { return true }
-      none => new.push(calm)
-    }
-  }
-
-  not (are_in_pairs(gone) and are_in_pairs(new))
-}
-
-fn are_in_pairs(calms: [Calm]) -> Bool {
-  calms.all(calm => {
-    calms.any(other => other.winding() != calm.winding() and distance(calm, other) < max_parting)
-  })
-}
-
-fn distance(a: Calm, b: Calm) -> F64 { sphere.angle_between(a.point, b.point) }
-
-// Returns, for each of `after`, which of `before` it was, if any. Only equal winding numbers match,
-// nearest first, and of two in one place, the one of the same kind. As the wind dies away for an
-// instant, a calm point can leap across the globe. So distant ones match too, for as long as those
-// that are left over couldn't cancel each other.
-fn match_up(before: [Calm], after: [Calm]) -> List<Int?> {
-  var pairs = List<(F64, Int, Int)>()
-  for from, earlier in before {
-    for to, later in after {
-      if earlier.winding() == later.winding() { pairs.push((distance(earlier, later), from, to)) }
-    }
-  }
-
-  var origins = List<Int?>.filled(after.size, none), left_over = before.sum(calm => calm.winding())
-  pairs.sort_by(((apart, from, to)) => (apart, before[from].kind != after[to].kind))
-  for (apart, from, to) in pairs {
-    if origins[to] is not none or origins.has(from) { continue }
-    if apart <= max_drift or left_over.sign() == before[from].winding() {
-      origins[to] = from
-      left_over -= before[from].winding()
-    }
-  }
-
-  origins
 }

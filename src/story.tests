@@ -250,20 +250,6 @@ test "a source and a sink that come together and part again keep their kinds" {
   expect story.events.is_empty()
 }
 
-test "calm points that share a place keep their kinds, whichever way they part or meet" (
-  seed: u32,
-) {
-  var rng = random.new(seed)
-  place = point_at(20.0, 30.0)
-  together = [calm.Kind.source, calm.Kind.sink].map(kind => Calm { point: place, kind })
-  var apart =
-    together.map(calm => Calm { ..calm, point: point_at(19.5 + rng.float(), 29.5 + rng.float()) })
-  rng.shuffle(edit apart)
-  for (before, after) in [(together, apart), (apart, together)] {
-    expect only_drifts(before, after, match_up(before, after))
-  }
-}
-
 test "where one steady wind gives way to another, no calm point has a trail" (seed: u32) {
   set_time_limit(120s)
   var rng = random.new(seed)
