@@ -14,19 +14,7 @@ const max_parting = 0.017
 // that are left over couldn't cancel each other.
 pub fn match_up(before: [Calm], after: [Calm]) -> List<Int?> {
   proved require before.sum(calm => calm.winding()) == after.sum(calm => calm.winding())
-  claim is_one_to_one(before, after, result)
-
-  // None comes or goes alone.
-  claim total_gone(before, result) == 0 and total_new(after, result) == 0
-
-  // None is lost while its like turns up close by.
-  claim every from in 0..before.size {
-    every to in 0..after.size {
-      if before[from].winding() == after[to].winding() and is_near(before[from], after[to]) {
-        is_taken(result, from, to)
-      }
-    }
-  }
+  claim is_sound(before, after, result)
 
   pairs = likes(before, after)
   var origins = List<Int?>.filled(after.size, none), left_over = before.sum(calm => calm.winding())
@@ -60,6 +48,20 @@ pub fn match_up(before: [Calm], after: [Calm]) -> List<Int?> {
 
   proof one_is_left(before, after, origins)
   origins
+}
+
+// None comes or goes alone, and none is lost while its like turns up close by.
+pub spec fn is_sound(before: [Calm], after: [Calm], origins: [Int?]) -> Bool {
+  is_one_to_one(before, after, origins)
+    and total_gone(before, origins) == 0
+    and total_new(after, origins) == 0
+    and every from in 0..before.size {
+      every to in 0..after.size {
+        if before[from].winding() == after[to].winding() and is_near(before[from], after[to]) {
+          origins[to] is not none or origins.has(from)
+        }
+      }
+    }
 }
 
 // No calm point splits in two, or changes its winding number.

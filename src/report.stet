@@ -1,7 +1,8 @@
 // Tells the story of the calm points in words.
 import ./calm { Calm, Kind }
 import ./sphere { Place, Vector }
-import ./story { Event, Story, Tracked }
+import ./ledger { Event, Tracked }
+import ./story { Story }
 
 pub fn report(title: Str, story: Story) -> Text {
   start = story.censuses[0].points

@@ -1,13 +1,11 @@
 // Follows the calm points around the loop, as they appear, drift and cancel.
 import ./calm { Calm }
+import ./ledger { Event, Ledger, Tracked }
 import ./matching { distance, has_jump, match_up, max_drift, only_drifts }
 import ./scene { Scene }
 import ./sphere { Vector }
 import ./weather { Weather }
 import ./wind { Wind }
-
-// A calm point keeps its id for as long as it lasts. Ids count from 1.
-pub data Tracked { id: Int, calm: Calm }
 
 // The wind that's shown at one time, and all its calm points.
 pub type Census {
@@ -17,17 +15,24 @@ pub type Census {
 }
   claim @points.sum(point => point.calm.winding()) == 2
 
-pub type Change = appears | cancels | becomes(calm.Kind)
-
-// For `becomes`, `point` is as it was before.
-pub data Event { time: F64, point: Tracked, change: Change }
-
 // The calm point with this id was somewhere else after an instant of calm, and took no route there.
 pub data Leap { time: F64, id: Int }
 
 // `censuses` has one for each frame, and then one for the end of the loop. That one has the same
 // calm points as the first, in the same order, though their ids may differ.
-pub data Story { censuses: List<Census>, events: List<Event>, leaps: List<Leap> }
+pub type Story {
+  pub readonly censuses: List<Census>,
+  pub readonly events: List<Event>,
+  pub readonly leaps: List<Leap>,
+}
+  claim @censuses.size >= 2
+  claim every census in @censuses {
+    ledger.accounts_for(@censuses[0].points, @events, census.time, census.points)
+  }
+  claim ledger.come_in_pairs(@events)
+  claim ledger.renumbers_none(@events)
+  // No id is given to two calm points, even at different times.
+  claim every id: Int { ledger.times_given(@censuses[0].points, @events, id) <= 1 }
 
 // However few frames there are, we look this often, and up to this often when something happens.
 const longest_step = 1.0 / 200.0
@@ -39,15 +44,24 @@ const racing_step = 1e-11
 
 // Fails if the scene has no calm points to follow for a stretch of time.
 pub fn follow(scene: Scene, frame_count: Int) -> Story {
-  require frame_count >= 1
+  require 1 <= frame_count <= 1_000_000
+  claim if succeeds { result.censuses.size == frame_count + 1 }
 
   weather = Weather.of(scene)
   wind = weather.wind_at(0.0)
   start = Look { time: 0.0, wind, calms: calm.find_calms(wind) }
-  first = Census.of(start, index => index + 1)
-  var follower = Follower { latest: first, last_id: first.points.size }
-  var censuses: List<Census> = [first]
-  for frame in 1..=frame_count {
+  var follower = Follower { latest: start, ledger: Ledger(start.calms) }
+  var censuses: List<Census> = [follower.census()]
+  for frame in 1..frame_count + 1 {
+    invariant censuses.size == frame and identical(censuses[0].points, follower.ledger.start)
+    invariant follower.latest.time == F64(frame - 1) / F64(frame_count)
+    invariant every census in censuses {
+      census.time <= follower.latest.time
+        and ledger.accounts_for(
+          follower.ledger.start, follower.ledger.events, census.time, census.points,
+        )
+    }
+
     time = F64(frame) / F64(frame_count)
     look = if frame == frame_count {
       Look { ..copy start, time }
@@ -56,10 +70,10 @@ pub fn follow(scene: Scene, frame_count: Int) -> Story {
     }
 
     follower.advance(weather, look)
-    censuses.push(follower.latest)
+    censuses.push(follower.census())
   }
 
-  Story { censuses, events: follower.events, leaps: follower.leaps }
+  Story { censuses, events: follower.ledger.events, leaps: follower.leaps }
 }
 
 // Returns where a calm point of a frame is, and then where it was in up to `count` earlier frames.
@@ -87,27 +101,30 @@ pub fn Story.trail(self, frame: Int, point: Tracked, count: Int) -> List<Vector>
 type Look { time: F64, wind: Wind, calms: List<Calm> }
   claim @calms.sum(calm => calm.winding()) == 2
 
-fn Census.of(look: Look, id_of: fn(Int) -> Int) -> Census {
-  var points = List<Tracked>()
-  for index, calm in look.calms { points.push(Tracked { id: id_of(index), calm }) }
-
-  Census { time: look.time, wind: look.wind, points }
-}
-
 // Looks at another time. The search is slow if the wind is nearly calm along a line, so it isn't
 // repeated while the wind stays the same.
-fn Census.look_at(self, weather: Weather, time: F64) -> Look {
+fn Look.look_at(self, weather: Weather, time: F64) -> Look {
   wind = weather.wind_at(time, @wind)
-  calms = if wind == @wind { @points.map(point => point.calm) } else { calm.find_calms(wind) }
+  calms = if wind == @wind { @calms } else { calm.find_calms(wind) }
   Look { time, wind, calms }
 }
 
-type Follower { latest: Census, last_id: Int, events: List<Event> = [], leaps: List<Leap> = [] }
+type Follower { latest: Look, ledger: Ledger, leaps: List<Leap> = [] }
+  claim 0.0 <= @latest.time == @ledger.time
+  claim identical(@latest.calms, ledger.calms_of(@ledger.points))
+
+fn Follower.census(self) -> Census {
+  Census { time: @latest.time, wind: @latest.wind, points: @ledger.points }
+}
 
 // Moves on to `look`. If anything more than a short drift has happened, it looks halfway first,
 // which pins down when that was.
-fn Follower.advance(edit self, weather: Weather, look: Look) {
-  before = @latest.points.map(point => point.calm)
+fn Follower.advance(edit self, weather: Weather, take look: Look) {
+  proved require @latest.time < look.time <= 1.0
+  claim identical(@latest, old look) and identical(@ledger.start, old @ledger.start)
+  claim ledger.keeps_past(old @ledger, @ledger)
+
+  before = @latest.calms
   origins = match_up(before, look.calms)
   step = look.time - @latest.time
   needs_closer_look = if step > shortest_step {
@@ -124,38 +141,14 @@ fn Follower.advance(edit self, weather: Weather, look: Look) {
     return
   }
 
-  ids = @record_events(look.time, look.calms, origins)
+  @ledger.record(look.time, look.calms, origins)
   for index, calm in look.calms {
     if origins[index] is some(origin)
         and distance(before[origin], calm) > max_drift
         and weather.has_lull(@latest.time, look.time) {
-      @leaps.push(Leap { time: look.time, id: ids[index] })
+      @leaps.push(Leap { time: look.time, id: @ledger.points[index].id })
     }
   }
 
-  @latest = Census.of(look, index => ids[index])
-}
-
-// Returns an id for each of `calms`.
-fn Follower.record_events(edit self, time: F64, calms: [Calm], origins: [Int?]) -> List<Int> {
-  for index, point in @latest.points {
-    if not origins.has(index) { @events.push(Event { time, point, change: :cancels }) }
-  }
-
-  var ids = List<Int>()
-  for index, calm in calms {
-    if origins[index] is some(origin) {
-      point = @latest.points[origin]
-      ids.push(point.id)
-      if calm.kind != point.calm.kind {
-        @events.push(Event { time, point, change: :becomes(calm.kind) })
-      }
-    } else {
-      @last_id += 1
-      ids.push(@last_id)
-      @events.push(Event { time, point: Tracked { id: @last_id, calm }, change: :appears })
-    }
-  }
-
-  ids
+  @latest = look
 }

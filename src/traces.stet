@@ -3,7 +3,8 @@
 import markup
 import math { tau }
 import ./sphere { Vector }
-import ./story { Event, Story }
+import ./ledger { Event }
+import ./story { Story }
 import ./view { Rib, View }
 
 // How long these last, as fractions of the loop.

@@ -1,6 +1,6 @@
 import ./calm { Calm }
 import ./samples { point_at }
-import ./story { Change, Tracked }
+import ./ledger { Change, Tracked }
 
 fn event_at(time: F64, change: Change) -> Event {
   calm = Calm { point: point_at(0.0, 0.0), kind: :whirl }
