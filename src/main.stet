@@ -41,13 +41,22 @@ fn Options.settings(self) -> Settings {
   }
 }
 
-fn run(options: Options) {
-  // A scene that's refused changes no file and prints no report.
-  claim before io.make_folders(_) { story.follow returned _ }
-  claim before io.save(_, _) { story.follow returned _ }
-  claim before io.remove(_) { story.follow returned _ }
-  claim before io.write_stdout(_) { story.follow returned _ }
+// Nothing is changed or printed until the scene that was read has been followed round the loop. So
+// a scene with a lasting calm changes no file and prints no report.
+claim before io.make_folders(_) { is_followed() }
+claim before io.save(_, _) { is_followed() }
+claim before io.remove(_) { is_followed() }
+claim before io.write_stdout(_) { is_followed() }
+claim never uses files except [files.read, io.make_folders, io.save, io.remove]
 
+spec fn is_followed() -> Bool {
+  last scene_file.parse(_) returned scene
+    and weather.has_no_lasting_calm(scene)
+    and last story.follow(_, _) returned followed
+    and identical(followed.scene, scene)
+}
+
+fn run(options: Options) {
   scene = scene_file.parse(io.read_text(options.scene.path()))
   followed = story.follow(scene, options.frames)
   if options.out is some(folder) {

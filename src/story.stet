@@ -1,10 +1,11 @@
 // Follows the calm points around the loop, as they appear, drift and cancel.
 import ./calm { Calm }
 import ./ledger { Event, Ledger, Tracked }
+import ./lull
 import ./matching { distance, has_jump, match_up, max_drift, only_drifts }
 import ./scene { Scene }
 import ./sphere { Vector }
-import ./weather { Weather }
+import ./weather { Weather, cancels_twice_running, has_no_lasting_calm, shows }
 import ./wind { Wind }
 
 // The wind that's shown at one time, and all its calm points.
@@ -14,6 +15,12 @@ pub type Census {
   pub readonly points: List<Tracked>,
 }
   claim @points.sum(point => point.calm.winding()) == 2
+  claim are_calms_of(@wind, ledger.calms_of(@points))
+
+// The wind's calm points can be counted, and these are the ones that the search finds in it.
+spec fn are_calms_of(wind: Wind, calms: [Calm]) -> Bool {
+  lull.clarity(wind).is_countable and identical(calms, calm.find_calms(wind))
+}
 
 // The calm point with this id was somewhere else after an instant of calm, and took no route there.
 pub data Leap { time: F64, id: Int }
@@ -21,11 +28,19 @@ pub data Leap { time: F64, id: Int }
 // `censuses` has one for each frame, and then one for the end of the loop. That one has the same
 // calm points as the first, in the same order, though their ids may differ.
 pub type Story {
+  pub readonly scene: ProofOnly<Scene>,
   pub readonly censuses: List<Census>,
   pub readonly events: List<Event>,
   pub readonly leaps: List<Leap>,
 }
+  claim has_no_lasting_calm(@scene)
   claim @censuses.size >= 2
+  claim every frame, census in @censuses[..@censuses.size - 1] {
+    is_frame(@scene, frame, @censuses.size - 1, census)
+  }
+  // The loop ends with the very wind that it began with.
+  claim @censuses[@censuses.size - 1].time == 1.0
+  claim identical(@censuses[@censuses.size - 1].wind, @censuses[0].wind)
   claim every census in @censuses {
     ledger.accounts_for(@censuses[0].points, @events, census.time, census.points)
   }
@@ -33,6 +48,11 @@ pub type Story {
   claim ledger.renumbers_none(@events)
   // No id is given to two calm points, even at different times.
   claim every id: Int { ledger.times_given(@censuses[0].points, @events, id) <= 1 }
+
+// Frames are evenly spaced in time, and each has the scene's wind.
+spec fn is_frame(scene: Scene, frame: Int, frame_count: Int, census: Census) -> Bool {
+  census.time == F64(frame) / F64(frame_count) and shows(scene, census.time, census.wind)
+}
 
 // However few frames there are, we look this often, and up to this often when something happens.
 const longest_step = 1.0 / 200.0
@@ -44,36 +64,36 @@ const racing_step = 1e-11
 
 // Fails if the scene has no calm points to follow for a stretch of time.
 pub fn follow(scene: Scene, frame_count: Int) -> Story {
-  require 1 <= frame_count <= 1_000_000
-  claim if succeeds { result.censuses.size == frame_count + 1 }
+  require 1 <= frame_count <= 10_000
+  claim if succeeds {
+    identical(result.scene, scene) and result.censuses.size == frame_count + 1
+  }
+
+  claim if fails { cancels_twice_running(scene) }
 
   weather = Weather.of(scene)
   wind = weather.wind_at(0.0)
   start = Look { time: 0.0, wind, calms: calm.find_calms(wind) }
-  var follower = Follower { latest: start, ledger: Ledger(start.calms) }
-  var censuses: List<Census> = [follower.census()]
-  for frame in 1..frame_count + 1 {
-    invariant censuses.size == frame and identical(censuses[0].points, follower.ledger.start)
-    invariant follower.latest.time == F64(frame - 1) / F64(frame_count)
-    invariant every census in censuses {
-      census.time <= follower.latest.time
-        and ledger.accounts_for(
-          follower.ledger.start, follower.ledger.events, census.time, census.points,
-        )
-    }
+  var follower = Follower(start)
+  for frame in 1..frame_count {
+    invariant follower.censuses.size == frame and identical(follower.censuses[0].wind, start.wind)
+    invariant follower.latest.time == time_of(frame - 1, frame_count)
+    invariant every at, census in follower.censuses { is_frame(scene, at, frame_count, census) }
 
-    time = F64(frame) / F64(frame_count)
-    look = if frame == frame_count {
-      Look { ..copy start, time }
-    } else {
-      follower.latest.look_at(weather, time)
-    }
-
-    follower.advance(weather, look)
-    censuses.push(follower.census())
+    follower.add_census(weather, follower.latest.look_at(weather, time_of(frame, frame_count)))
   }
 
-  Story { censuses, events: follower.ledger.events, leaps: follower.leaps }
+  follower.add_census(weather, Look { ..start, time: 1.0 })
+  Follower { censuses, ledger, leaps, .. } = take follower
+  Story { scene: proof_only(scene), censuses, events: ledger.events, leaps }
+}
+
+fn time_of(frame: Int, frame_count: Int) -> F64 {
+  proved require 0 <= frame < frame_count <= 10_000
+  claim result == F64(frame) / F64(frame_count) and 0.0 <= result < 1.0
+  claim frame == 0 or F64(frame - 1) / F64(frame_count) < result
+
+  F64(frame) / F64(frame_count)
 }
 
 // Returns where a calm point of a frame is, and then where it was in up to `count` earlier frames.
@@ -100,29 +120,56 @@ pub fn Story.trail(self, frame: Int, point: Tracked, count: Int) -> List<Vector>
 // A census whose calm points have no ids yet.
 type Look { time: F64, wind: Wind, calms: List<Calm> }
   claim @calms.sum(calm => calm.winding()) == 2
+  claim are_calms_of(@wind, @calms)
 
 // Looks at another time. The search is slow if the wind is nearly calm along a line, so it isn't
 // repeated while the wind stays the same.
 fn Look.look_at(self, weather: Weather, time: F64) -> Look {
+  claim identical(result.time, time) and shows(weather.scene, time, result.wind)
+
   wind = weather.wind_at(time, @wind)
-  calms = if wind == @wind { @calms } else { calm.find_calms(wind) }
+  calms = if wind.is_same(@wind) { @calms } else { calm.find_calms(wind) }
   Look { time, wind, calms }
 }
 
-type Follower { latest: Look, ledger: Ledger, leaps: List<Leap> = [] }
+type Follower { latest: Look, ledger: Ledger, censuses: List<Census>, leaps: List<Leap> = [] }
   claim 0.0 <= @latest.time == @ledger.time
   claim identical(@latest.calms, ledger.calms_of(@ledger.points))
+  claim @censuses.size >= 1 and identical(@censuses[0].points, @ledger.start)
+  claim every census in @censuses {
+    census.time <= @ledger.time
+      and ledger.accounts_for(@ledger.start, @ledger.events, census.time, census.points)
+  }
 
-fn Follower.census(self) -> Census {
-  Census { time: @latest.time, wind: @latest.wind, points: @ledger.points }
+fn Follower.new(start: Look) -> Follower {
+  proved require start.time == 0.0
+  claim identical(result.latest, start) and result.censuses.size == 1
+  claim is_census_of(start, result.censuses[0])
+
+  ledger = Ledger(start.calms)
+  first = Census { time: start.time, wind: start.wind, points: ledger.points }
+  Follower { latest: start, ledger, censuses: [first] }
+}
+
+fn Follower.add_census(edit self, weather: Weather, look: Look) {
+  proved require @latest.time < look.time <= 1.0
+  claim identical(@latest, look) and @censuses.size == old @censuses.size + 1
+  claim identical(@censuses[..old @censuses.size], old @censuses)
+  claim is_census_of(look, @censuses[old @censuses.size])
+
+  @advance(weather, look)
+  @censuses.push(Census { time: look.time, wind: look.wind, points: @ledger.points })
+}
+
+spec fn is_census_of(look: Look, census: Census) -> Bool {
+  identical(census.time, look.time) and identical(census.wind, look.wind)
 }
 
 // Moves on to `look`. If anything more than a short drift has happened, it looks halfway first,
 // which pins down when that was.
 fn Follower.advance(edit self, weather: Weather, take look: Look) {
   proved require @latest.time < look.time <= 1.0
-  claim identical(@latest, old look) and identical(@ledger.start, old @ledger.start)
-  claim ledger.keeps_past(old @ledger, @ledger)
+  claim identical(@latest, old look) and identical(@censuses, old @censuses)
 
   before = @latest.calms
   origins = match_up(before, look.calms)

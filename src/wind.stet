@@ -45,6 +45,28 @@ fn Gust.weight(self, point: Vector) -> F64 {
 
 pub data Wind { gusts: List<Gust> }
 
+// Unlike `==`, this tells 0 from -0, so whatever was worked out for one wind holds of the other.
+pub fn Wind.is_same(self, other: Wind) -> Bool {
+  claim result == identical(self, other)
+
+  @gusts.size == other.gusts.size
+    and every index, gust in @gusts { gust.is_same(other.gusts[index]) }
+}
+
+fn Gust.is_same(self, other: Gust) -> Bool {
+  claim result == identical(self, other)
+
+  @reach.bits() == other.reach.bits()
+    and @force.bits() == other.force.bits()
+    and bits_of(@center) == bits_of(other.center)
+    and bits_of(@pull) == bits_of(other.pull)
+    and bits_of(@spin) == bits_of(other.spin)
+}
+
+fn bits_of(vector: Vector) -> (u64, u64, u64) {
+  (vector.x.bits(), vector.y.bits(), vector.z.bits())
+}
+
 // Returns the wind's velocity, which always lies along the surface.
 pub fn Wind.at(self, point: Vector) -> Vector { @blend(point).velocity }
 
