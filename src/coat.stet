@@ -56,8 +56,16 @@ pub type Coat {
       }
     }
   }
+  // The cells hold every point of a streak, and nothing else.
   claim every streak in @streaks {
     every spot in streak { is_filed(@cells, spot, @gap) }
+  }
+  claim every cell: Cell {
+    if @cells.get(cell) is some(spots) {
+      every spot in spots {
+        any streak in @streaks { streak.has(spot) }
+      }
+    }
   }
 
 spec fn is_filed(cells: Map<Cell, List<Spot>>, spot: Spot, gap: Distance) -> Bool {
@@ -81,7 +89,7 @@ pub spec fn Coat.has_room(self, spot: Spot, distance: Int) -> Bool {
 
 // Whether no streak comes within `distance` of `spot`.
 pub fn Coat.is_clear(self, spot: Spot, distance: Distance) -> Bool {
-  claim if result { @has_room(spot, distance) }
+  claim result == @has_room(spot, distance)
 
   // A spot that's near must be filed in one of the cells that the loops visit.
   prove every streak in @streaks {
@@ -152,6 +160,22 @@ pub fn Coat.add(edit self, take streak: List<Spot>) {
   proved require every spot in streak { @has_room(spot, @gap) }
   claim @streaks == old @streaks + [old streak]
 
-  for spot in streak { @cells.get_or_insert(cell_of(spot, @gap), []).push(spot) }
+  for at, spot in streak {
+    invariant every earlier in @streaks {
+      every other in earlier { is_filed(@cells, other, @gap) }
+    }
+
+    invariant every other in streak[..at] { is_filed(@cells, other, @gap) }
+    invariant every cell: Cell {
+      if @cells.get(cell) is some(spots) {
+        every other in spots {
+          streak.has(other) or any earlier in @streaks { earlier.has(other) }
+        }
+      }
+    }
+
+    @cells.get_or_insert(cell_of(spot, @gap), []).push(spot)
+  }
+
   @streaks.push(streak)
 }

@@ -21,6 +21,13 @@ pub type Frame {
 }
   claim @hairs.size == @coat.streaks.size
 
+// Each frame has its own wind, and keeps its streaks half the spacing apart.
+pub spec fn are_frames_for(frames: [Frame], winds: [Wind], spacing: Spacing) -> Bool {
+  frames.size == winds.size and every at, frame in frames {
+    identical(frame.wind, winds[at]) and streak.is_about(frame.coat.gap, spacing * 0.5)
+  }
+}
+
 // What a hair needs, in spacings: how far its root is from other streaks, and how long it grows.
 // It takes less to stay alive than to be born, so that hairs don't blink on and off.
 table Stage | room: F64 | length: F64 {
@@ -33,8 +40,11 @@ const fade_frames = 4
 
 // Takes the wind of each frame.
 pub fn comb(winds: [Wind], spacing: Spacing) -> List<Frame> {
+  claim are_frames_for(result, winds, spacing)
+
   var comber = Comber {
     spacing,
+    winds: proof_only(winds),
     frames: winds.map(wind => Frame { wind, coat: streak.empty_coat(spacing) }),
   }
 
@@ -46,7 +56,13 @@ pub fn comb(winds: [Wind], spacing: Spacing) -> List<Frame> {
   comber.frames
 }
 
-type Comber { spacing: Spacing, frames: List<Frame>, hair_count: Int = 0 }
+type Comber {
+  spacing: Spacing,
+  winds: ProofOnly<List<Wind>>,
+  frames: List<Frame>,
+  hair_count: Int = 0,
+}
+  claim are_frames_for(@frames, @winds, @spacing)
 
 fn Comber.fill(edit self, at: Int, spare_roots: [Vector]) {
   var flanked = 0

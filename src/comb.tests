@@ -21,6 +21,45 @@ test "no streak comes within half a spacing of another" (seed: u32) {
   }
 }
 
+test "a streak keeps off its own earlier turns, and ends only for a reason" (seed: u32) {
+  spacing = [6.0, 12.0, 30.0][seed % 3]
+  (wind, step) = (random_wind(seed), 1.5)
+  frame = comb([wind], spacing)[0]
+  (streaks, hairs) = (frame.coat.streaks.map(spots => spots.map(spot => spot.point())), frame.hairs)
+  turn = (spacing / step).round().to_int_clamped(1, 100)
+  for index, points in streaks {
+    for at in turn + 1..points.size by 3 {
+      expect not comes_within(points[..at - turn], points[at], spacing / 2.0 - 0.001)
+    }
+
+    others = streaks[..index].flat_map(each => each)
+    for (line, sense) in [(points, 1.0), (points.reversed(), -1.0)] {
+      end = line[line.size - 1]
+      grown = if sense > 0.0 { points.size - 1 - hairs[index].root } else { hairs[index].root }
+      heading = sphere.unit(wind.at(end)) * sense
+      next = sphere.unit(end + heading * step.to_radians())
+      is_crowded =
+        comes_within(others + line[..max(line.size - turn, 0)], next, spacing / 2.0 + 0.4)
+      is_bent = bends_ahead(wind, end, heading * step.to_radians())
+      expect is_crowded or is_bent or grown == 8 * turn
+    }
+  }
+}
+
+// A bend is too tight if two directions within a step differ by 11.5 degrees. Then one of them
+// differs by half that from the first. It may be off to one side, where two winds run together.
+fn bends_ahead(wind: Wind, point: Vector, step: Vector) -> Bool {
+  [-12.0, 0.0, 12.0].any(aside => [0.5, 1.0].any(share => {
+    probe = sphere.unit(point + sphere.rotate(step, point, aside.to_radians()) * share)
+    degrees_apart(wind.at(probe), wind.at(point)) > 5.7
+  }))
+}
+
+fn comes_within(points: [Vector], target: Vector, degrees: F64) -> Bool {
+  least = degrees.to_radians().cos()
+  points.any(point => point.dot(target) > least)
+}
+
 // A streak can't follow the tight bends around a calm point, so there may be less there.
 test "no patch is left bald" (seed: u32) {
   for frame in comb(winds_of(random_scene(seed), 2), 10.0) {

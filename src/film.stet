@@ -19,6 +19,13 @@ pub data Settings { frame_count: Int, seconds: F64, spacing: Spacing, facing: Pl
   where frame_count >= 1
 
 pub type Film { title: Text, settings: Settings, frames: List<Frame>, story: Story, chart: Html }
+  claim @story.censuses.size == @settings.frame_count + 1 and @frames.size == @settings.frame_count
+  // A frame's streaks are half the spacing apart, and are combed from the wind that its labels are
+  // of.
+  claim every index, frame in @frames {
+    streak.is_about(frame.coat.gap, @settings.spacing * 0.5)
+      and identical(frame.wind, @story.censuses[index].wind)
+  }
 
 const style: Html = embed "style.html"
 

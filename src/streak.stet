@@ -8,12 +8,24 @@ pub type Spacing = F64 where 1.0 <= it <= 30.0, "must be from 1 to 30"
 
 // Returns a fraction of the spacing, in the units of a Spot.
 pub fn distance(spacing: Spacing, fraction: F64) -> Distance {
+  require 0.1 <= fraction <= 1.0
+  claim is_about(result, spacing * fraction)
+
   length = (fraction * spacing.to_radians() * F64(coat.radius)).round()
   length.to_int(1, coat.radius) else panic("the fraction is out of range")
 }
 
+// A degree is 17,453.29 millionths of the radius, and `length` is right to within one of those.
+pub spec fn is_about(length: Distance, degrees: F64) -> Bool {
+  (F64(length) - degrees * 17_453.2925).abs() < 1.0
+}
+
 // Streaks may come within half the spacing of each other.
-pub fn empty_coat(spacing: Spacing) -> Coat { Coat.new(distance(spacing, 0.5)) }
+pub fn empty_coat(spacing: Spacing) -> Coat {
+  claim is_about(result.gap, spacing * 0.5) and result.streaks.is_empty()
+
+  Coat.new(distance(spacing, 0.5))
+}
 
 // The distance from one spot of a streak to the next, in radians. It's well under the gap, so that
 // streaks can't cross between their spots.
@@ -31,6 +43,7 @@ pub data Streak { spots: List<Spot>, root: Int }
 
 // Grows a streak both ways from `root`, or returns none if there's no room for the root itself.
 pub fn grow(wind: Wind, coat: Coat, root: Spot, spacing: Spacing) -> Streak? {
+  claim (result is none) == not coat.has_room(root, coat.gap)
   claim if result is some(streak) {
     every spot in streak.spots { coat.has_room(spot, coat.gap) }
   }
