@@ -85,5 +85,7 @@ fn slope(wind: Wind, point: Vector, direction: Vector, step: F64) -> Vector {
 
 // Such as "saddle -1".
 pub fn Calm.label(self) -> Text {
+  claim result == if @kind is :saddle { "saddle -1" } else { "{@kind.name} +1" }
+
   "{@kind.name} {if @winding() > 0 { "+" } else { "" }}{@winding()}"
 }

@@ -5,6 +5,7 @@ import math { tau }
 import vectors { vec2 }
 import ./comb { Frame }
 import ./comets
+import ./ledger
 import ./marks
 import ./report
 import ./sphere { Compass, Place, Vector }
@@ -61,10 +62,21 @@ fn Settings.beats(self) -> F64 {
 
 // Draws all that changes from frame to frame.
 pub fn Film.draw(self, index: Int) -> Html {
+  require 0 <= index < @settings.frame_count
+
+  // The marks and the streaks are of one wind, and the marks total 2.
+  claim marks.draw.calls.size == 1 and comets.draw.calls.size == 1
+  claim before marks.draw(calms, _) {
+    identical(calms, ledger.calms_of(@story.censuses[index].points))
+      and calms.sum(calm => calm.winding()) == 2
+  }
+
+  claim before comets.draw(frame, _, _, _) { identical(frame, @frames[index]) }
+
   time = @settings.time_of(index)
   views = @settings.views_at(time)
   streaks = comets.draw(@frames[index], @settings.spacing, @settings.beats() * time, views)
-  calms = @story.censuses[index].points.map(point => point.calm)
+  calms = ledger.calms_of(@story.censuses[index].points)
   """
     {views.map(grid)}
     {streaks}

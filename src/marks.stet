@@ -4,30 +4,44 @@ import vectors { vec2 }
 import ./calm { Calm, Kind }
 import ./view { Pixel, View, rounded }
 
-// Each calm point is marked on the first view that shows it.
+// A calm point's symbol goes at `anchor`, and its label in `area`.
+type Mark { calm: Calm, anchor: Pixel, area: Area }
+
 pub fn draw(calms: [Calm], views: [View]) -> Html {
+  marks = lay_out(calms, views)
+  "{marks.map(leader)}{marks.map(mark => symbol(mark.calm.kind, mark.anchor))}{marks.map(label)}"
+}
+
+// Each calm point is marked once, on the first view that shows it.
+fn lay_out(calms: [Calm], views: [View]) -> List<Mark> {
+  claim identical(result.map(mark => mark.calm), calms)
+
   anchors = calms.map(calm => {
     half = views.first_where(each => each.shows(calm.point)) else panic("the views cover the globe")
     rounded(half.project(calm.point))
   })
 
   var taken = anchors.map(anchor => Area { center: anchor, half_size: vec2(12.0, 12.0) })
-  var leaders = List<Html>(), symbols = List<Html>(), labels = List<Html>()
+  var marks = List<Mark>()
   for index, calm in calms {
-    (anchor, name, text) = (anchors[index], calm.kind.name, calm.label().replace("-", "−"))
-    area = place_label(anchor, text.char_count(), calm.kind is :saddle, taken)
+    area = place_label(anchors[index], calm.label().size, calm.kind is :saddle, taken)
     taken.push(area)
-
-    (center, corner, size) =
-      (area.center, rounded(area.center - area.half_size), area.half_size * 2.0)
-    leaders.push("<path class='{name} leader' d='M{anchor.x} {anchor.y}L{center.x} {center.y}'/>")
-    symbols.push(symbol(calm.kind, anchor))
-    labels.push(
-      "<g class='{name} label'><rect x='{corner.x}' y='{corner.y}' width='{size.x}' height='{size.y}' rx='11'/><text x='{center.x}' y='{center.y + 5.0}'>{text}</text></g>"
-    )
+    marks.push(Mark { calm, anchor: anchors[index], area })
   }
 
-  "{leaders}{symbols}{labels}"
+  marks
+}
+
+fn leader(mark: Mark) -> Html {
+  (from, to) = (mark.anchor, mark.area.center)
+  "<path class='{mark.calm.kind.name} leader' d='M{from.x} {from.y}L{to.x} {to.y}'/>"
+}
+
+fn label(mark: Mark) -> Html {
+  Area { center, half_size } = mark.area
+  (corner, size) = (rounded(center - half_size), half_size * 2.0)
+  text = mark.calm.label().replace("-", "−")
+  "<g class='{mark.calm.kind.name} label'><rect x='{corner.x}' y='{corner.y}' width='{size.x}' height='{size.y}' rx='11'/><text x='{center.x}' y='{center.y + 5.0}'>{text}</text></g>"
 }
 
 // The shapes tell the kinds apart without their colors.

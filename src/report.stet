@@ -5,6 +5,8 @@ import ./ledger { Event, Tracked }
 import ./story { Story }
 
 pub fn report(title: Str, story: Story) -> Text {
+  claim result.ends_with(" always total 2.\n")
+
   start = story.censuses[0].points
   var lines: List<Text> = [title, "", "At the start: {tally(start.map(point => point.calm))}"]
   for point in start {
@@ -21,29 +23,69 @@ pub fn report(title: Str, story: Story) -> Text {
   )
   for event in story.events { lines.push(event_line(event)) }
 
-  counts = story.censuses.map(census => census.points.size)
-  fewest = counts.min() else panic("a story has a census")
-  most = counts.max() else panic("a story has a census")
-  range = if fewest == most { "{most}" } else { "{fewest} to {most}" }
   lines.push("")
-  lines.push("Calm points in a frame: {range}. Their winding numbers always total 2.")
-  lines.join("\n") + "\n"
+  "{lines.join("\n")}\n{summary(story)}"
+}
+
+fn summary(story: Story) -> Text {
+  claim result.ends_with(" always total 2.\n")
+
+  counts = span(story.censuses.map(census => census.points.size))
+  totals = span(story.censuses.map(census => census.points.sum(point => point.calm.winding())))
+  "Calm points in a frame: {counts}. Their winding numbers always total {totals}.\n"
+}
+
+// Such as "2 to 4", or just "2".
+fn span(numbers: [Int]) -> Text {
+  claim if numbers.all(number => number == 2) { result == "2" }
+
+  least = numbers.min() else panic("a story has a census")
+  most = numbers.max() else panic("a story has a census")
+  if least == most { "{most}" } else { "{least} to {most}" }
 }
 
 // Such as "2 whirls + 1 sink - 1 saddle = 2".
 pub fn tally(calms: [Calm]) -> Text {
-  var text = ""
-  for kind in Kind.all {
-    total = calms.filter(calm => calm.kind == kind).sum(calm => calm.winding())
-    if total == 0 { continue }
+  proved require calms.sum(calm => calm.winding()) == 2
+  claim result.ends_with(" = 2")
+
+  var text = "", sum = 0
+  for (kind, count) in terms(calms) {
     if not text.is_empty() {
-      text.add(if total > 0 { " + " } else { " - " })
+      text.add(if kind.winding > 0 { " + " } else { " - " })
     }
 
-    text.add(total.abs().with_noun(kind.name, "{kind.name}s"))
+    text.add(count.with_noun(kind.name, "{kind.name}s"))
+    sum += count * kind.winding
   }
 
-  "{text} = {calms.sum(calm => calm.winding())}"
+  "{text} = {sum}"
+}
+
+// Returns each kind that there is, and how many there are of it.
+fn terms(calms: [Calm]) -> List<(Kind, Int)> {
+  claim result.sum(term => term.1 * term.0.winding) == calms.sum(calm => calm.winding())
+  claim every (kind, count) in result { count == calms.count(calm => calm.kind == kind) > 0 }
+
+  proof counts_add_up(calms)
+  counts = Kind.all.map(kind => (kind, calms.count(calm => calm.kind == kind)))
+  prove counts.size == 4
+    and counts[0].0 is :whirl
+    and counts[1].0 is :source
+    and counts[2].0 is :sink
+    and counts[3].0 is :saddle
+  prove counts.sum(term => term.1 * term.0.winding)
+    == counts[0].1 + counts[1].1 + counts[2].1 - counts[3].1
+  proof filter_sum(counts, term => term.1 > 0, term => term.1 * term.0.winding)
+  counts.filter(term => term.1 > 0)
+}
+
+proof fn counts_add_up(calms: [Calm]) {
+  claim calms.sum(calm => calm.winding())
+    == calms.count(calm => calm.kind == :whirl)
+      + calms.count(calm => calm.kind == :source)
+      + calms.count(calm => calm.kind == :sink)
+      - calms.count(calm => calm.kind == :saddle)
 }
 
 fn event_line(event: Event) -> Text {

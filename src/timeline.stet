@@ -62,8 +62,19 @@ fn bars_of(frames: [Census]) -> List<Bar> {
 
 // The oldest calm points are nearest the axis.
 fn rows_of(census: Census) -> List<(Int, Kind)> {
+  claim result.size == census.points.size
+
+  // There are two more rows above the axis than below.
+  claim result.sum(row => if row.0 >= 0 { 1 } else { -1 }) == 2
+
   var rows = List<(Int, Kind)>(), above = 0, below = 0
-  for point in census.points.sorted_by(each => each.id) {
+  points = census.points.sorted_by(each => each.id)
+  prove points.sum(point => point.calm.winding()) == 2
+  for at, point in points {
+    invariant above >= 0 and below <= 0 and rows.size == at
+    invariant rows.sum(row => if row.0 >= 0 { 1 } else { -1 })
+      == points[..at].sum(each => each.calm.winding())
+
     if point.calm.winding() > 0 {
       rows.push((above, point.calm.kind))
       above += 1
