@@ -1,7 +1,9 @@
 // These tests run the real main on a simulated machine.
 import random
 import server/scenarios { CommandResult, read_file, run_command, write_file }
-import ./samples { calm_circle, calm_everywhere }
+import ./calm
+import ./picture { Picture }
+import ./samples { calm_circle, calm_everywhere, random_scene, scene_text }
 
 const storm = """
   title A passing storm
@@ -95,6 +97,39 @@ test "loop.svg shows each frame in turn, with no gap" with scenarios {
       "0;0.000000;0.250000", "0;0.250000;0.500000", "0;0.500000;0.750000", "0;0.750000;1.000000",
     ]
     expect svg.count("dur=\"2.5s\" repeatCount=\"indefinite\"") == 4
+  })
+}
+
+test "each saved frame shows the scene's wind at its time, as the options ask" (seed: u32)
+    with scenarios {
+  set_time_limit(120s)
+
+  // The second pose comes early, so that the loop isn't the same backward.
+  var scene = random_scene(seed), rng = random.new(seed)
+  for edit role in scene.roles { role.poses[1].time = 0.25 }
+  (spacing, turns) = (8.0 + 8.0 * rng.float(), rng.below(5) - 2)
+  (latitude, longitude) =
+    ([90.0, -90.0, 180.0 * rng.float() - 90.0][rng.below(3)], 360.0 * rng.float() - 180.0)
+  options = "--spacing {spacing} --turns {turns} --latitude {latitude} --longitude {longitude}"
+  with_scenes(() => {
+    _ = report_of(scene_text(scene), "-o film --frames 3 {options}")
+    animation = read_file("film/loop.svg") else panic("it wasn't saved")
+    for frame in 0..3 {
+      time = F64(frame) / 3.0
+      svg = read_file("film/frame-000{frame}.svg") else panic("it wasn't saved")
+      eye = Place { latitude, longitude: longitude - 360.0 * F64(turns) * time }.compass()
+      (picture, wind) = (Picture { svg, eye }, scene.wind_at(time))
+      picture.expect_streaks_to_follow(wind)
+      picture.expect_even_streaks(spacing)
+      picture.expect_comets_on_streaks()
+      picture.expect_marks(calm.find_calms(wind))
+      picture.expect_counts(calm.find_calms(wind))
+
+      drawing = svg.cut_text("<path class='grid'").1 else panic("it has a grid")
+      expect animation.split_text("<animate ")
+        .list()[frame + 1]
+        .contains(drawing.trim_suffix("</svg>\n"))
+    }
   })
 }
 

@@ -1,0 +1,137 @@
+// Reads a saved frame back, and compares it with a wind. It shares no drawing code with the
+// program.
+import vectors { Vec2, vec2 }
+import ./calm { Calm, Kind }
+import ./samples { degrees_apart }
+import ./sphere { Compass, Vector }
+import ./wind { Wind }
+
+// `eye` is the middle of the near side.
+pub data Picture { svg: Text, eye: Compass }
+
+type Pixel = Vec2<F64>
+
+const globe_radius = 265.0
+
+fn Picture.pixel_of(self, point: Vector) -> Pixel {
+  (east, north) = (point.dot(@eye.east) * globe_radius, point.dot(@eye.north) * globe_radius)
+  vec2(if point.dot(@eye.point) >= 0.0 { 335.0 + east } else { 945.0 - east }, 342.0 - north)
+}
+
+fn Picture.point_of(self, pixel: Pixel) -> Vector {
+  is_near = pixel.x < 640.0
+  east = (if is_near { pixel.x - 335.0 } else { 945.0 - pixel.x }) / globe_radius
+  north = (342.0 - pixel.y) / globe_radius
+  depth = max(1.0 - east * east - north * north, 0.0).sqrt()
+  @eye.east * east + @eye.north * north + @eye.point * if is_near { depth } else { -depth }
+}
+
+// Toward the horizon, a pixel covers too much of the globe to measure anything by.
+fn Picture.faces(self, point: Vector) -> Bool { point.dot(@eye.point).abs() > 0.5 }
+
+// Returns what lies between each `start` and the next `end`.
+fn Picture.each_between(self, start: Str, end: Str) -> List<Text> {
+  @svg.split_text(start).list()[1..].map(rest => "{rest.cut_text(end).0}")
+}
+
+fn numbers_in(text: Str) -> List<F64> { text.words().filter_map(word => word.to_float()) }
+
+// Returns the corners of each line of the paths whose tags begin with `start`.
+fn Picture.lines(self, start: Str) -> List<List<Pixel>> {
+  runs = @each_between(start, "'/>").flat_map(tag => tag.split('M').list()[1..].map(run => "{run}"))
+  runs.map(run => {
+    var corners = List<Pixel>(), here = Pixel.zero()
+    for move in numbers_in(run.replace("l", " ")).chunks(2) {
+      here += vec2(move[0], move[1])
+      corners.push(here)
+    }
+
+    corners
+  })
+}
+
+fn Picture.streaks(self) -> List<List<Vector>> {
+  @lines("<path class='hair").map(line => line.map(pixel => @point_of(pixel)))
+}
+
+pub fn Picture.expect_streaks_to_follow(self, wind: Wind) {
+  var errors = List<F64>()
+  for points in @streaks() {
+    for index in 1..points.size {
+      (from, to) = (points[index - 1], points[index])
+      if not (@faces(from) and @faces(to)) { continue }
+      middle = @point_of(@pixel_of(from).mix(@pixel_of(to), 0.5))
+      errors.push(degrees_apart(to - from, wind.at(middle)))
+    }
+  }
+
+  errors.sort()
+  expect errors.size > 50
+  expect errors[errors.size / 2] < 1.0 and errors[errors.size - 1] < 15.0
+}
+
+pub fn Picture.expect_even_streaks(self, spacing: F64) {
+  var earlier = List<Vector>(), length = 0.0
+  crowded = (spacing / 2.0 - 0.1).to_radians().cos()
+  for points in @streaks() {
+    facing = points.filter(point => @faces(point))
+    expect facing.all(point => earlier.all(other => point.dot(other) < crowded))
+    earlier.extend(facing)
+    for index in 1..points.size { length += degrees_apart(points[index - 1], points[index]) }
+  }
+
+  // The globe has 41,253 square degrees.
+  expect 0.8 < length * spacing / 41_253.0 < 1.25
+}
+
+// A comet is at most 3.6 pixels from its middle to its edge.
+pub fn Picture.expect_comets_on_streaks(self) {
+  (streaks, corners) = (@lines("<path class='hair"), @lines("<path fill='#").flat_map(line => line))
+  expect corners.size > 4 * streaks.size
+  for index in 0..corners.size by 31 {
+    if not @faces(@point_of(corners[index])) { continue }
+    expect streaks.any(line => {
+      any at in 1..line.size { distance_to(corners[index], line[at - 1], line[at]) < 4.0 }
+    })
+  }
+}
+
+fn distance_to(pixel: Pixel, from: Pixel, to: Pixel) -> F64 {
+  span = to - from
+  along = ((pixel - from).dot(span) / max(span.length_squared(), 1e-9)).clamp(0.0, 1.0)
+  (pixel - from - span * along).length()
+}
+
+// Each calm point has a symbol, and a line from there to its label. There are no others.
+pub fn Picture.expect_marks(self, calms: [Calm]) {
+  expect @svg.count(" symbol'") == calms.size and @svg.count(" label'") == calms.size
+  expect @svg.count(" +1</text></g>") - @svg.count(" −1</text></g>") == 2
+  for calm in calms {
+    (name, winding) = (calm.kind.name, if calm.kind is :saddle { "−1" } else { "+1" })
+    [x, y, label_x, label_y] = @each_between("'{name} leader' d='M", "'")
+        .map(line => numbers_in(line.replace("L", " ")))
+        .first_where(ends => (vec2(ends[0], ends[1]) - @pixel_of(calm.point)).length() < 0.1)
+      else panic("a calm point isn't marked")
+    expect @svg.contains("'{name} symbol' transform='translate({x} {y})'")
+    expect @svg.contains("<text x='{label_x}' y='{label_y + 5.0}'>{name} {winding}</text>")
+  }
+}
+
+// The tally and the chart, where its cursor stands, have as many of each kind as `calms` does.
+pub fn Picture.expect_counts(self, calms: [Calm]) {
+  tally = @each_between("y=\"640\">", "<")[0]
+  cursor = numbers_in(@each_between("'cursor' d='M", "v")[0])[0] + 1.0
+  expect tally.ends_with(" = 2")
+  for kind in Kind.all {
+    count = calms.count(calm => calm.kind == kind)
+    sign = if kind is :saddle { "−" } else { "+" }
+    expect if count == 0 {
+      not tally.contains(kind.name)
+    } else {
+      "+ {tally}".contains("{sign} {count} {kind.name}")
+    }
+
+    bars = @each_between("'{kind.name} bar'", "/>").map(bar => numbers_in(bar.replace("'", " ")))
+    expect bars.count(bar => bar[0] < cursor < bar[0] + bar[2]) == count
+  }
+}
