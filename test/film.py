@@ -1,5 +1,7 @@
 #!/usr/bin/env python3
 """Runs the built program on each sample scene, and on a crowded one, and reads the SVG back."""
+import itertools
+import math
 import os
 import random
 import subprocess
@@ -17,8 +19,33 @@ def check_frame(frame):
     assert paths.count("M") > 100 and set(paths) <= set("MLlhvHVaZ0123456789.- ")
 
 
-def check_film(scene, frame_count, *options):
+def facing_corners(line):
+    """Yields a line's corners as points on the globe, but not those near the horizon."""
+    numbers = [float(word) for word in line.replace("l", " ").split()]
+    for x, y in zip(itertools.accumulate(numbers[::2]), itertools.accumulate(numbers[1::2])):
+        side, center = (1, 335) if x < 640 else (-1, 945)
+        east, north = side * (x - center) / 265, (342 - y) / 265
+        if math.hypot(east, north) < 0.85:
+            yield east, north, side * math.sqrt(1 - east**2 - north**2)
+
+
+def check_gap(frame, spacing):
+    gap = math.radians(spacing / 2 - 0.08)  # Positions are rounded to a tenth of a pixel.
+    hairs = [path for path in frame.iter(SVG + "path") if "hair" in path.get("class", "")]
+    cells = {}
+    for line in "".join(path.get("d") for path in hairs).split("M"):
+        corners = [(point, [part // gap for part in point]) for point in facing_corners(line)]
+        for point, cell in corners:
+            for near in itertools.product(*[(part - 1, part, part + 1) for part in cell]):
+                assert all(math.dist(point, other) > gap for other in cells.get(near, []))
+        for point, cell in corners:
+            cells.setdefault(tuple(cell), []).append(point)
+    assert len(cells) > 500
+
+
+def check_film(scene, frame_count, spacing=None):
     folder = Path(scene.stem)
+    options = ["--spacing", str(spacing)] if spacing else []
     command = [os.environ["PROGRAM"], scene, "-o", folder, "--frames", str(frame_count), *options]
     report = subprocess.run(command, check=True, capture_output=True, text=True).stdout
     assert report.endswith("always total 2.\n")
@@ -27,6 +54,9 @@ def check_film(scene, frame_count, *options):
     assert sorted(os.listdir(folder)) == names + ["loop.svg"]
     for name in names:
         check_frame(ElementTree.parse(folder / name).getroot())
+
+    for name in names[:: frame_count // 4]:
+        check_gap(ElementTree.parse(folder / name).getroot(), spacing or 3.5)
 
     timed = ElementTree.parse(folder / "loop.svg").findall(SVG + "g[@display]")
     assert len(timed) == frame_count
@@ -47,4 +77,4 @@ for index in range(30):
     shape = ["whirl", "breeze"][index % 2]
     lines += [f"{shape} at {place} radius {2 + index}", f"50% strength {rng.uniform(-1, 1):.2f}"]
 Path("crowded.wind").write_text("\n".join(lines))
-check_film(Path("crowded.wind"), 4, "--spacing", "1")
+check_film(Path("crowded.wind"), 4, spacing=1)
