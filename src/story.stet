@@ -179,23 +179,30 @@ fn Follower.advance(edit self, weather: Weather, take look: Look) {
   } else {
     step > racing_step
       and has_jump(before, look.calms, origins)
-      and not weather.touches_lull(@latest.time, look.time)
+      and not weather.has_lull(@latest.time, look.time)
   }
 
   if needs_closer_look {
-    @advance(weather, @latest.look_at(weather, look.time - step / 2.0))
+    @advance(weather, @latest.look_at(weather, halfway(@latest.time, look.time)))
     @advance(weather, look)
     return
   }
 
   @ledger.record(look.time, look.calms, origins)
+
+  // A calm point that has still gone far, after so close a look, took no route.
   for index, calm in look.calms {
-    if origins[index] is some(origin)
-        and distance(before[origin], calm) > max_drift
-        and weather.has_lull(@latest.time, look.time) {
+    if origins[index] is some(origin) and distance(before[origin], calm) > max_drift {
       @leaps.push(Leap { time: look.time, id: @ledger.points[index].id })
     }
   }
 
   @latest = look
+}
+
+fn halfway(from: F64, to: F64) -> F64 {
+  proved require 0.0 <= from < to <= 1.0 and to - from > racing_step
+  claim from < result < to
+
+  to - (to - from) / 2.0
 }

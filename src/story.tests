@@ -182,6 +182,22 @@ test "what differs across an instant's calm line is reported, whether or not a f
   ]
 }
 
+// As the first breeze reverses, the second keeps the wind from dying, so it swings round.
+test "a source and a sink that trade places at great speed keep their kinds" {
+  set_time_limit(120s)
+  scene = parse("""
+    whirl at 10N 20E
+    whirl at 10N 20E strength -1
+    breeze at 12N 45W toward 78 radius 180 strength 0.3
+      47.3%
+      48.9% strength -0.3
+      97%
+      98.77% strength 0.3
+    breeze at 50S 100E radius 180 strength 0.00003
+    """)
+  expect follow(scene, 2).events.is_empty()
+}
+
 test "a reversal at the start of the loop is reported once, at its end" {
   story = follow(parse("breeze at 0N 0E strength 0\n25% strength 1\n75% strength -1"), 4)
   expect happenings(story) == [

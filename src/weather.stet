@@ -158,18 +158,13 @@ spec fn is_wind_at(scene: Scene, tick: Int, wind: Wind) -> Bool {
   0 <= tick <= 2 * ticks_in_loop and identical(wind, scene.wind_at(time_of(tick)))
 }
 
-// Whether the gusts cancel at the end of a short step, or at a pose during it. One wind can only
-// give way to another at a pose.
+// Whether the gusts cancel at either end of a short step, or at a pose during it, which is where
+// one wind can give way to another. Then the wind that's shown may jump, however short the step is.
 pub fn Weather.has_lull(self, from: F64, to: F64) -> Bool {
   times = @scene.roles.flat_map(role => role.poses.map(pose => pose.time))
-  (times.filter(time => from < time < to) + [to]).any(
+  (times.filter(time => from < time < to) + [from, to]).any(
     time => lull.clarity(@scene.wind_at(time)) is not :clear
   )
-}
-
-// The same, or at the step's start. Then the wind that's shown may jump, however short the step is.
-pub fn Weather.touches_lull(self, from: F64, to: F64) -> Bool {
-  @has_lull(from, to) or lull.clarity(@scene.wind_at(from)) is not :clear
 }
 
 // Returns the first tick from `start` that's as clear as `goal`, which `end` is.
