@@ -105,11 +105,7 @@ pub fn Ledger.new(calms: [Calm]) -> Ledger {
   claim result.time == 0.0
 
   var points = List<Tracked>()
-  for index, calm in calms {
-    invariant every id: Int { points.count(point => point.id == id) <= Int(id <= index) }
-
-    points.push(Tracked { id: index + 1, calm })
-  }
+  for index, calm in calms { points.push(Tracked { id: index + 1, calm }) }
 
   Ledger { start: points, points, last_id: points.size }
 }

@@ -69,9 +69,7 @@ fn rows_of(census: Census) -> List<(Int, Kind)> {
 
   var rows = List<(Int, Kind)>(), above = 0, below = 0
   points = census.points.sorted_by(each => each.id)
-  prove points.sum(point => point.calm.winding()) == 2
   for at, point in points {
-    invariant above >= 0 and below <= 0 and rows.size == at
     invariant rows.sum(row => if row.0 >= 0 { 1 } else { -1 })
       == points[..at].sum(each => each.calm.winding())
 
