@@ -22,11 +22,12 @@ None.
 - Calm points less than about a tenth of a degree apart count as being in one place. A calm circle
   as small as that is a place, and not a line.
 - The two of a pair are within a degree of each other when they appear or cancel, however fast they
-  move. Across an instant of calm they can be any distance apart.
+  move. Across an instant of calm, or while the gusts cancel over a patch, they can be farther apart.
 - An instant of calm takes in the moments around it when the gusts all but cancel. What differs
   across it is reported at the first of those, which is a little early if the wind fades very slowly.
 - If the wind returns with a calm point somewhere else, it leaps there and keeps its number, since
   it can't cancel alone. That's no event, and it leaves no trail.
+- A change that's over within 1e-11 of the loop counts as an instant, even if the gusts never cancel.
 - What differs across an instant at the start of the loop is reported at 100.00%.
 - The report looks at least 200 times in a loop, however few frames there are. A pair that comes and
   goes between two looks isn't reported. If one of it outlives an older point in that time, and ends up
