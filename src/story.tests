@@ -371,3 +371,14 @@ test "each calm point of the storms is canceled just when and where it ends" {
   expect story.events.count(event => event.change is :cancels) >= 6
   expect check_numbers(scene, story) == 0
 }
+
+// The breezes cancel along a circle through the whirl's center, and add nothing to it there.
+test "a whirl that grows from nothing between opposing breezes is a whirl throughout" {
+  set_time_limit(120s)
+  story = follow(
+    parse("breeze at 0N 0E\nbreeze at 0N 180E\nwhirl at 0N 90E strength 0\n50% strength 1"),
+    2,
+  )
+  expect story.censuses[0].points.map(point => point.calm.kind.name) == ["whirl", "whirl"]
+  expect story.events.is_empty()
+}
