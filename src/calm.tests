@@ -4,6 +4,7 @@ import ./samples {
   degrees_apart, east_breeze, nearly_calm_ring, point_at, random_wind, whirl, wreath,
 }
 import ./scene_file { parse }
+import ./sphere { Place }
 import ./wind { Gust }
 
 fn label_near(wind: Wind, point: Vector, degrees: F64 = 0.01) -> Text {
@@ -101,6 +102,29 @@ test "the labels don't depend on how faint the wind is" {
   wind = Wind { gusts: [whirl(center, 2.0, strength: each(1e-6, 1e-12, 1e-250), inflow: 60.0)] }
   expect label_near(wind, center) == "sink +1"
   expect label_near(wind, center * -1.0) == "source +1"
+}
+
+// Both breezes blow along the whirl's axis, and they cancel along a circle through its two ends.
+// So they bring neither speed nor slope to those, however much they bring to the places around.
+test "gusts that add nothing at a whirl's center or opposite it change neither label" (seed: u32) {
+  set_time_limit(120s)
+  var rng = random.new(seed)
+  compass = Place { latitude: rng.float() * 180.0 - 90.0, longitude: rng.float() * 360.0 }.compass()
+  center = compass.point
+  breezes = [1.0, -1.0].map(sense => {
+    place = sphere.rotate(compass.east, center, (rng.float() * 360.0).to_radians())
+    radius = (20.0 + 160.0 * rng.float()).to_radians()
+    speed =
+      Wind { gusts: [Gust.breeze(place, radius, 1.0, center)] }.at(place.cross(center)).length()
+    Gust.breeze(place, radius, sense / speed, center)
+  })
+
+  inflow = [0.0, 30.0, -40.0, 50.0, -60.0][rng.below(5)]
+  faint = whirl(center, 180.0, 1e-8.pow(rng.float()), inflow)
+  for point in [center, center * -1.0] {
+    expect label_near(Wind { gusts: breezes + [faint] }, point)
+      == label_near(Wind { gusts: [faint] }, point)
+  }
 }
 
 test "spirals that all but cancel each other still get the right labels" {
