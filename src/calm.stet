@@ -34,7 +34,7 @@ fn calms_of(wind: Wind, knot: Knot) -> List<Calm> {
   claim result.sum(calm => calm.winding()) == knot.winding
 
   if knot.winding == 1 {
-    return [Calm { point: knot.point, kind: classify(wind, knot.point) }]
+    return [Calm { point: knot.point, kind: classify(wind, pinpoint(wind, knot.point)) }]
   }
 
   var calms = List<Calm>()
@@ -44,6 +44,14 @@ fn calms_of(wind: Wind, knot: Knot) -> List<Calm> {
   }
 
   calms
+}
+
+// The search stops a little way off. Where the wind has hardly any slope at the calm point itself,
+// the slope that far off can be all of another kind. A whirl's own calm points are known exactly.
+fn pinpoint(wind: Wind, found: Vector) -> Vector {
+  wind.axis_ends().first_where(end => {
+    (end - found).length() < 0.001 and wind.share_at(end).length() < 1e-14
+  }) else found
 }
 
 // Without this, rounding would decide a tie, and an inflow of 45 could flicker between two kinds.
@@ -58,9 +66,13 @@ fn classify(wind: Wind, point: Vector) -> Kind {
   right = point.unit_perpendicular() else panic("a point has length 1")
   up = point.cross(right)
 
-  // Where the gusts all but cancel, what changes over a short step is mostly rounding.
-  faintest = 1e-6 * wind.blend(point).force
-  is_faint = [right, up].all(direction => slope(wind, point, direction, 1e-5).length() < faintest)
+  // Where the gusts all but cancel, what changes over a short step is mostly rounding. But a long
+  // step won't do if the wind picks up just beside the point, since it would take that for a slope.
+  here = wind.blend(point)
+  is_faint = [right, up].all(direction => {
+    (wind.at(sphere.unit(point + direction * 1e-4)) - here.velocity).length() < 1e-10 * here.force
+  })
+
   step = if is_faint { 1e-3 } else { 1e-5 }
   (rightward, upward) = (slope(wind, point, right, step), slope(wind, point, up, step))
   divergence = rightward.dot(right) + upward.dot(up)

@@ -106,6 +106,11 @@ pub fn Wind.amplified(self) -> Wind {
   }
 }
 
+// Returns each gust's center, and the point opposite.
+pub fn Wind.axis_ends(self) -> List<Vector> {
+  @gusts.flat_map(gust => [1.0, -1.0].map(sense => gust.center * sense))
+}
+
 // Returns a distance, in radians, over which no gust's own wind changes much near `point`.
 pub fn Wind.smooth_distance(self, point: Vector) -> F64 {
   var nearest = 0.09
