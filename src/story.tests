@@ -382,3 +382,19 @@ test "a whirl that grows from nothing between opposing breezes is a whirl throug
   expect story.censuses[0].points.map(point => point.calm.kind.name) == ["whirl", "whirl"]
   expect story.events.is_empty()
 }
+
+test "a storm that blows up and dies away between two frames is reported" {
+  scene = parse("""
+    breeze at 0N 0E radius 180
+    whirl at 0N 0E radius 20 strength 0
+      50.05%
+      50.15% strength 3
+      50.25% strength 0
+    """)
+  expect happenings(follow(scene, each(1, 180))) == [
+    "50.09 saddle appears",
+    "50.09 whirl appears",
+    "50.21 saddle cancels",
+    "50.21 whirl cancels",
+  ]
+}
