@@ -398,3 +398,43 @@ test "a storm that blows up and dies away between two frames is reported" {
     "50.21 whirl cancels",
   ]
 }
+
+// Returns the kinds of the calm points that the events leave at `time`, in order of name.
+fn kinds_told(story: Story, time: F64) -> List<Str> {
+  var kinds = Map.of(story.censuses[0].points, point => (point.id, point.calm.kind))
+  for event in story.events.filter(each => each.time <= time) {
+    match event.change {
+      :appears => kinds[event.point.id] = event.point.calm.kind
+      :becomes(kind) => kinds[event.point.id] = kind
+      :cancels => _ = kinds.swap_remove(event.point.id)
+    }
+  }
+
+  kinds.values().map(kind => kind.name).sorted()
+}
+
+// The scene holds still, makes its change in `span`, changes back as fast, and holds still again.
+test "whatever lasts for a tenth of a change is told, however quick the change is" (seed: u32) {
+  set_time_limit(120s)
+  var rng = random.new(seed), scene = random_scene(seed)
+  (start, span) = (0.1 + 0.6 * rng.float(), 0.0004 * 25.0.pow(rng.float()))
+  for edit role in scene.roles {
+    (rest, peak) = (role.poses[0], role.poses[1])
+    role.poses = [
+      rest,
+      Pose { ..rest, time: start },
+      Pose { ..peak, time: start + span },
+      Pose { ..rest, time: start + 2.0 * span },
+    ]
+  }
+
+  story = follow(scene, 1 + rng.below(9))
+  times = List.filled_by(81, step => start + span * F64(step) / 40.0)
+  found =
+    times.map(time => calm.find_calms(scene.wind_at(time)).map(calm => calm.kind.name).sorted())
+  for at in 2..times.size - 2 {
+    if found[at - 2..at + 3].all(kinds => kinds == found[at]) {
+      expect kinds_told(story, times[at]) == found[at]
+    }
+  }
+}
