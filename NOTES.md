@@ -29,9 +29,11 @@ None.
   it can't cancel alone. That's no event, and it leaves no trail.
 - A change that's over within 1e-11 of the loop counts as an instant, even if the gusts never cancel.
 - What differs across an instant at the start of the loop is reported at 100.00%.
-- The report looks at least 200 times in a loop, however few frames there are. A pair that comes and
-  goes between two looks isn't reported. If one of it outlives an older point in that time, and ends up
-  within 3 degrees of where that was, it takes over the older point's number.
+- The report looks at least 200 times in a loop, however few frames there are, and at least 10 times
+  between two times that a gust is given, down to steps of 0.001%. What's over between two looks isn't
+  reported: a pair that comes and goes, or cancels and returns, or a kind that changes and changes back.
+  If one of such a pair outlives an older point, and ends up within 3 degrees of where that was, it
+  takes over the older point's number.
 - A pair's +1 often changes kind just after it appears or before it cancels. The report lists that too.
 - A streak ends half a spacing from a neighbor or from its own earlier turn, at a bend that's too
   tight to follow, or about eight spacings from where it was seeded.

@@ -34,6 +34,20 @@ pub fn Scene.wind_at(self, time: F64) -> Wind {
   Wind { gusts: @roles.map(role => role.gust_at(time.floor_mod(1.0), strongest)) }
 }
 
+// Returns the least time that a gust takes from one pose to its next, of the changes that are under
+// way at some time between `from` and `to`.
+pub fn Scene.quickest_change(self, from: F64, to: F64) -> F64 {
+  var quickest = 1.0
+  for role in @roles {
+    for at, pose in role.poses {
+      end = role.poses.get(at + 1)?.time else 1.0
+      if pose.time < to and from < end { quickest = min(quickest, end - pose.time) }
+    }
+  }
+
+  quickest
+}
+
 fn Role.gust_at(self, time: F64, strongest: F64) -> Gust {
   at = @poses.find_last_where(pose => pose.time <= time) else panic("the first pose is at time 0")
   from = @poses[at]

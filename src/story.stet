@@ -58,6 +58,10 @@ spec fn is_frame(scene: Scene, frame: Int, frame_count: Int, census: Census) -> 
 const longest_step = 1.0 / 200.0
 const shortest_step = 1e-5
 
+// However quickly a gust goes from one pose to its next, we look this many times on the way, but no
+// more often than the shortest step.
+const looks_in_change = 10.0
+
 // Where the gusts nearly cancel, a calm point can cross the globe within the shortest step. Then we
 // look up to this often, until nothing jumps.
 const racing_step = 1e-11
@@ -175,7 +179,9 @@ fn Follower.advance(edit self, weather: Weather, take look: Look) {
   origins = match_up(before, look.calms)
   step = look.time - @latest.time
   needs_closer_look = if step > shortest_step {
-    step > longest_step or not only_drifts(before, look.calms, origins)
+    step > longest_step
+      or step > weather.scene.quickest_change(@latest.time, look.time) / looks_in_change
+      or not only_drifts(before, look.calms, origins)
   } else {
     step > racing_step
       and has_jump(before, look.calms, origins)
