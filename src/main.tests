@@ -254,3 +254,16 @@ test "when a breeze reverses, its source and sink change their kinds where they 
     expect report_of("breeze at 0N 0E radius 180\n50% strength -1") == expected
   })
 }
+
+test "a label that's crowded at the edge of the globe isn't cut off" with scenarios {
+  scene = """
+    breeze at 90S 120E toward N
+    whirl at 0N 0E radius 11 strength -1
+    whirl at 0N 0E
+    """
+  with_scenes(() => {
+    _ = report_of(scene, "-o film --frames 1 --spacing 30 --latitude 0 --longitude 90")
+    svg = read_file("film/frame-0000.svg") else panic("it wasn't saved")
+    Picture { svg, eye: Place { latitude: 0.0, longitude: 90.0 }.compass() }.expect_labels_in_view()
+  })
+}

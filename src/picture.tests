@@ -117,6 +117,16 @@ pub fn Picture.expect_marks(self, calms: [Calm]) {
   }
 }
 
+// Each label is whole: inside the picture, below the title's letters and above the tally's.
+pub fn Picture.expect_labels_in_view(self) {
+  boxes = @each_between(" label'><rect", "/>").map(tag => numbers_in(tag.replace("'", " ")))
+  expect not boxes.is_empty()
+  for box in boxes {
+    [x, y, width, height, ..] = box else panic("a label has a place and a size")
+    expect 0.0 <= x and x + width <= 1280.0 and 52.0 <= y and y + height <= 624.0
+  }
+}
+
 // The tally and the chart, where its cursor stands, have as many of each kind as `calms` does.
 pub fn Picture.expect_counts(self, calms: [Calm]) {
   tally = @each_between("y=\"640\">", "<")[0]
