@@ -1,3 +1,6 @@
+import random
+import ./calm { Calm, Kind }
+import ./picture { Picture }
 import ./samples { degrees_apart }
 import ./scene_file { parse }
 
@@ -45,6 +48,21 @@ test "in every frame, the labels that are drawn add up to two, as the tally says
     for label in [">whirl +1<", ">saddle −1<", ">1 whirl + 1 source + 1 sink − 1 saddle = 2<"] {
       expect svg.count(label) == storm
     }
+  }
+}
+
+test "however calm points crowd together, anywhere on the rim, each label is in view" (seed: u32) {
+  var rng = random.new(seed)
+  views = settings_for(1).views_at(0.0)
+  eye = views[0].eye
+  for degrees in 0..360 by 5 {
+    middle = sphere.rotate(eye.east, eye.point, F64(degrees).to_radians())
+    calms = List.filled_by(1 + rng.below(8), _ => {
+      offset = vectors.vec3(rng.float() - 0.5, rng.float() - 0.5, rng.float() - 0.5) * 0.4
+      Calm { point: sphere.unit(middle + offset), kind: Kind.all[rng.below(4)] }
+    })
+
+    Picture { svg: marks.draw(calms, views).text(), eye }.expect_labels_in_view()
   }
 }
 

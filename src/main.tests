@@ -123,6 +123,7 @@ test "each saved frame shows the scene's wind at its time, as the options ask" (
       picture.expect_even_streaks(spacing)
       picture.expect_comets_on_streaks()
       picture.expect_marks(calm.find_calms(wind))
+      picture.expect_labels_in_view()
       picture.expect_counts(calm.find_calms(wind))
 
       drawing = svg.cut_text("<path class='grid'").1 else panic("it has a grid")
