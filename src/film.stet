@@ -6,7 +6,7 @@ import vectors { vec2 }
 import ./comb { Frame }
 import ./comets
 import ./ledger
-import ./marks
+import ./marks { Area }
 import ./report
 import ./sphere { Compass, Place, Vector }
 import ./story { Story }
@@ -29,6 +29,9 @@ pub type Film { title: Text, settings: Settings, frames: List<Frame>, story: Sto
   }
 
 const style: Html = embed "style.html"
+
+// The whole width of the picture, between the title and the tally.
+const label_room: Area = Area { center: vec2(640.0, 338.0), half_size: vec2(640.0, 285.0) }
 
 pub fn Film.new(title: Str, story: Story, settings: Settings) -> Film {
   require story.censuses.size == settings.frame_count + 1
@@ -66,7 +69,7 @@ pub fn Film.draw(self, index: Int) -> Html {
 
   // The marks and the streaks are of one wind, and the marks total 2.
   claim marks.draw.calls.size == 1 and comets.draw.calls.size == 1
-  claim before marks.draw(calms, _) {
+  claim before marks.draw(calms, _, _) {
     identical(calms, ledger.calms_of(@story.censuses[index].points))
       and calms.sum(calm => calm.winding()) == 2
   }
@@ -83,7 +86,7 @@ pub fn Film.draw(self, index: Int) -> Html {
     {views.map(shade_and_poles)}
     {traces.draw(@story, index, views)}
     {timeline.cursor(time)}
-    {marks.draw(calms, views)}
+    {marks.draw(calms, views, label_room)}
     <text class="tally" x="640" y="640">{report.tally(calms).replace("-", "−")}</text>
     """
 }

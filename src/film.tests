@@ -62,7 +62,7 @@ test "however calm points crowd together, anywhere on the rim, each label is in 
       Calm { point: sphere.unit(middle + offset), kind: Kind.all[rng.below(4)] }
     })
 
-    Picture { svg: marks.draw(calms, views).text(), eye }.expect_labels_in_view()
+    Picture { svg: marks.draw(calms, views, label_room).text(), eye }.expect_labels_in_view()
   }
 }
 

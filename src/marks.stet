@@ -7,13 +7,14 @@ import ./view { Pixel, View, rounded }
 // A calm point's symbol goes at `anchor`, and its label in `area`.
 type Mark { calm: Calm, anchor: Pixel, area: Area }
 
-pub fn draw(calms: [Calm], views: [View]) -> Html {
-  marks = lay_out(calms, views)
+// The labels stay inside `room`.
+pub fn draw(calms: [Calm], views: [View], room: Area) -> Html {
+  marks = lay_out(calms, views, room)
   "{marks.map(leader)}{marks.map(mark => symbol(mark.calm.kind, mark.anchor))}{marks.map(label)}"
 }
 
 // Each calm point is marked once, on the first view that shows it.
-fn lay_out(calms: [Calm], views: [View]) -> List<Mark> {
+fn lay_out(calms: [Calm], views: [View], room: Area) -> List<Mark> {
   claim identical(result.map(mark => mark.calm), calms)
 
   anchors = calms.map(calm => {
@@ -24,7 +25,7 @@ fn lay_out(calms: [Calm], views: [View]) -> List<Mark> {
   var taken = anchors.map(anchor => Area { center: anchor, half_size: vec2(12.0, 12.0) })
   var marks = List<Mark>()
   for index, calm in calms {
-    area = place_label(anchors[index], calm.label().size, calm.kind is :saddle, taken)
+    area = place_label(anchors[index], calm.label().size, calm.kind is :saddle, taken, room)
     taken.push(area)
     marks.push(Mark { calm, anchor: anchors[index], area })
   }
@@ -56,7 +57,12 @@ pub fn symbol(kind: Kind, at: Pixel) -> Html {
   "<g class='{kind.name} symbol' transform='translate({at.x} {at.y})'><circle r='10'/><path d='{glyph(kind)}'/></g>"
 }
 
-type Area { center: Pixel, half_size: Pixel }
+pub data Area { center: Pixel, half_size: Pixel }
+
+fn Area.holds(self, other: Area) -> Bool {
+  reach = (other.center - @center).abs() + other.half_size
+  reach.x <= @half_size.x and reach.y <= @half_size.y
+}
 
 fn Area.overlap(self, other: Area) -> F64 {
   depth = (@half_size + other.half_size - (@center - other.center).abs()).max(Pixel.zero())
@@ -77,13 +83,21 @@ const label_offsets: List<Pixel> = [
   vec2(0.0, 56.0),
 ]
 
-// Picks the place that covers least of what's there. Saddles prefer to have their labels below,
-// since they're born right beside a point of another kind.
-fn place_label(anchor: Pixel, letters: Int, prefers_below: Bool, taken: [Area]) -> Area {
+// Picks the place in `room` that covers least of what's there. Saddles prefer to have their labels
+// below, since they're born right beside a point of another kind.
+fn place_label(
+  anchor: Pixel,
+  letters: Int,
+  prefers_below: Bool,
+  taken: [Area],
+  room: Area,
+) -> Area {
   half_size = vec2(F64(letters) * 4.0 + 7.0, 11.0)
   sense = if prefers_below { -1.0 } else { 1.0 }
   choices =
     label_offsets.map(offset => Area { center: rounded(anchor + offset * sense), half_size })
-  choices.min_by(choice => taken.sum(other => choice.overlap(other)))
-    else panic("there are choices")
+  choices
+      .filter(choice => room.holds(choice))
+      .min_by(choice => taken.sum(other => choice.overlap(other)))
+    else panic("there's room beside every point of the globe")
 }
