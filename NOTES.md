@@ -1,7 +1,17 @@
 # Notes
 
 ## Open questions about the spec
-None.
+1. Should the report list what's over between two looks? It doesn't, so `--frames` can change its events
+   and numbers. `whirl at 90N 120E inflow -45`, `whirl at 45N 30W strength -2`, `50% radius 5` has no
+   event by default. With `--frames 1999` a pair cancels and returns twice, for 0.04% each time. Looking
+   that often in every run would take about five times as long.
+2. What kind is a +1 that's really three calm points within a tenth of a degree? It takes the kind of
+   one of them, which can change while the picture doesn't. `breeze at 30N 0E`, `breeze at 30S 0E toward W`,
+   `whirl at 0N 90E radius 10 strength 0`, `50% at 0N 60E strength 1` lists three such changes before 2%.
+   It could keep its old kind until they part, but a frame's labels would then depend on earlier frames.
+3. Should two separate instants of calm always be drawn? They're refused as a lasting calm if they fall
+   exactly on two checks in a row, such as 40.13% and 40.53%. A third check between them would make that
+   rarer, but can't rule it out.
 
 ## Rules that must always hold
 1. The winding numbers of the calm points total exactly two, in every frame.
@@ -26,7 +36,7 @@ None.
 - An instant of calm takes in the moments around it when the gusts all but cancel. What differs
   across it is reported at the first of those, which is a little early if the wind fades very slowly.
 - If the wind returns with a calm point somewhere else, it leaps there and keeps its number, since
-  it can't cancel alone. That's no event, and it leaves no trail.
+  it can't cancel alone. That's no event, and it leaves no trail unless it's under 3 degrees.
 - A change that's over within 1e-11 of the loop counts as an instant, even if the gusts never cancel.
 - What differs across an instant at the start of the loop is reported at 100.00%.
 - The report looks at least 200 times in a loop, however few frames there are, and at least 10 times
@@ -37,5 +47,7 @@ None.
 - A pair's +1 often changes kind just after it appears or before it cancels. The report lists that too.
 - A streak ends half a spacing from a neighbor or from its own earlier turn, at a bend that's too
   tight to follow, or about eight spacings from where it was seeded.
+- A title is the whole rest of its line, so a `#` in it doesn't start a comment.
+- Labels stay inside the picture, between the title and the tally. In a crowd they may overlap each other.
 - A gust can't move straight to the opposite side of the globe, since no route is the shortest. The
   scene has to give a place on the way.
