@@ -438,3 +438,16 @@ test "whatever lasts for a tenth of a change is told, however quick the change i
     }
   }
 }
+
+// Where the pair appears, the wind is faint and much the same for several degrees around.
+test "a pair in a faint, even wind is found as it appears" {
+  set_time_limit(120s)
+  scene = parse("""
+    breeze at 0N 0E radius 25 strength 0.15
+    whirl at 0N 80E radius 120 strength 3 inflow -90
+      50% strength -1
+    """)
+  story = follow(scene, 1)
+  expect happenings(story)[..2] == ["31.76 saddle appears", "31.76 source appears"]
+  expect_close_pairs(story)
+}
