@@ -55,6 +55,47 @@ pub fn random_scene(seed: u32) -> Scene {
   Scene { title: "Random", roles }
 }
 
+// A breeze that blows north against a broad outflow, and only just overcomes it. That leaves a pair
+// on their meridian, and `calm` is one of the two. The wind around them can be very flat.
+pub data Standoff { breeze: Pose, outflow: Pose, calm: Vector }
+
+// The two of the pair are about `parting` apart.
+pub fn Standoff.draw(edit rng: random.Rng, parting: F64) -> Standoff {
+  (latitude, longitude) = (-80.0 + 55.0 * rng.float(), 360.0 * rng.float() - 180.0)
+  breeze = Pose {
+    place: Place { latitude, longitude },
+    radius: 8.0 + 22.0 * rng.float(),
+    toward: 0.0,
+  }
+
+  outflow = Pose {
+    place: Place { latitude: latitude + 60.0 + 50.0 * rng.float(), longitude },
+    radius: 80.0 + 100.0 * rng.float(),
+    inflow: -90.0,
+  }
+
+  alone = Standoff { breeze, outflow, calm: breeze.place.point() }
+  weakest = List
+      .filled_by(1000, step => latitude - 5.0 + 0.01 * F64(step))
+      .min_by(north => alone.strength_to_calm(point_at(north, longitude)))
+    else panic("there are some")
+  calm = point_at(weakest + parting / 2.0, longitude)
+  Standoff { breeze: Pose { ..breeze, strength: alone.strength_to_calm(calm) }, outflow, calm }
+}
+
+fn Standoff.strength_to_calm(self, point: Vector) -> F64 {
+  gusts = @scene().wind_at(0.0).gusts
+  speed_at(point, gusts[1]) / speed_at(point, gusts[0])
+}
+
+// Nothing in it changes yet. Its first role is the breeze's.
+pub fn Standoff.scene(self) -> Scene {
+  Scene {
+    title: "Standoff",
+    roles: [Role { shape: :breeze, poses: [@breeze] }, Role { shape: :whirl, poses: [@outflow] }],
+  }
+}
+
 // Writes a scene as a scene file would give it.
 pub fn scene_text(scene: Scene) -> Text {
   var text = ""

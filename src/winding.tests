@@ -1,5 +1,8 @@
+import random
 import ./models { newton }
-import ./samples { degrees_apart, east_breeze, nearly_calm_ring, point_at, random_wind, whirl }
+import ./samples {
+  Standoff, degrees_apart, east_breeze, nearly_calm_ring, point_at, random_wind, whirl,
+}
 
 // A plain model: walks a circle in small steps, and adds up how far the wind turns. The circle is
 // flattened onto the plane that touches the globe at its center.
@@ -72,6 +75,17 @@ test "a newborn pair is found while it's still a fraction of a degree apart" {
     .filter(knot => degrees_apart(knot.point, point_at(0.0, 0.0)) < 30.0)
   expect pair.map(knot => knot.winding).sorted() == [-1, 1]
   expect degrees_apart(pair[0].point, pair[1].point) < 0.2
+}
+
+test "a pair is found as soon as it can be told apart, however flat the wind is" (seed: u32) {
+  var rng = random.new(seed)
+  for parting in [0.15, 0.3, 0.6, 1.0, 2.0, 3.0] {
+    standoff = Standoff.draw(edit rng, parting)
+    knots = find_knots(standoff.scene().wind_at(0.0))
+    pair = knots.filter(knot => degrees_apart(knot.point, standoff.calm) < 1.5 * parting)
+    expect pair.map(knot => knot.winding).sorted() == [-1, 1]
+    expect pair.any(knot => degrees_apart(knot.point, standoff.calm) < 0.01)
+  }
 }
 
 // The inflow blows north across the whole equator, so no point on it stays calm.
