@@ -64,7 +64,7 @@ fn search(wind: Wind, patch: Patch, edit knots: List<Knot>) {
   claim knots.sum(each => each.winding) == (old knots).sum(each => each.winding) + patch.winding()
   claim if (old knots).all(each => each.winding != 0) { knots.all(each => each.winding != 0) }
 
-  if needs_halving(patch) {
+  if needs_halving(wind, patch) {
     (first, second) = halve(wind, patch)
     search(wind, first, edit knots)
     search(wind, second, edit knots)
@@ -91,16 +91,26 @@ fn Patch.winding(self) -> Int { @south + @east - @north - @west }
 fn Patch.extent(self) -> Vec2<F64> { @north_east.position - @south_west.position }
 
 // A patch whose winding number is 0 may still hold a pair that cancels, unless its wind is steady.
-fn needs_halving(patch: Patch) -> Bool {
+// That takes nine samples, which are no farther apart than the wind is smooth.
+fn needs_halving(wind: Wind, patch: Patch) -> Bool {
   size = patch.extent().max_abs_component()
   if patch.winding() != 0 { return size > knot_size }
   if size < resolution / 2.0 { return false }
 
   corners = [patch.south_west, patch.south_east, patch.north_west, patch.north_east]
   mean = (corners[0].wind + corners[1].wind + corners[2].wind + corners[3].wind) * 0.25
-  corners.any(
-    corner => size > corner.smooth_distance or (corner.wind - mean).length() > mean.length() / 2.0
+  if corners.any(corner => size > 2.0 * corner.smooth_distance or corner.strays_from(mean)) {
+    return true
+  }
+
+  // The wind can be alike at the corners, and still dip to nothing on a side or in the middle.
+  [(0, 3), (0, 1), (0, 2), (1, 3), (2, 3)].any(
+    ((from, to)) => midway(wind, corners[from], corners[to]).strays_from(mean)
   )
+}
+
+fn Sample.strays_from(self, mean: Vec2<F64>) -> Bool {
+  (@wind - mean).length() > mean.length() / 2.0
 }
 
 // Cuts across the longer side. Of a side that's cut, the second half gets whatever swings the first
