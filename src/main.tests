@@ -268,3 +268,9 @@ test "a label that's crowded at the edge of the globe isn't cut off" with scenar
     Picture { svg, eye: Place { latitude: 0.0, longitude: 90.0 }.compass() }.expect_labels_in_view()
   })
 }
+
+test "a storm's report is the same for a rehearsal as for the film" with scenarios {
+  set_time_limit(120s)
+  scene = "whirl at 90N 0E radius 120\nwhirl at 30N 40W radius 25 strength 0\n30% strength -2"
+  with_scenes(() => { expect report_of(scene, "--frames 24") == report_of(scene) })
+}
