@@ -1,5 +1,6 @@
 import random
 import ./models { Sighting, carry }
+import ./report
 import ./samples { calm_circle, calm_everywhere, degrees_apart, point_at, random_scene }
 import ./scene { Pose, Role, Shape }
 import ./scene_file { parse }
@@ -9,10 +10,6 @@ const passing_storm = """
   whirl at 0N 0E radius 20 strength 0
     50% strength 3
   """
-
-fn outline(story: Story) -> List<Text> {
-  story.events.map(event => "{event.point.calm.kind.name} {event.change}")
-}
 
 test "in a steady wind nothing happens" {
   story = follow(parse("whirl at 0N 30W\nwhirl at 0N 30E"), 3)
@@ -36,10 +33,34 @@ test "a storm is born with a saddle, and the same two cancel" {
   expect (births[0].time + deaths[0].time).is_near(1.0, 1e-4)
 }
 
-test "the story doesn't depend on the number of frames" {
-  (coarse, fine) = (follow(parse(passing_storm), 1), follow(parse(passing_storm), 333))
-  expect outline(coarse).sorted() == outline(fine).sorted()
-  for index, event in coarse.events { expect event.time.is_near(fine.events[index].time, 1e-4) }
+// All that the report tells, but for the count in its last line.
+fn told(story: Story) -> List<Text> {
+  lines = report.report("", story).lines().map(line => "{line}")
+  lines[..lines.size - 1]
+}
+
+test "a storm's story is the same with 1 frame as with 333" {
+  expect told(follow(parse(passing_storm), 1)) == told(follow(parse(passing_storm), 333))
+}
+
+test "the story doesn't depend on the number of frames" (seed: u32) {
+  set_time_limit(120s)
+  var rng = random.new(seed), scene = random_scene(seed)
+
+  // The first event is moved to just before or after the time of a frame.
+  frame_count = 3 + rng.below(20)
+  if follow(scene, 1).events.first() is some(event) {
+    frame = (event.time * F64(frame_count)).floor()
+    offset = [-1.0, 1.0][rng.below(2)] * 1e-5 * 0.01.pow(rng.float())
+    if frame > 0.0 {
+      scale = (frame / F64(frame_count) + offset) / event.time
+      for edit role in scene.roles { role.poses[1].time *= scale }
+    }
+  }
+
+  (few, many) = (follow(scene, 1), follow(scene, frame_count))
+  expect told(few) == told(many)
+  expect few.events == many.events
 }
 
 test "a whirl keeps its id as it races over the pole" {
