@@ -22,6 +22,7 @@
 6. The animation loops without a jump.
 7. Every streak, label and event comes from the wind that the scene describes.
 8. A scene isn't refused just because its wind is faint, in one place or at one time.
+9. The number of frames doesn't change the story.
 
 ## Other rules
 - A spiral is a whirl while it goes round at least as fast as it goes in or out, to a millionth. So an

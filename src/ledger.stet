@@ -125,11 +125,36 @@ pub fn Ledger.record(edit self, time: F64, calms: [Calm], origins: [Int?]) {
   (@time, @points, @last_id) = (time, next.points, next.last_id)
 }
 
-// Nothing has changed in what had happened by the time of `before`.
+// Numbers the calm points of a later time without moving on to it, so it leaves no trace.
+pub fn Ledger.glimpse(self, calms: [Calm], origins: [Int?]) -> List<Tracked> {
+  proved require matching.is_one_to_one(calms_of(@points), calms, origins)
+  proved require matching.only_drifts(calms_of(@points), calms, origins)
+  claim identical(calms_of(result), calms)
+  claim every name: Name { held(result, name) == held(@points, name) }
+
+  var points = List<Tracked>()
+  for to, calm in calms {
+    invariant identical(calms_of(points), calms[..to])
+    invariant every name: Name {
+      held(points, name) == inherited(@points, origins[..to], name)
+    }
+
+    from = origins[to] else panic("each has a match")
+    points.push(Tracked { id: @points[from].id, calm })
+  }
+
+  prove every name: Name { inherited(@points, origins, name) == held(@points, name) } by {
+    matched_are_inherited(@points, origins, name)
+  }
+
+  points
+}
+
+// Nothing has changed in what had happened before the time of `after`.
 pub spec fn keeps_past(before: Ledger, after: Ledger) -> Bool {
   every time: F64 {
     every name: Name {
-      if time <= before.time {
+      if time < after.time {
         gained_by(after.events, time, name) == gained_by(before.events, time, name)
       }
     }

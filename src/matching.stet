@@ -143,15 +143,9 @@ proof fn one_is_left(before: [Calm], after: [Calm], origins: [Int?]) {
 pub fn is_near(a: Calm, b: Calm) -> Bool { distance(a, b) <= max_drift }
 
 pub fn only_drifts(before: [Calm], after: [Calm], origins: [Int?]) -> Bool {
-  if before.size != after.size { return false }
-  for index, calm in after {
-    origin = origins[index] else return false
-    if calm.kind != before[origin].kind or distance(before[origin], calm) > max_drift {
-      return false
-    }
+  (every from in 0..before.size { origins.has(from) }) and every to, calm in after {
+    origins[to] is some(from) and calm.kind == before[from].kind and is_near(before[from], calm)
   }
-
-  true
 }
 
 // Whether a calm point has gone too far to be recognized, or came or went with no partner close by.

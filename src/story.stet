@@ -66,9 +66,11 @@ const looks_in_change = 10.0
 // look up to this often, until nothing jumps.
 const racing_step = 1e-11
 
+const most_frames = 10_000
+
 // Fails if the scene has no calm points to follow for a stretch of time.
 pub fn follow(scene: Scene, frame_count: Int) -> Story {
-  require 1 <= frame_count <= 10_000
+  require 1 <= frame_count <= most_frames
   claim if succeeds {
     identical(result.scene, scene) and result.censuses.size == frame_count + 1
   }
@@ -78,22 +80,19 @@ pub fn follow(scene: Scene, frame_count: Int) -> Story {
   weather = Weather.of(scene)
   wind = weather.wind_at(0.0)
   start = Look { time: 0.0, wind, calms: calm.find_calms(wind) }
-  var follower = Follower(start)
-  for frame in 1..frame_count {
-    invariant follower.censuses.size == frame and identical(follower.censuses[0].wind, start.wind)
-    invariant follower.latest.time == time_of(frame - 1, frame_count)
-    invariant every at, census in follower.censuses { is_frame(scene, at, frame_count, census) }
-
-    follower.add_census(weather, follower.latest.look_at(weather, time_of(frame, frame_count)))
-  }
-
-  follower.add_census(weather, Look { ..start, time: 1.0 })
+  var follower = Follower(weather, frame_count, start)
+  follower.advance(Look { ..start, time: 1.0 })
   Follower { censuses, ledger, leaps, .. } = take follower
-  Story { scene: proof_only(scene), censuses, events: ledger.events, leaps }
+  Story {
+    scene: proof_only(scene),
+    censuses: censuses + [Census { time: 1.0, wind, points: ledger.points }],
+    events: ledger.events,
+    leaps,
+  }
 }
 
 fn time_of(frame: Int, frame_count: Int) -> F64 {
-  proved require 0 <= frame < frame_count <= 10_000
+  proved require 0 <= frame < frame_count <= most_frames
   claim result == F64(frame) / F64(frame_count) and 0.0 <= result < 1.0
   claim frame == 0 or F64(frame - 1) / F64(frame_count) < result
 
@@ -136,74 +135,119 @@ fn Look.look_at(self, weather: Weather, time: F64) -> Look {
   Look { time, wind, calms }
 }
 
-type Follower { latest: Look, ledger: Ledger, censuses: List<Census>, leaps: List<Leap> = [] }
+// `censuses` has one for each frame up to the latest look.
+type Follower {
+  weather: Weather,
+  frame_count: Int,
+  latest: Look,
+  ledger: Ledger,
+  censuses: List<Census>,
+  leaps: List<Leap> = [],
+}
   claim 0.0 <= @latest.time == @ledger.time
   claim identical(@latest.calms, ledger.calms_of(@ledger.points))
-  claim @censuses.size >= 1 and identical(@censuses[0].points, @ledger.start)
+  claim 1 <= @censuses.size <= @frame_count <= most_frames
+  claim identical(@censuses[0].points, @ledger.start)
+  claim @censuses.size == @frame_count or @latest.time < F64(@censuses.size) / F64(@frame_count)
+  claim every frame, census in @censuses { is_frame(@weather.scene, frame, @frame_count, census) }
   claim every census in @censuses {
     census.time <= @ledger.time
       and ledger.accounts_for(@ledger.start, @ledger.events, census.time, census.points)
   }
 
-fn Follower.new(start: Look) -> Follower {
-  proved require start.time == 0.0
-  claim identical(result.latest, start) and result.censuses.size == 1
-  claim is_census_of(start, result.censuses[0])
+fn Follower.new(weather: Weather, frame_count: Int, start: Look) -> Follower {
+  proved require 1 <= frame_count <= most_frames
+  proved require start.time == 0.0 and shows(weather.scene, start.time, start.wind)
 
   ledger = Ledger(start.calms)
   first = Census { time: start.time, wind: start.wind, points: ledger.points }
-  Follower { latest: start, ledger, censuses: [first] }
+  Follower { weather, frame_count, latest: start, ledger, censuses: [first] }
 }
 
-fn Follower.add_census(edit self, weather: Weather, look: Look) {
+// Moves on to `look`, by way of any closer looks that it takes to pin down what happens. Those
+// don't depend on the frames, unless one shows something that they've missed.
+fn Follower.advance(edit self, look: Look) {
   proved require @latest.time < look.time <= 1.0
-  claim identical(@latest, look) and @censuses.size == old @censuses.size + 1
-  claim identical(@censuses[..old @censuses.size], old @censuses)
-  claim is_census_of(look, @censuses[old @censuses.size])
+  proved require look.time == 1.0 or shows(@weather.scene, look.time, look.wind)
+  claim identical(@latest, look) and identical(@censuses[0], old @censuses[0])
+  claim identical(@weather, old @weather) and @frame_count == old @frame_count
 
-  @advance(weather, look)
-  @censuses.push(Census { time: look.time, wind: look.wind, points: @ledger.points })
-}
-
-spec fn is_census_of(look: Look, census: Census) -> Bool {
-  identical(census.time, look.time) and identical(census.wind, look.wind)
-}
-
-// Moves on to `look`. If anything more than a short drift has happened, it looks halfway first,
-// which pins down when that was.
-fn Follower.advance(edit self, weather: Weather, take look: Look) {
-  proved require @latest.time < look.time <= 1.0
-  claim identical(@latest, old look) and identical(@censuses, old @censuses)
-
-  before = @latest.calms
-  origins = match_up(before, look.calms)
-  step = look.time - @latest.time
-  needs_closer_look = if step > shortest_step {
-    step > longest_step
-      or step > weather.scene.quickest_change(@latest.time, look.time) / looks_in_change
-      or not only_drifts(before, look.calms, origins)
-  } else {
-    step > racing_step
-      and has_jump(before, look.calms, origins)
-      and not weather.has_lull(@latest.time, look.time)
-  }
-
-  if needs_closer_look {
-    @advance(weather, @latest.look_at(weather, halfway(@latest.time, look.time)))
-    @advance(weather, look)
+  origins = match_up(@latest.calms, look.calms)
+  if closer_time(@weather, @latest, look, origins) is some(time) {
+    @advance(@latest.look_at(@weather, time))
+    @advance(look)
     return
   }
 
+  var passed = List<Census>()
+  while @frame_time(@censuses.size + passed.size) is some(time) and time < look.time {
+    seen = @latest.look_at(@weather, time)
+    sources = match_up(@latest.calms, seen.calms)
+    if not only_drifts(@latest.calms, seen.calms, sources) {
+      @advance(seen)
+      @advance(look)
+      return
+    }
+
+    passed.push(Census { time, wind: seen.wind, points: @ledger.glimpse(seen.calms, sources) })
+  }
+
+  @record(look, origins, passed)
+}
+
+fn Follower.frame_time(self, frame: Size) -> F64? {
+  if frame < @frame_count { time_of(frame, @frame_count) } else { none }
+}
+
+// Moves straight on to `look`. `passed` has the frames on the way.
+fn Follower.record(edit self, look: Look, origins: [Int?], passed: [Census]) {
+  is_on_frame = @frame_time(@censuses.size + passed.size) == look.time
   @ledger.record(look.time, look.calms, origins)
+  @censuses.extend(passed)
+  if is_on_frame {
+    @censuses.push(Census { time: look.time, wind: look.wind, points: @ledger.points })
+  }
 
   // A calm point that has still gone far, after so close a look, took no route.
   for index, calm in look.calms {
-    if origins[index] is some(origin) and distance(before[origin], calm) > max_drift {
+    if origins[index] is some(origin) and distance(@latest.calms[origin], calm) > max_drift {
       @leaps.push(Leap { time: look.time, id: @ledger.points[index].id })
     }
   }
 
   @latest = look
+}
+
+// Returns a time between two looks at which to look as well, if they leave anything open. It isn't
+// given the frames, so they can't sway it.
+fn closer_time(weather: Weather, from: Look, to: Look, origins: [Int?]) -> F64? {
+  proved require 0.0 <= from.time < to.time <= 1.0
+  claim if result is some(time) { from.time < time < to.time }
+
+  step = to.time - from.time
+  is_eventful = not only_drifts(from.calms, to.calms, origins)
+  if step > shortest_step {
+    longest = min(longest_step, weather.scene.quickest_change(from.time, to.time) / looks_in_change)
+    return if step > longest or is_eventful { halfway(from.time, to.time) } else { none }
+  }
+
+  // Whatever their number, no frame may come between an event and the look that finds it.
+  if is_eventful and any_frame_between(from.time, to.time) is some(time) { return time }
+  is_racing = step > racing_step
+    and has_jump(from.calms, to.calms, origins)
+    and not weather.has_lull(from.time, to.time)
+  if is_racing { halfway(from.time, to.time) } else { none }
+}
+
+// Of the times between these two that some number of frames would show, returns the middlemost.
+fn any_frame_between(from: F64, to: F64) -> F64? {
+  claim if result is some(time) { from < time < to }
+
+  middle = (from + to) / 2.0
+  List
+    .filled_by(most_frames, index => (middle * F64(index + 1)).round() / F64(index + 1))
+    .filter(time => from < time < to)
+    .min_by(time => (time - middle).abs())
 }
 
 fn halfway(from: F64, to: F64) -> F64 {

@@ -341,8 +341,8 @@ test "a calm point that races along a nearly calm line keeps its number" {
   expect_close_pairs(story)
   expect check_numbers(scene, story) == 0
   expect story.events.map(event => "{event.point.id} {event.change}") == [
-    "3 appears", "4 appears", "3 cancels", "2 cancels",
-    "5 appears", "6 appears", "5 cancels", "4 cancels",
+    "3 appears", "4 appears", "2 cancels", "3 cancels",
+    "5 appears", "6 appears", "6 cancels", "4 cancels",
   ]
 }
 

@@ -122,7 +122,7 @@ proof fn step_is_sound(
 
   claim every earlier: F64 {
     every name: Name {
-      if earlier <= ledger.time {
+      if earlier < time {
         gained_by(all, earlier, name) == gained_by(ledger.events, earlier, name)
       }
     }
