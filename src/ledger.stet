@@ -2,7 +2,7 @@
 part proofs/ledger
 
 import ./calm { Calm, Kind }
-import ./matching
+import ./matching { Pair }
 
 // A calm point keeps its id for as long as it lasts. Ids count from 1.
 pub data Tracked { id: Int, calm: Calm }
@@ -113,13 +113,22 @@ pub fn Ledger.new(calms: [Calm]) -> Ledger {
 pub fn calms_of(points: [Tracked]) -> List<Calm> { points.map(point => point.calm) }
 
 // Moves on to a later time. `origins` says which of the ledger's points each of `calms` was.
-pub fn Ledger.record(edit self, time: F64, calms: [Calm], origins: [Int?]) {
+// `gone` pairs off the rest of its points, and `new` the rest of `calms`. Those are listed and
+// numbered pair by pair, with the +1 first.
+pub fn Ledger.record(
+  edit self,
+  time: F64,
+  calms: [Calm],
+  origins: [Int?],
+  gone: [Pair],
+  new: [Pair],
+) {
   proved require @time < time and matching.is_sound(calms_of(@points), calms, origins)
   claim @time == time and identical(calms_of(@points), calms) and identical(@start, old @start)
   claim keeps_past(old self, self)
 
-  ended = cancellations(time, @points, origins)
-  next = successors(time, @points, calms, origins, @last_id)
+  ended = cancellations(time, @points, origins, gone)
+  next = successors(time, @points, calms, origins, new, @last_id)
   proof step_is_sound(self, time, calms, origins, ended, next)
   @events.append(ended + next.events)
   (@time, @points, @last_id) = (time, next.points, next.last_id)
@@ -161,7 +170,7 @@ pub spec fn keeps_past(before: Ledger, after: Ledger) -> Bool {
   }
 }
 
-fn cancellations(time: F64, before: [Tracked], origins: [Int?]) -> List<Event> {
+fn cancellations(time: F64, before: [Tracked], origins: [Int?], gone: [Pair]) -> List<Event> {
   claim are_cancellations(result, time, before, origins, before.size)
 
   var events = List<Event>()
@@ -171,8 +180,11 @@ fn cancellations(time: F64, before: [Tracked], origins: [Int?]) -> List<Event> {
     if not origins.has(from) { events.push(Event { time, point, change: :cancels }) }
   }
 
-  events
+  ids = in_order(gone).map(from => before[from].id)
+  events.sorted_by(event => ids.find(event.point.id) else panic("it has a partner"))
 }
+
+fn in_order(pairs: [Pair]) -> List<Int> { pairs.flat_map(pair => [pair.plus, pair.minus]) }
 
 // The calm points with their ids, and which of them have just appeared or changed their kinds.
 type Successors { points: List<Tracked> = [], events: List<Event> = [], last_id: Int }
@@ -182,14 +194,22 @@ fn successors(
   before: [Tracked],
   calms: [Calm],
   origins: [Int?],
+  new: [Pair],
   last_id: Int,
 ) -> Successors {
   proved require matching.is_one_to_one(calms_of(before), calms, origins)
   claim are_successors(result, time, before, calms, origins, last_id, calms.size)
 
-  var next = Successors { last_id }
+  order = in_order(new)
+  var next = Successors { last_id: last_id + order.size }
   for to, calm in calms {
     invariant are_successors(next, time, before, calms, origins, last_id, to)
+    invariant next.last_id == last_id + order.size
+    invariant every event in next.events {
+      if event.change is :appears {
+        last_id < event.point.id <= next.last_id and order[event.point.id - last_id - 1] < to
+      }
+    }
 
     if origins[to] is some(from) {
       point = before[from]
@@ -198,12 +218,13 @@ fn successors(
         next.events.push(Event { time, point, change: :becomes(calm.kind) })
       }
     } else {
-      next.last_id += 1
-      point = Tracked { id: next.last_id, calm }
+      rank = order.find(to) else panic("it has a partner")
+      point = Tracked { id: last_id + 1 + rank, calm }
       next.points.push(point)
       next.events.push(Event { time, point, change: :appears })
     }
   }
 
+  next.events.sort_by(event => max(event.point.id, last_id))
   next
 }

@@ -44,10 +44,10 @@ test "a changing wind's report" with scenarios {
       #2 sink +1 at 0.0N 90.0E
 
     During the loop:
-      19.18%  #3 saddle -1 appears at 11.8N 0.0E
-      19.18%  #4 whirl +1 appears at 11.7N 0.0E
-      80.82%  #3 saddle -1 cancels at 11.8N 0.0E
-      80.82%  #4 whirl +1 cancels at 11.7N 0.0E
+      19.18%  #3 whirl +1 appears at 11.7N 0.0E
+      19.18%  #4 saddle -1 appears at 11.8N 0.0E
+      80.82%  #3 whirl +1 cancels at 11.7N 0.0E
+      80.82%  #4 saddle -1 cancels at 11.8N 0.0E
 
     Calm points in a frame: 2 to 4. Their winding numbers always total 2.
 

@@ -140,6 +140,38 @@ proof fn one_is_left(before: [Calm], after: [Calm], origins: [Int?]) {
   }
 }
 
+// The indexes of two calm points that appear or cancel together.
+pub data Pair { plus: Int, minus: Int }
+
+// These pair off the calm points that have no match, in the order of their +1s.
+pub fn pairs_gone(before: [Calm], origins: [Int?]) -> List<Pair> {
+  pair_off(before, from => not origins.has(from))
+}
+
+pub fn pairs_new(after: [Calm], origins: [Int?]) -> List<Pair> {
+  pair_off(after, to => origins[to] is none)
+}
+
+// The nearest two go together, and then the nearest of those that are left.
+fn pair_off(calms: [Calm], is_single: fn(Int) -> Bool) -> List<Pair> {
+  var choices = List<Pair>(), pairs = List<Pair>()
+  for plus, first in calms {
+    for minus, second in calms {
+      if first.winding() > second.winding() and is_single(plus) and is_single(minus) {
+        choices.push(Pair { plus, minus })
+      }
+    }
+  }
+
+  for pair in choices.sorted_by(each => distance(calms[each.plus], calms[each.minus])) {
+    if not pairs.any(other => other.plus == pair.plus or other.minus == pair.minus) {
+      pairs.push(pair)
+    }
+  }
+
+  pairs.sorted_by(pair => pair.plus)
+}
+
 pub fn is_near(a: Calm, b: Calm) -> Bool { distance(a, b) <= max_drift }
 
 pub fn only_drifts(before: [Calm], after: [Calm], origins: [Int?]) -> Bool {

@@ -202,7 +202,9 @@ fn Follower.frame_time(self, frame: Size) -> F64? {
 // Moves straight on to `look`. `passed` has the frames on the way.
 fn Follower.record(edit self, look: Look, origins: [Int?], passed: [Census]) {
   is_on_frame = @frame_time(@censuses.size + passed.size) == look.time
-  @ledger.record(look.time, look.calms, origins)
+  gone = matching.pairs_gone(@latest.calms, origins)
+  new = matching.pairs_new(look.calms, origins)
+  @ledger.record(look.time, look.calms, origins, gone, new)
   @censuses.extend(passed)
   if is_on_frame {
     @censuses.push(Census { time: look.time, wind: look.wind, points: @ledger.points })

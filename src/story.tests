@@ -312,17 +312,16 @@ test "where one steady wind gives way to another, no calm point has a trail" (se
 }
 
 fn expect_close_pairs(story: Story) {
-  for event in story.events.filter(each => each.change is :appears | :cancels) {
-    expect story.events.any(other => {
-      other.time == event.time
-        and other.change == event.change
-        and other.point.calm.winding() == -event.point.calm.winding()
-        and degrees_apart(other.point.calm.point, event.point.calm.point) < 1.0
-    })
+  for pair in story.events.filter(each => each.change is :appears | :cancels).chunks(2) {
+    [plus, minus] = pair else panic("one has no partner")
+    expect plus.time == minus.time and plus.change == minus.change
+    expect plus.point.calm.winding() == 1 and minus.point.calm.winding() == -1
+    expect plus.change is :cancels or minus.point.id == plus.point.id + 1
+    expect degrees_apart(plus.point.calm.point, minus.point.calm.point) < 1.0
   }
 }
 
-test "the two of a pair appear or cancel within a degree of each other" (seed: u32) {
+test "the two of a pair come or go within a degree of each other, the +1 first" (seed: u32) {
   set_time_limit(120s)
   expect_close_pairs(follow(random_scene(seed), 1))
 }
@@ -341,8 +340,8 @@ test "a calm point that races along a nearly calm line keeps its number" {
   expect_close_pairs(story)
   expect check_numbers(scene, story) == 0
   expect story.events.map(event => "{event.point.id} {event.change}") == [
-    "3 appears", "4 appears", "2 cancels", "3 cancels",
-    "5 appears", "6 appears", "6 cancels", "4 cancels",
+    "3 appears", "4 appears", "2 cancels", "4 cancels",
+    "5 appears", "6 appears", "3 cancels", "6 cancels",
   ]
 }
 

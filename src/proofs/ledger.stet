@@ -67,7 +67,7 @@ spec fn are_successors(
     and next.events.sum(event => winding_if(event, :appears))
       == range_list(0, count).sum(to => if origins[to] is none { calms[to].winding() } else { 0 })
     and (every id: Int {
-      times_born(next.events, id) == Int(last_id < id <= next.last_id)
+      times_born(next.events, id) <= Int(last_id < id <= next.last_id)
     })
     and every name: Name {
       held(next.points, name)
