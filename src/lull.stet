@@ -5,6 +5,7 @@
 // steady. From each of the smallest it slides down to a calm spot, and tries to walk on from there.
 import vectors { vec3 }
 import ./sphere { Vector }
+import ./spot { Slopes, Spot }
 import ./wind { Wind }
 
 // From the worst to the best. A wind is blurred if it's so close to one of the first two that its
@@ -17,9 +18,6 @@ pub table Clarity | is_countable: Bool {
 }
 
 pub fn Clarity.is_worse_than(self, other: Clarity) -> Bool { Int(self) < Int(other) }
-
-// Gusts cancel where less than this share of them is left. Rounding leaves up to about 1e-14.
-const calm_share = 1e-12
 
 // These are in radians. A stride is short enough to go round the smallest circle that isn't one
 // knot.
@@ -42,16 +40,6 @@ pub fn clarity(wind: Wind) -> Clarity {
 }
 
 const probes: List<Vector> = sphere.even_points(64)
-
-type Spot { point: Vector, share: Vector }
-
-// Takes any point near the surface.
-fn Spot.at(wind: Wind, near: Vector) -> Spot {
-  point = sphere.unit(near)
-  Spot { point, share: wind.share_at(point) }
-}
-
-fn Spot.is_calm(self) -> Bool { @share.length() < calm_share }
 
 // The corners of a triangle.
 type Cell = [Spot; 3]
@@ -136,31 +124,4 @@ fn settle(wind: Wind, start: Vector) -> Vector? {
   }
 
   spot.point
-}
-
-// How fast the wind's share changes, going from a point in two directions at right angles.
-type Slopes { right: Vector, up: Vector, rightward: Vector, upward: Vector }
-
-fn Slopes.at(wind: Wind, point: Vector) -> Slopes {
-  right = point.unit_perpendicular() else panic("a point has length 1")
-  up = point.cross(right)
-  Slopes { right, up, rightward: measure(wind, point, right), upward: measure(wind, point, up) }
-}
-
-fn measure(wind: Wind, point: Vector, direction: Vector) -> Vector {
-  step = 1e-5
-  (ahead, behind) =
-    (Spot.at(wind, point + direction * step), Spot.at(wind, point - direction * step))
-  (ahead.share - behind.share) * (0.5 / step)
-}
-
-fn Slopes.along(self, direction: Vector) -> Vector {
-  @rightward * direction.dot(@right) + @upward * direction.dot(@up)
-}
-
-// Returns the direction in which the wind changes fastest. On a calm line, that's straight across.
-fn Slopes.steepest(self) -> Vector {
-  excess = @rightward.length_squared() - @upward.length_squared()
-  angle = (2.0 * @rightward.dot(@upward)).atan2(excess) / 2.0
-  @right * angle.cos() + @up * angle.sin()
 }

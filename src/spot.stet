@@ -1,0 +1,43 @@
+// Measures the wind at one point, and how it changes around there.
+import ./sphere { Vector }
+import ./wind { Wind }
+
+// Gusts cancel where less than this share of them is left. Rounding leaves up to about 1e-14.
+pub const calm_share = 1e-12
+
+pub data Spot { point: Vector, share: Vector }
+
+// Takes any point near the surface.
+pub fn Spot.at(wind: Wind, near: Vector) -> Spot {
+  point = sphere.unit(near)
+  Spot { point, share: wind.share_at(point) }
+}
+
+pub fn Spot.is_calm(self) -> Bool { @share.length() < calm_share }
+
+// How fast the wind's share changes, going from a point in two directions at right angles.
+pub type Slopes { right: Vector, up: Vector, rightward: Vector, upward: Vector }
+
+pub fn Slopes.at(wind: Wind, point: Vector) -> Slopes {
+  right = point.unit_perpendicular() else panic("a point has length 1")
+  up = point.cross(right)
+  Slopes { right, up, rightward: measure(wind, point, right), upward: measure(wind, point, up) }
+}
+
+fn measure(wind: Wind, point: Vector, direction: Vector) -> Vector {
+  step = 1e-5
+  (ahead, behind) =
+    (Spot.at(wind, point + direction * step), Spot.at(wind, point - direction * step))
+  (ahead.share - behind.share) * (0.5 / step)
+}
+
+pub fn Slopes.along(self, direction: Vector) -> Vector {
+  @rightward * direction.dot(@right) + @upward * direction.dot(@up)
+}
+
+// Returns the direction in which the wind changes fastest. On a calm line, that's straight across.
+pub fn Slopes.steepest(self) -> Vector {
+  excess = @rightward.length_squared() - @upward.length_squared()
+  angle = (2.0 * @rightward.dot(@upward)).atan2(excess) / 2.0
+  @right * angle.cos() + @up * angle.sin()
+}
