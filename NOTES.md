@@ -32,8 +32,11 @@
   A strength that's under about 1e-300 of the scene's greatest is lost in rounding.
 - Calm points less than about a tenth of a degree apart count as being in one place. A calm circle
   as small as that is a place, and not a line.
-- The two of a pair are within a degree of each other when they appear or cancel, however fast they
-  move. Across an instant of calm, or while the gusts cancel over a patch, they can be farther apart.
+- The report and the frames have both of a pair by the time that they're a degree apart, however fast
+  they move. Both its lines give the place where the two meet. Across an instant of calm, or while the
+  gusts cancel over a patch, they can be farther apart, and each line has its own place.
+- Of what happens at one time, pairs that cancel are listed first, then changes of kind, and then pairs
+  that appear. There the nearest +1 and saddle count as partners.
 - An instant of calm takes in the moments around it when the gusts all but cancel. What differs
   across it is reported at the first of those, which is a little early if the wind fades very slowly.
 - If the wind returns with a calm point somewhere else, it leaps there and keeps its number, since

@@ -3,14 +3,17 @@ part proofs/ledger
 
 import ./calm { Calm, Kind }
 import ./matching { Pair }
+import ./sphere { Vector }
 
 // A calm point keeps its id for as long as it lasts. Ids count from 1.
 pub data Tracked { id: Int, calm: Calm }
 
 pub type Change = appears | cancels | becomes(Kind)
 
-// For `becomes`, `point` is as it was before.
-pub data Event { time: F64, point: Tracked, change: Change }
+// For `becomes`, `point` is as it was before. `meeting` is where it meets its partner, if it does.
+pub data Event { time: F64, point: Tracked, change: Change, meeting: Vector? = none }
+
+pub fn Event.place(self) -> Vector { @meeting else @point.calm.point }
 
 // `events` lead from `start`, at time 0, to `points`, at `time`.
 pub type Ledger {
@@ -177,7 +180,9 @@ fn cancellations(time: F64, before: [Tracked], origins: [Int?], gone: [Pair]) ->
   for from, point in before {
     invariant are_cancellations(events, time, before, origins, from)
 
-    if not origins.has(from) { events.push(Event { time, point, change: :cancels }) }
+    if not origins.has(from) {
+      events.push(Event { time, point, change: :cancels, meeting: meeting_of(gone, from) })
+    }
   }
 
   ids = in_order(gone).map(from => before[from].id)
@@ -185,6 +190,12 @@ fn cancellations(time: F64, before: [Tracked], origins: [Int?], gone: [Pair]) ->
 }
 
 fn in_order(pairs: [Pair]) -> List<Int> { pairs.flat_map(pair => [pair.plus, pair.minus]) }
+
+fn meeting_of(pairs: [Pair], index: Int) -> Vector? {
+  pair = pairs.first_where(each => each.plus == index or each.minus == index)
+    else panic("it has a partner")
+  pair.meeting
+}
 
 // The calm points with their ids, and which of them have just appeared or changed their kinds.
 type Successors { points: List<Tracked> = [], events: List<Event> = [], last_id: Int }
@@ -221,7 +232,7 @@ fn successors(
       rank = order.find(to) else panic("it has a partner")
       point = Tracked { id: last_id + 1 + rank, calm }
       next.points.push(point)
-      next.events.push(Event { time, point, change: :appears })
+      next.events.push(Event { time, point, change: :appears, meeting: meeting_of(new, to) })
     }
   }
 

@@ -45,9 +45,9 @@ test "a changing wind's report" with scenarios {
 
     During the loop:
       19.18%  #3 whirl +1 appears at 11.7N 0.0E
-      19.18%  #4 saddle -1 appears at 11.8N 0.0E
+      19.18%  #4 saddle -1 appears at 11.7N 0.0E
       80.82%  #3 whirl +1 cancels at 11.7N 0.0E
-      80.82%  #4 saddle -1 cancels at 11.8N 0.0E
+      80.82%  #4 saddle -1 cancels at 11.7N 0.0E
 
     Calm points in a frame: 2 to 4. Their winding numbers always total 2.
 
@@ -272,5 +272,34 @@ test "a label that's crowded at the edge of the globe isn't cut off" with scenar
 test "a storm's report is the same for a rehearsal as for the film" with scenarios {
   set_time_limit(120s)
   scene = "whirl at 90N 0E radius 120\nwhirl at 30N 40W radius 25 strength 0\n30% strength -2"
-  with_scenes(() => { expect report_of(scene, "--frames 24") == report_of(scene) })
+  with_scenes(() => {
+    expect report_of(scene, each("", "--frames 24"))
+      == storm_report("12.74", "70.28", "14.2N 40.0W")
+  })
+}
+
+test "both lines of a pair give the place where the two meet" with scenarios {
+  scene = "whirl at 90N 0E radius 90\nwhirl at 50N 20W radius 25 strength 0\n30% strength -2"
+  with_scenes(() => {
+    expect report_of(scene, "--frames 7") == storm_report("13.85", "67.69", "34.6N 20.0W")
+  })
+}
+
+fn storm_report(start: Str, end: Str, place: Str) -> Text {
+  """
+    Wind on a Hairy Globe
+
+    At the start: 2 whirls = 2
+      #1 whirl +1 at 90.0N 0.0E
+      #2 whirl +1 at 90.0S 0.0E
+
+    During the loop:
+      {start}%  #3 whirl +1 appears at {place}
+      {start}%  #4 saddle -1 appears at {place}
+      {end}%  #3 whirl +1 cancels at {place}
+      {end}%  #4 saddle -1 cancels at {place}
+
+    Calm points in a frame: 2 to 4. Their winding numbers always total 2.
+
+    """
 }

@@ -1,12 +1,12 @@
 // Works out which calm points of one look are which of the look before.
 import ./calm { Calm }
-import ./sphere
+import ./sphere { Vector }
 
 // Between two looks, a calm point may drift this far, in radians, and still be recognized.
 pub const max_drift = 0.05
 
 // The two of a pair are closer than this, just after they appear or just before they cancel.
-const max_parting = 0.017
+pub const max_parting = 0.017
 
 // Returns, for each of `after`, which of `before` it was, if any. Only equal winding numbers match,
 // nearest first, and of two in one place, the one of the same kind. As the wind dies away for an
@@ -140,8 +140,8 @@ proof fn one_is_left(before: [Calm], after: [Calm], origins: [Int?]) {
   }
 }
 
-// The indexes of two calm points that appear or cancel together.
-pub data Pair { plus: Int, minus: Int }
+// The indexes of two calm points that appear or cancel together, and where they meet, if they do.
+pub data Pair { plus: Int, minus: Int, meeting: Vector? = none }
 
 // These pair off the calm points that have no match, in the order of their +1s.
 pub fn pairs_gone(before: [Calm], origins: [Int?]) -> List<Pair> {

@@ -25,12 +25,12 @@ pub fn newton(wind: Wind, start: Vector) -> Vector? {
 // Where a calm point is at some time.
 pub data Sighting { time: F64, point: Vector }
 
-// Carries a calm point forward, in steps that are too small for it to be taken for another. It
-// stops before `end` if the point can't go on, which is when it cancels.
+// Carries a calm point forward or backward, in steps that are too small for it to be taken for
+// another. It stops short of `end` if the point can't go on, which is when it cancels or appears.
 pub fn carry(scene: Scene, start: Sighting, end: F64) -> Sighting {
   var here = start, step = 1e-4
-  while here.time < end and step > 1e-11 {
-    time = min(here.time + step, end)
+  while here.time != end and step > 1e-11 {
+    time = end.clamp(here.time - step, here.time + step)
     if newton(scene.wind_at(time), here.point) is some(point)
         and (point - here.point).length() < 0.001 {
       here = Sighting { time, point }

@@ -96,7 +96,7 @@ fn event_line(event: Event) -> Text {
   }
 
   percent = (event.time * 100.0).to_fixed(2).pad_start(7)
-  "{percent}%  {name(event.point)} {verb} at {place_name(event.point.calm.point)}"
+  "{percent}%  {name(event.point)} {verb} at {place_name(event.place())}"
 }
 
 fn name(point: Tracked) -> Text { "#{point.id} {point.calm.label()}" }

@@ -4,6 +4,9 @@ import math { pi }
 import ./sphere { Place, Vector }
 import ./wind { Gust, Wind }
 
+// A change that's over within this time counts as an instant.
+pub const instant = 1e-11
+
 pub type Shape = breeze | whirl
 
 // How a gust stands at one time. Angles are in degrees. Only a breeze uses `toward`, which is a

@@ -41,3 +41,20 @@ pub fn Slopes.steepest(self) -> Vector {
   angle = (2.0 * @rightward.dot(@upward)).atan2(excess) / 2.0
   @right * angle.cos() + @up * angle.sin()
 }
+
+// It's above 0 at a calm point that winds forward, below 0 at a saddle, and 0 where they meet.
+fn Slopes.determinant(self) -> F64 { @rightward.cross(@upward).dot(@right.cross(@up)) }
+
+// Returns the move that would take a share of the wind to nothing, if these slopes held on the way.
+pub fn Slopes.move_to_calm(self, share: Vector) -> Vector {
+  normal = @right.cross(@up)
+  (@right * @upward.cross(share).dot(normal) + @up * share.cross(@rightward).dot(normal))
+    * (1.0 / @determinant())
+}
+
+// Whether they could be those of one calm point, a moment apart.
+pub fn Slopes.are_like(self, other: Slopes) -> Bool {
+  change = (other.along(@right) - @rightward).length() + (other.along(@up) - @upward).length()
+  change < (@rightward.length() + @upward.length()) / 2.0
+    and 0.5 < other.determinant() / @determinant() < 2.0
+}

@@ -1,9 +1,10 @@
 // Follows the calm points around the loop, as they appear, drift and cancel.
 import ./calm { Calm }
+import ./drift
 import ./ledger { Event, Ledger, Tracked }
 import ./lull
-import ./matching { distance, has_jump, match_up, max_drift, only_drifts }
-import ./scene { Scene }
+import ./matching { Pair, distance, has_jump, match_up, max_drift, only_drifts }
+import ./scene { Scene, instant }
 import ./sphere { Vector }
 import ./weather { Weather, cancels_twice_running, has_no_lasting_calm, shows }
 import ./wind { Wind }
@@ -61,10 +62,6 @@ const shortest_step = 1e-5
 // However quickly a gust goes from one pose to its next, we look this many times on the way, but no
 // more often than the shortest step.
 const looks_in_change = 10.0
-
-// Where the gusts nearly cancel, a calm point can cross the globe within the shortest step. Then we
-// look up to this often, until nothing jumps.
-const racing_step = 1e-11
 
 const most_frames = 10_000
 
@@ -135,6 +132,35 @@ fn Look.look_at(self, weather: Weather, time: F64) -> Look {
   Look { time, wind, calms }
 }
 
+// Says where each of these pairs of its calm points meets. They aren't there at `other_time`, which
+// is just before or after. Across an instant of calm, or while the gusts cancel, they don't meet.
+fn Look.with_meetings(
+  self,
+  weather: Weather,
+  take pairs: List<Pair>,
+  other_time: F64,
+) -> List<Pair> {
+  if pairs.is_empty() or weather.has_lull(min(@time, other_time), max(@time, other_time)) {
+    return pairs
+  }
+
+  // They go on for a little while after they're too close to be told apart.
+  end = if other_time > @time {
+    min(@time + longest_step, 1.0)
+  } else {
+    max(@time - longest_step, 0.0)
+  }
+
+  for edit pair in pairs {
+    (plus, minus) = (@calms[pair.plus], @calms[pair.minus])
+    if distance(plus, minus) < matching.max_parting {
+      pair.meeting = drift.meeting(weather.scene, plus.point, minus.point, @time, end)
+    }
+  }
+
+  pairs
+}
+
 // `censuses` has one for each frame up to the latest look.
 type Follower {
   weather: Weather,
@@ -202,8 +228,8 @@ fn Follower.frame_time(self, frame: Size) -> F64? {
 // Moves straight on to `look`. `passed` has the frames on the way.
 fn Follower.record(edit self, look: Look, origins: [Int?], passed: [Census]) {
   is_on_frame = @frame_time(@censuses.size + passed.size) == look.time
-  gone = matching.pairs_gone(@latest.calms, origins)
-  new = matching.pairs_new(look.calms, origins)
+  gone = @latest.with_meetings(@weather, matching.pairs_gone(@latest.calms, origins), look.time)
+  new = look.with_meetings(@weather, matching.pairs_new(look.calms, origins), @latest.time)
   @ledger.record(look.time, look.calms, origins, gone, new)
   @censuses.extend(passed)
   if is_on_frame {
@@ -235,7 +261,10 @@ fn closer_time(weather: Weather, from: Look, to: Look, origins: [Int?]) -> F64? 
 
   // Whatever their number, no frame may come between an event and the look that finds it.
   if is_eventful and any_frame_between(from.time, to.time) is some(time) { return time }
-  is_racing = step > racing_step
+
+  // Where the gusts nearly cancel, a calm point can cross the globe within the shortest step. Then
+  // we look closer until nothing jumps.
+  is_racing = step > instant
     and has_jump(from.calms, to.calms, origins)
     and not weather.has_lull(from.time, to.time)
   if is_racing { halfway(from.time, to.time) } else { none }
@@ -253,7 +282,7 @@ fn any_frame_between(from: F64, to: F64) -> F64? {
 }
 
 fn halfway(from: F64, to: F64) -> F64 {
-  proved require 0.0 <= from < to <= 1.0 and to - from > racing_step
+  proved require 0.0 <= from < to <= 1.0 and to - from > instant
   claim from < result < to
 
   to - (to - from) / 2.0

@@ -195,7 +195,12 @@ fn happenings(story: Story) -> List<Text> {
 test "what differs across an instant's calm line is reported, whether or not a frame lands on it" {
   ring = "whirl at 90N 0E radius 30 strength -1\nwhirl at 90N 0E radius 120"
   scene = parse("{ring}\nbreeze at 0N 0E strength 0.3\n49%\n51% strength -0.3\n98%")
-  expect happenings(follow(scene, each(2, 3))).filter(line => line.starts_with("50")) == [
+  story = follow(scene, each(2, 3))
+  for event in story.events.filter(each => each.time.is_near(0.5, 1e-4)) {
+    expect event.place() == event.point.calm.point
+  }
+
+  expect happenings(story).filter(line => line.starts_with("50")) == [
     "50.00 saddle appears",
     "50.00 saddle cancels",
     "50.00 whirl appears",
@@ -318,12 +323,30 @@ fn expect_close_pairs(story: Story) {
     expect plus.point.calm.winding() == 1 and minus.point.calm.winding() == -1
     expect plus.change is :cancels or minus.point.id == plus.point.id + 1
     expect degrees_apart(plus.point.calm.point, minus.point.calm.point) < 1.0
+    expect plus.place() == minus.place()
   }
 }
 
 test "the two of a pair come or go within a degree of each other, the +1 first" (seed: u32) {
   set_time_limit(120s)
   expect_close_pairs(follow(random_scene(seed), 1))
+}
+
+test "a pair's place is where the slow model brings each of the two" (seed: u32) {
+  set_time_limit(120s)
+  scene = random_scene(seed)
+  for event in follow(scene, 1).events.filter(each => each.change is :appears) {
+    birth = carry(scene, Sighting { time: event.time, point: event.point.calm.point }, 0.0)
+    expect degrees_apart(birth.point, event.place()) < 0.02
+  }
+}
+
+// They're three in a row at first, so the middle of any two is off to one side.
+test "a whirl that splits in three does so at its center" {
+  scene = parse("whirl at 0N 0E radius 20\n50% at 0N 30W\nwhirl at 0N 0E radius 20\n50% at 0N 30E")
+  events = follow(scene, 1).events
+  expect events.size == 4
+  expect events.all(event => degrees_apart(event.place(), point_at(0.0, 0.0)) < 0.01)
 }
 
 // Around 39.05% and 60.95% the breezes nearly cancel along a line. A pair appears on it, and its

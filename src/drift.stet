@@ -1,0 +1,57 @@
+// Carries one calm point through time, to tell what the looks before and after can't.
+import ./scene { Scene, instant }
+import ./sphere { Vector }
+import ./spot { Slopes, Spot }
+import ./wind { Wind }
+
+// In radians. Two calm points that can be told apart are twice as far apart as this.
+const longest_stride = 0.001
+
+// This is enough to go round the globe. A point that needs more is too flat to be placed.
+const most_strides = 20_000
+
+// Returns where two calm points meet, which are close together at `time` and coming together on the
+// way to `end`. That needn't be halfway between them. If they only pass close by, halfway will do.
+pub fn meeting(scene: Scene, first: Vector, second: Vector, time: F64, end: F64) -> Vector {
+  halfway = sphere.unit(first + second)
+  last = carry(scene, Fix { time, point: second }, end).point
+  if (last - halfway).length() < (first - second).length() { last } else { halfway }
+}
+
+// Where a calm point is at some time.
+pub data Fix { time: F64, point: Vector }
+
+// Goes forward or backward to the time `end`. It stops sooner if the wind loses its slope at the
+// point, as it does where a pair meets and in an instant of calm.
+pub fn carry(scene: Scene, start: Fix, end: F64) -> Fix {
+  var here = start, step = (end - start.time) / 16.0
+  var slopes = Slopes.at(scene.wind_at(start.time), start.point)
+  for _ in 0..most_strides {
+    if here.time == end or step.abs() < instant / 16.0 { break }
+    time = if step.abs() < (end - here.time).abs() { here.time + step } else { end }
+    if calm_beside(scene.wind_at(time), here.point) is some((point, next))
+        and next.are_like(slopes) {
+      here = Fix { time, point }
+      slopes = next
+      step *= 1.25
+    } else {
+      step /= 2.0
+    }
+  }
+
+  here
+}
+
+// Finds a calm point within a stride of `start` by Newton's method, and the slopes there.
+fn calm_beside(wind: Wind, start: Vector) -> (Vector, Slopes)? {
+  var point = start
+  for _ in 0..8 {
+    slopes = Slopes.at(wind, point)
+    move = slopes.move_to_calm(Spot.at(wind, point).share)
+    if not ((point + move - start).length() < longest_stride) { return none }
+    point = sphere.unit(point + move)
+    if move.length() < 1e-7 { return (point, slopes) }
+  }
+
+  none
+}
