@@ -303,3 +303,81 @@ fn storm_report(start: Str, end: Str, place: Str) -> Text {
 
     """
 }
+
+// For 0.11% of the loop the source is gone, and then another is where it was.
+test "a source that cancels and soon returns has a new number" with scenarios {
+  set_time_limit(120s)
+  (options, counts) = each(("", "2 to 4"), ("--frames 1", "2"))
+  scene = """
+    breeze at 0N 0E radius 20 strength 0.2
+    whirl at 0N 65E radius 120 inflow -90
+      50% strength -3
+    """
+  expected = """
+    Wind on a Hairy Globe
+
+    At the start: 1 source + 1 sink = 2
+      #1 sink +1 at 0.0N 115.0W
+      #2 source +1 at 0.0N 65.0E
+
+    During the loop:
+      13.96%  #3 source +1 appears at 0.0N 0.7W
+      13.96%  #4 saddle -1 appears at 0.0N 0.7W
+      16.26%  #2 source +1 cancels at 0.0N 53.8E
+      16.26%  #4 saddle -1 cancels at 0.0N 53.8E
+      16.37%  #5 source +1 appears at 0.0N 53.8E
+      16.37%  #6 saddle -1 appears at 0.0N 53.8E
+      18.51%  #3 source +1 cancels at 0.0N 0.7W
+      18.51%  #6 saddle -1 cancels at 0.0N 0.7W
+      81.49%  #7 source +1 appears at 0.0N 0.7W
+      81.49%  #8 saddle -1 appears at 0.0N 0.7W
+      83.63%  #5 source +1 cancels at 0.0N 53.8E
+      83.63%  #8 saddle -1 cancels at 0.0N 53.8E
+      83.74%  #9 source +1 appears at 0.0N 53.8E
+      83.74%  #10 saddle -1 appears at 0.0N 53.8E
+      86.04%  #7 source +1 cancels at 0.0N 0.7W
+      86.04%  #10 saddle -1 cancels at 0.0N 0.7W
+
+    Calm points in a frame: {counts}. Their winding numbers always total 2.
+
+    """
+  with_scenes(() => { expect report_of(scene, options) == expected })
+}
+
+test "a pair in a faint wind is told from its first moment to its last" with scenarios {
+  set_time_limit(120s)
+  scene = """
+    breeze at 0N 0E radius 25 strength 0.15
+    whirl at 0N 80E radius 120 strength 3 inflow -90
+      50% strength -1
+    """
+  expected = """
+    Wind on a Hairy Globe
+
+    At the start: 1 source + 1 sink = 2
+      #1 sink +1 at 0.0N 100.0W
+      #2 source +1 at 0.0N 80.0E
+
+    During the loop:
+      31.76%  #3 source +1 appears at 0.0N 1.8W
+      31.76%  #4 saddle -1 appears at 0.0N 1.8W
+      33.66%  #2 source +1 cancels at 0.0N 69.6E
+      33.66%  #4 saddle -1 cancels at 0.0N 69.6E
+      33.71%  #5 source +1 appears at 0.0N 69.6E
+      33.71%  #6 saddle -1 appears at 0.0N 69.6E
+      35.73%  #3 source +1 cancels at 0.0N 1.8W
+      35.73%  #6 saddle -1 cancels at 0.0N 1.8W
+      64.27%  #7 source +1 appears at 0.0N 1.8W
+      64.27%  #8 saddle -1 appears at 0.0N 1.8W
+      66.29%  #5 source +1 cancels at 0.0N 69.6E
+      66.29%  #8 saddle -1 cancels at 0.0N 69.6E
+      66.34%  #9 source +1 appears at 0.0N 69.6E
+      66.34%  #10 saddle -1 appears at 0.0N 69.6E
+      68.24%  #7 source +1 cancels at 0.0N 1.8W
+      68.24%  #10 saddle -1 cancels at 0.0N 1.8W
+
+    Calm points in a frame: 2 to 4. Their winding numbers always total 2.
+
+    """
+  with_scenes(() => { expect report_of(scene) == expected })
+}

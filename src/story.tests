@@ -494,3 +494,14 @@ test "a pair in a faint, even wind is found as it appears" {
   expect happenings(story)[..2] == ["31.76 saddle appears", "31.76 source appears"]
   expect_close_pairs(story)
 }
+
+test "a pair that's gone for 0.04% of the loop is reported, even with one frame" {
+  set_time_limit(120s)
+  scene = parse("whirl at 90N 120E inflow -45\nwhirl at 45N 30W strength -2\n50% radius 5")
+  expect happenings(follow(scene, 1)).filter(line => line.contains("saddle")) == [
+    "17.95 saddle cancels",
+    "17.99 saddle appears",
+    "82.01 saddle cancels",
+    "82.05 saddle appears",
+  ]
+}
