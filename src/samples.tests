@@ -96,6 +96,46 @@ pub fn Standoff.scene(self) -> Scene {
   }
 }
 
+// The outflow turns into an inflow and back. Each time it's weak, calm points cancel and appear
+// within a short while.
+pub fn turning_tide(seed: u32) -> Scene {
+  var rng = random.new(seed), standoff = Standoff.draw(edit rng, 1.0)
+  standoff.breeze.strength *= 0.05 + 0.3 * rng.float()
+  var scene = standoff.scene()
+  scene.roles[1].poses.push(Pose {
+    ..standoff.outflow,
+    time: 0.3 + 0.4 * rng.float(),
+    strength: -1.0 - 2.0 * rng.float(),
+  })
+
+  scene
+}
+
+// Returns a scene that passes through the standoff at `time`, so that its pair lives briefly.
+// Either the breeze swings through north then, or it has a quick gust that peaks then.
+pub fn Standoff.passing(self, time: F64, edit rng: random.Rng) -> Scene {
+  var scene = @scene()
+  scene.roles[0].poses = if rng.below(2) == 0 {
+    (progress, swing) = (0.55 + 0.4 * rng.float(), 20.0 + 150.0 * rng.float())
+    eased = progress * progress * (3.0 - 2.0 * progress)
+    [
+      Pose { ..@breeze, toward: -swing * eased },
+      Pose { ..@breeze, time: time / progress, toward: swing * (1.0 - eased) },
+    ]
+  } else {
+    (rest, span) =
+      (Pose { ..@breeze, strength: @breeze.strength / 2.0 }, 0.1 * 0.05.pow(rng.float()))
+    [
+      rest,
+      Pose { ..rest, time: time - span },
+      Pose { ..@breeze, time },
+      Pose { ..rest, time: time + span },
+    ]
+  }
+
+  scene
+}
+
 // Writes a scene as a scene file would give it.
 pub fn scene_text(scene: Scene) -> Text {
   var text = ""

@@ -1,7 +1,10 @@
 import random
+import ./ledger { Change }
 import ./models { Sighting, carry }
 import ./report
-import ./samples { calm_circle, calm_everywhere, degrees_apart, point_at, random_scene }
+import ./samples {
+  Standoff, calm_circle, calm_everywhere, degrees_apart, point_at, random_scene, turning_tide,
+}
 import ./scene { Pose, Role, Shape }
 import ./scene_file { parse }
 
@@ -361,7 +364,7 @@ test "a calm point that races along a nearly calm line keeps its number" {
     """)
   story = follow(scene, 1)
   expect_close_pairs(story)
-  expect check_numbers(scene, story) == 0
+  expect_true_numbers(scene, story)
   expect story.events.map(event => "{event.point.id} {event.change}") == [
     "3 appears", "4 appears", "2 cancels", "4 cancels",
     "5 appears", "6 appears", "3 cancels", "6 cancels",
@@ -369,9 +372,9 @@ test "a calm point that races along a nearly calm line keeps its number" {
 }
 
 // Carries each calm point on from its birth, and expects every frame to show it there under the
-// same number. Returns how many of them end otherwise than the story says.
-fn check_numbers(scene: Scene, story: Story) -> Int {
-  var births = story.censuses[0].points.map(point => (0.0, point)), unreported = 0
+// same number, and the story to say when and where it ends.
+fn expect_true_numbers(scene: Scene, story: Story) {
+  var births = story.censuses[0].points.map(point => (0.0, point))
   for event in story.events.filter(each => each.change is :appears) {
     births.push((event.time, event.point))
   }
@@ -387,22 +390,48 @@ fn check_numbers(scene: Scene, story: Story) -> Int {
     }
 
     ending = story.events.first_where(each => each.point.id == point.id and each.change is :cancels)
-    if ending is some(event) and here.time > event.time - 1e-3 {
-      expect here.time < event.time + 1e-3
-      expect degrees_apart(event.point.calm.point, here.point) < 1.0
-    } else if here.time < 1.0 {
-      unreported += 1
+    if ending is some(event) {
+      expect here.time.is_near(event.time, 1e-4)
+      expect degrees_apart(event.place(), here.point) < 0.02
+    } else {
+      expect here.time == 1.0
     }
   }
-
-  unreported
 }
 
-// One may end unreported, if a pair comes and goes between two looks and leaves its like behind.
 test "a calm point keeps its number for as long as it lives" (seed: u32) {
   set_time_limit(120s)
-  scene = random_scene(seed)
-  _ = check_numbers(scene, follow(scene, 4))
+  for scene in [random_scene(seed), turning_tide(seed)] {
+    story = follow(scene, 4)
+    expect_true_numbers(scene, story)
+    expect_close_pairs(story)
+  }
+}
+
+test "a calm point that lives for 0.01% of the loop has its birth and its end listed" (seed: u32) {
+  set_time_limit(120s)
+  var rng = random.new(seed)
+  standoff = Standoff.draw(edit rng, 0.2 + 0.8 * rng.float())
+  planted = Sighting { time: 0.15 + 0.35 * rng.float(), point: standoff.calm }
+  scene = standoff.passing(planted.time, edit rng)
+  (birth, end) = (carry(scene, planted, 0.0), carry(scene, planted, 1.0))
+  life = end.time - birth.time
+  if life < 1e-4 { return }
+
+  // It's seen once it's a tenth of a degree from its partner, which can take a tenth of its life.
+  story = follow(scene, 1)
+  ids = [(birth, Change.appears), (end, Change.cancels)].map(((sighting, change)) => {
+    events = story.events.filter(event => {
+      event.change == change
+        and event.time.is_near(sighting.time, life / 10.0)
+        and degrees_apart(event.place(), sighting.point) < 0.02
+    })
+
+    events.map(event => event.point.id)
+  })
+
+  expect ids[0].size == 2 and ids[0] == ids[1]
+  expect_true_numbers(scene, story)
 }
 
 const storms: Str = embed "../scenes/storms.wind"
@@ -412,7 +441,7 @@ test "each calm point of the storms is canceled just when and where it ends" {
   scene = parse(storms)
   story = follow(scene, 12)
   expect story.events.count(event => event.change is :cancels) >= 6
-  expect check_numbers(scene, story) == 0
+  expect_true_numbers(scene, story)
 }
 
 // The breezes cancel along a circle through the whirl's center, and add nothing to it there.
