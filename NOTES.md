@@ -1,22 +1,19 @@
 # Notes
 
 ## Open questions about the spec
-1. Should the report list what's over between two looks? It doesn't, so `--frames` can change its events
-   and numbers. `whirl at 90N 120E inflow -45`, `whirl at 45N 30W strength -2`, `50% radius 5` has no
-   event by default. With `--frames 1999` a pair cancels and returns twice, for 0.04% each time. Looking
-   that often in every run would take about five times as long.
-2. What kind is a +1 that's really three calm points within a tenth of a degree? It takes the kind of
+1. What kind is a +1 that's really three calm points within a tenth of a degree? It takes the kind of
    one of them, which can change while the picture doesn't. `breeze at 30N 0E`, `breeze at 30S 0E toward W`,
    `whirl at 0N 90E radius 10 strength 0`, `50% at 0N 60E strength 1` lists three such changes before 2%.
    It could keep its old kind until they part, but a frame's labels would then depend on earlier frames.
-3. Should two separate instants of calm always be drawn? They're refused as a lasting calm if they fall
+2. Should two separate instants of calm always be drawn? They're refused as a lasting calm if they fall
    exactly on two checks in a row, such as 40.13% and 40.53%. A third check between them would make that
    rarer, but can't rule it out.
 
 ## Rules that must always hold
 1. The winding numbers of the calm points total exactly two, in every frame.
 2. A marked point really is calm, and its label says what the wind does around it.
-3. A calm point keeps its identity as it drifts, and never appears or cancels alone.
+3. A calm point keeps its number for as long as it lives, and the number never passes to another. It
+   never appears or cancels alone.
 4. Streaks stay on the surface and follow the wind, over the poles as anywhere else.
 5. Streaks are evenly spaced: none crowds a neighbor, and no patch is left bald.
 6. The animation loops without a jump.
@@ -43,11 +40,9 @@
   it can't cancel alone. That's no event, and it leaves no trail unless it's under 3 degrees.
 - A change that's over within 1e-11 of the loop counts as an instant, even if the gusts never cancel.
 - What differs across an instant at the start of the loop is reported at 100.00%.
-- The report looks at least 200 times in a loop, however few frames there are, and at least 10 times
-  between two times that a gust is given, down to steps of 0.001%. What's over between two looks isn't
-  reported: a pair that comes and goes, or cancels and returns, or a kind that changes and changes back.
-  If one of such a pair outlives an older point, and ends up within 3 degrees of where that was, it
-  takes over the older point's number.
+- The report looks at least 200 times in a loop, and at least 10 times between two times that a gust
+  is given, down to steps of 0.001%. It also looks between any two times at which a pair may meet, except
+  within 0.001% of an instant of calm. README.md says what that can miss.
 - A pair's +1 often changes kind just after it appears or before it cancels. The report lists that too.
 - A streak ends half a spacing from a neighbor or from its own earlier turn, at a bend that's too
   tight to follow, or about eight spacings from where it was seeded.

@@ -1,4 +1,5 @@
 // Carries one calm point through time, to tell what the looks before and after can't.
+import arrays
 import ./scene { Scene, instant }
 import ./sphere { Vector }
 import ./spot { Slopes, Spot }
@@ -13,9 +14,10 @@ const most_strides = 20_000
 // Returns where two calm points meet, which are close together at `time` and coming together on the
 // way to `end`. That needn't be halfway between them. If they only pass close by, halfway will do.
 pub fn meeting(scene: Scene, first: Vector, second: Vector, time: F64, end: F64) -> Vector {
-  halfway = sphere.unit(first + second)
-  last = carry(scene, Fix { time, point: second }, end).point
-  if (last - halfway).length() < (first - second).length() { last } else { halfway }
+  [a, b] = arrays.map([first, second], point => carry(scene, Fix { time, point }, end).point)
+  sphere.unit(
+    if (a - b).length() < (first - second).length() / 2.0 { a + b } else { first + second }
+  )
 }
 
 // Where a calm point is at some time.

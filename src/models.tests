@@ -1,4 +1,5 @@
 // Slow, plain ways to find out what a wind does. They use nothing of the program but the wind.
+import arrays
 import math { tau }
 import ./scene { Scene }
 import ./sphere { Vector }
@@ -28,12 +29,15 @@ pub data Sighting { time: F64, point: Vector }
 // Carries a calm point forward or backward, in steps that are too small for it to be taken for
 // another. It stops short of `end` if the point can't go on, which is when it cancels or appears.
 pub fn carry(scene: Scene, start: Sighting, end: F64) -> Sighting {
-  var here = start, step = 1e-4
-  while here.time != end and step > 1e-11 {
+  var here = start, step = 1e-7, breath = breath_around(scene.wind_at(start.time), start.point)
+  while here.time != end and step > 1e-15 {
     time = end.clamp(here.time - step, here.time + step)
-    if newton(scene.wind_at(time), here.point) is some(point)
-        and (point - here.point).length() < 0.001 {
+    wind = scene.wind_at(time)
+    if newton(wind, here.point) is some(point)
+        and (point - here.point).length() < 0.001
+        and breath_around(wind, point).is_near(breath, breath / 5.0) {
       here = Sighting { time, point }
+      breath = breath_around(wind, point)
       step *= 1.2
     } else {
       step /= 2.0
@@ -41,6 +45,15 @@ pub fn carry(scene: Scene, start: Sighting, end: F64) -> Sighting {
   }
 
   here
+}
+
+// How fast the air moves just beside a calm point. One that stands still while this dies away and
+// returns may be gone in between, so that mustn't be done in one step.
+fn breath_around(wind: Wind, point: Vector) -> F64 {
+  right = point.unit_perpendicular() else panic("a point has length 1")
+  [a, b] =
+    arrays.map([right, point.cross(right)], side => wind.at(sphere.unit(point + side * 1e-4)))
+  a.length().hypot(b.length())
 }
 
 // Names a calm point by watching the air on a tiny circle around it. Air that goes right round is a

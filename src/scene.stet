@@ -37,6 +37,10 @@ pub fn Scene.wind_at(self, time: F64) -> Wind {
   Wind { gusts: @roles.map(role => role.gust_at(time.floor_mod(1.0), strongest)) }
 }
 
+pub fn Scene.pose_times(self) -> List<F64> {
+  @roles.flat_map(role => role.poses.map(pose => pose.time))
+}
+
 // Returns the least time that a gust takes from one pose to its next, of the changes that are under
 // way at some time between `from` and `to`.
 pub fn Scene.quickest_change(self, from: F64, to: F64) -> F64 {

@@ -1,6 +1,7 @@
 // Follows the calm points around the loop, as they appear, drift and cancel.
 import ./calm { Calm }
 import ./drift
+import ./forecast
 import ./ledger { Event, Ledger, Tracked }
 import ./lull
 import ./matching { Pair, distance, has_jump, match_up, max_drift, only_drifts }
@@ -161,9 +162,11 @@ fn Look.with_meetings(
   pairs
 }
 
-// `censuses` has one for each frame up to the latest look.
+// `due` has the times at which the forecast says to look. `censuses` has one for each frame up to
+// the latest look.
 type Follower {
   weather: Weather,
+  due: List<F64>,
   frame_count: Int,
   latest: Look,
   ledger: Ledger,
@@ -187,7 +190,8 @@ fn Follower.new(weather: Weather, frame_count: Int, start: Look) -> Follower {
 
   ledger = Ledger(start.calms)
   first = Census { time: start.time, wind: start.wind, points: ledger.points }
-  Follower { weather, frame_count, latest: start, ledger, censuses: [first] }
+  due = forecast.times_to_look(weather)
+  Follower { weather, due, frame_count, latest: start, ledger, censuses: [first] }
 }
 
 // Moves on to `look`, by way of any closer looks that it takes to pin down what happens. Those
@@ -199,7 +203,7 @@ fn Follower.advance(edit self, look: Look) {
   claim identical(@weather, old @weather) and @frame_count == old @frame_count
 
   origins = match_up(@latest.calms, look.calms)
-  if closer_time(@weather, @latest, look, origins) is some(time) {
+  if closer_time(@weather, @due, @latest, look, origins) is some(time) {
     @advance(@latest.look_at(@weather, time))
     @advance(look)
     return
@@ -248,15 +252,17 @@ fn Follower.record(edit self, look: Look, origins: [Int?], passed: [Census]) {
 
 // Returns a time between two looks at which to look as well, if they leave anything open. It isn't
 // given the frames, so they can't sway it.
-fn closer_time(weather: Weather, from: Look, to: Look, origins: [Int?]) -> F64? {
+fn closer_time(weather: Weather, due: [F64], from: Look, to: Look, origins: [Int?]) -> F64? {
   proved require 0.0 <= from.time < to.time <= 1.0
   claim if result is some(time) { from.time < time < to.time }
 
   step = to.time - from.time
+  longest = min(longest_step, weather.scene.quickest_change(from.time, to.time) / looks_in_change)
+  if step > max(longest, shortest_step) { return halfway(from.time, to.time) }
+  if due.first_where(each => from.time < each < to.time) is some(time) { return time }
   is_eventful = not only_drifts(from.calms, to.calms, origins)
   if step > shortest_step {
-    longest = min(longest_step, weather.scene.quickest_change(from.time, to.time) / looks_in_change)
-    return if step > longest or is_eventful { halfway(from.time, to.time) } else { none }
+    return if is_eventful { halfway(from.time, to.time) } else { none }
   }
 
   // Whatever their number, no frame may come between an event and the look that finds it.

@@ -408,6 +408,19 @@ test "a calm point keeps its number for as long as it lives" (seed: u32) {
   }
 }
 
+// As the outflow dies away the sink races round the globe, and is twice replaced on the way.
+test "a calm point's end is listed even if its partner lives for only a moment" {
+  set_time_limit(120s)
+  scene = parse("""
+    breeze at 46.93S 89.2E radius 10.27 strength 0.263 toward N
+    whirl at 33.9N 89.2E radius 153.3 inflow -90
+      46.89% strength -2.07
+    """)
+  story = follow(scene, 1)
+  expect story.events.any(event => event.point.id == 1 and event.change is :cancels)
+  expect_true_numbers(scene, story)
+}
+
 test "a calm point that lives for 0.01% of the loop has its birth and its end listed" (seed: u32) {
   set_time_limit(120s)
   var rng = random.new(seed)

@@ -161,8 +161,7 @@ spec fn is_wind_at(scene: Scene, tick: Int, wind: Wind) -> Bool {
 // Whether the gusts cancel at either end of a short step, or at a pose during it, which is where
 // one wind can give way to another. Then the wind that's shown may jump, however short the step is.
 pub fn Weather.has_lull(self, from: F64, to: F64) -> Bool {
-  times = @scene.roles.flat_map(role => role.poses.map(pose => pose.time))
-  (times.filter(time => from < time < to) + [from, to]).any(
+  (@scene.pose_times().filter(time => from < time < to) + [from, to]).any(
     time => lull.clarity(@scene.wind_at(time)) is not :clear
   )
 }

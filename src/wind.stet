@@ -111,6 +111,18 @@ pub fn Wind.axis_ends(self) -> List<Vector> {
   @gusts.flat_map(gust => [1.0, -1.0].map(sense => gust.center * sense))
 }
 
+// Whether each gust has moved and grown so little since `earlier` that its own wind hasn't changed
+// shape much near `point`.
+pub fn Wind.is_smooth_since(self, earlier: Wind, point: Vector) -> Bool {
+  require @gusts.size == earlier.gusts.size
+
+  every index, gust in @gusts {
+    was = earlier.gusts[index]
+    (gust.center - was.center).length() + (gust.reach - was.reach).abs()
+      <= (point - gust.center).length().hypot(gust.reach) / 3.0
+  }
+}
+
 // Returns a distance, in radians, over which no gust's own wind changes much near `point`.
 pub fn Wind.smooth_distance(self, point: Vector) -> F64 {
   var nearest = 0.09
