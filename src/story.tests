@@ -547,3 +547,20 @@ test "a pair that's gone for 0.04% of the loop is reported, even with one frame"
     "82.05 saddle appears",
   ]
 }
+
+// As the first whirl reverses, the second keeps the wind from dying, so its axis swings right
+// round.
+test "two whirls that trade places between two looks keep their numbers" {
+  scene = parse("""
+    whirl at 30N 0E radius 180
+      50% strength -0.77
+    whirl at 0N 90E radius 180 strength 0.00001
+    """)
+  story = follow(scene, 2)
+  expect story.events.is_empty()
+  for point in story.censuses[0].points {
+    expect story.censuses[1].points.any(later => {
+      later.id == point.id and degrees_apart(later.calm.point, point.calm.point) > 179.0
+    })
+  }
+}
