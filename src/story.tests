@@ -564,3 +564,20 @@ test "two whirls that trade places between two looks keep their numbers" {
     })
   }
 }
+
+// Twin whirls make two calm points a degree or so apart, and one follows in the other's tracks.
+test "a number never passes to a calm point that's just like its own" (seed: u32) {
+  set_time_limit(120s)
+  var rng = random.new(seed)
+  (gap, journey) = (2.35 + 0.2 * rng.float(), 100.0 + 70.0 * rng.float())
+  (arrival, longitude) = (30.0 + 40.0 * rng.float(), 180.0 * rng.float())
+  twins = [0.0, gap].map(behind => {
+    """
+      whirl at {85.0 + behind}S {longitude}E radius 2
+        {arrival}% at {journey - 85.0 - behind}N {longitude}E
+      """
+  })
+
+  scene = parse(twins.join("\n"))
+  expect_true_numbers(scene, follow(scene, 7))
+}
