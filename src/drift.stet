@@ -23,6 +23,8 @@ pub fn meeting(scene: Scene, first: Vector, second: Vector, time: F64, end: F64)
 // Where a calm point is at some time.
 pub data Fix { time: F64, point: Vector }
 
+pub fn Fix.is_at(self, point: Vector) -> Bool { (point - @point).length() < longest_stride }
+
 // Goes forward or backward to the time `end`. It stops sooner if the wind loses its slope at the
 // point, as it does where a pair meets and in an instant of calm.
 pub fn carry(scene: Scene, start: Fix, end: F64) -> Fix {

@@ -1,6 +1,6 @@
 // Follows the calm points around the loop, as they appear, drift and cancel.
 import ./calm { Calm }
-import ./drift
+import ./drift { Fix }
 import ./forecast
 import ./ledger { Event, Ledger, Tracked }
 import ./lull
@@ -213,7 +213,8 @@ fn Follower.advance(edit self, look: Look) {
   while @frame_time(@censuses.size + passed.size) is some(time) and time < look.time {
     seen = @latest.look_at(@weather, time)
     sources = match_up(@latest.calms, seen.calms)
-    if not only_drifts(@latest.calms, seen.calms, sources) {
+    if not only_drifts(@latest.calms, seen.calms, sources)
+        or has_mix_up(@weather.scene, @latest, seen, sources) {
       @advance(seen)
       @advance(look)
       return
@@ -262,7 +263,8 @@ fn closer_time(weather: Weather, due: [F64], from: Look, to: Look, origins: [Int
   if due.first_where(each => from.time < each < to.time) is some(time) { return time }
   is_eventful = not only_drifts(from.calms, to.calms, origins)
   if step > shortest_step {
-    return if is_eventful { halfway(from.time, to.time) } else { none }
+    is_open = is_eventful or has_mix_up(weather.scene, from, to, origins)
+    return if is_open { halfway(from.time, to.time) } else { none }
   }
 
   // Whatever their number, no frame may come between an event and the look that finds it.
@@ -271,9 +273,25 @@ fn closer_time(weather: Weather, due: [F64], from: Look, to: Look, origins: [Int
   // Where the gusts nearly cancel, a calm point can cross the globe within the shortest step. Then
   // we look closer until nothing jumps.
   is_racing = step > instant
-    and has_jump(from.calms, to.calms, origins)
+    and (has_jump(from.calms, to.calms, origins) or has_mix_up(weather.scene, from, to, origins))
     and not weather.has_lull(from.time, to.time)
   if is_racing { halfway(from.time, to.time) } else { none }
+}
+
+// Whether a calm point, carried from one look to the other, turns out to be another than its match.
+fn has_mix_up(scene: Scene, from: Look, to: Look, origins: [Int?]) -> Bool {
+  if from.wind.is_same(to.wind) { return false }
+  for index, calm in to.calms {
+    origin = origins[index] else continue
+    last = drift.carry(scene, Fix { time: from.time, point: from.calms[origin].point }, to.time)
+    if last.time == to.time
+        and not last.is_at(calm.point)
+        and to.calms.any(other => last.is_at(other.point)) {
+      return true
+    }
+  }
+
+  false
 }
 
 // Of the times between these two that some number of frames would show, returns the middlemost.
