@@ -138,11 +138,10 @@ pub fn Ledger.record(
 }
 
 // Numbers the calm points of a later time without moving on to it, so it leaves no trace.
-pub fn Ledger.glimpse(self, calms: [Calm], origins: [Int?]) -> List<Tracked> {
-  proved require matching.is_one_to_one(calms_of(@points), calms, origins)
+pub fn Ledger.glimpse(self, time: F64, calms: [Calm], origins: [Int?]) -> List<Tracked> {
+  proved require @time <= time and matching.is_one_to_one(calms_of(@points), calms, origins)
   proved require matching.only_drifts(calms_of(@points), calms, origins)
-  claim identical(calms_of(result), calms)
-  claim every name: Name { held(result, name) == held(@points, name) }
+  claim identical(calms_of(result), calms) and accounts_for(@start, @events, time, result)
 
   var points = List<Tracked>()
   for to, calm in calms {
@@ -157,6 +156,10 @@ pub fn Ledger.glimpse(self, calms: [Calm], origins: [Int?]) -> List<Tracked> {
 
   prove every name: Name { inherited(@points, origins, name) == held(@points, name) } by {
     matched_are_inherited(@points, origins, name)
+  }
+
+  prove every name: Name {
+    gained_by(@events, time, name) == gained_by(@events, @time, name)
   }
 
   points

@@ -211,6 +211,10 @@ fn Follower.advance(edit self, look: Look) {
 
   var passed = List<Census>()
   while @frame_time(@censuses.size + passed.size) is some(time) and time < look.time {
+    invariant identical(self, old self) and @are_next_frames(passed, look.time)
+    invariant @censuses.size + passed.size == @frame_count
+      or @latest.time < F64(@censuses.size + passed.size) / F64(@frame_count)
+
     seen = @latest.look_at(@weather, time)
     sources = match_up(@latest.calms, seen.calms)
     if not only_drifts(@latest.calms, seen.calms, sources)
@@ -220,10 +224,21 @@ fn Follower.advance(edit self, look: Look) {
       return
     }
 
-    passed.push(Census { time, wind: seen.wind, points: @ledger.glimpse(seen.calms, sources) })
+    points = @ledger.glimpse(time, seen.calms, sources)
+    passed.push(Census { time, wind: seen.wind, points })
   }
 
   @record(look, origins, passed)
+}
+
+// These are the frames after those in `censuses`. They come before `end`, and have the ledger's ids
+// and kinds.
+spec fn Follower.are_next_frames(self, passed: [Census], end: F64) -> Bool {
+  @censuses.size + passed.size <= @frame_count and every at, census in passed {
+    is_frame(@weather.scene, @censuses.size + at, @frame_count, census)
+      and census.time < end
+      and ledger.accounts_for(@ledger.start, @ledger.events, census.time, census.points)
+  }
 }
 
 fn Follower.frame_time(self, frame: Size) -> F64? {
@@ -232,12 +247,23 @@ fn Follower.frame_time(self, frame: Size) -> F64? {
 
 // Moves straight on to `look`. `passed` has the frames on the way.
 fn Follower.record(edit self, look: Look, origins: [Int?], passed: [Census]) {
+  proved require @latest.time < look.time <= 1.0
+  proved require look.time == 1.0 or shows(@weather.scene, look.time, look.wind)
+  proved require matching.is_sound(@latest.calms, look.calms, origins)
+  proved require @are_next_frames(passed, look.time)
+  proved require @censuses.size + passed.size == @frame_count
+    or look.time <= F64(@censuses.size + passed.size) / F64(@frame_count)
+  claim identical(@latest, look) and identical(@censuses[0], old @censuses[0])
+  claim identical(@weather, old @weather) and @frame_count == old @frame_count
+
   is_on_frame = @frame_time(@censuses.size + passed.size) == look.time
   gone = @latest.with_meetings(@weather, matching.pairs_gone(@latest.calms, origins), look.time)
   new = look.with_meetings(@weather, matching.pairs_new(look.calms, origins), @latest.time)
   @ledger.record(look.time, look.calms, origins, gone, new)
   @censuses.extend(passed)
+  prove every frame, census in @censuses { is_frame(@weather.scene, frame, @frame_count, census) }
   if is_on_frame {
+    prove look.time == F64(@censuses.size) / F64(@frame_count) and look.time < 1.0
     @censuses.push(Census { time: look.time, wind: look.wind, points: @ledger.points })
   }
 
