@@ -81,6 +81,9 @@ pub fn follow(scene: Scene, frame_count: Int) -> Story {
   var follower = Follower(weather, frame_count, start)
   follower.advance(Look { ..start, time: 1.0 })
   Follower { censuses, ledger, leaps, .. } = take follower
+
+  // No frame is left, since each comes before the end of the loop.
+  prove censuses.size == frame_count or time_of(censuses.size, frame_count) < 1.0
   Story {
     scene: proof_only(scene),
     censuses: censuses + [Census { time: 1.0, wind, points: ledger.points }],
