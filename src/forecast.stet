@@ -53,6 +53,16 @@ fn watch(weather: Weather, from: F64, to: F64, cells: [Cell], edit found: Findin
   middle = (from + to) / 2.0
   winds = [from, middle, to].map(time => weather.scene.wind_at(time))
   if winds.all(wind => wind.is_same(winds[0])) { return }
+
+  // A lone gust never has a saddle.
+  if winds.all(wind => wind.gusts.count(gust => gust.blows()) <= 1) { return }
+
+  // As a wind dies away, there'd be no end to the halving.
+  if lull_margin / 2.0 <= to - from < lull_margin and weather.has_lull(from, to) {
+    found.add(middle, true)
+    return
+  }
+
   if to - from < instant {
     found.add(middle, weather.has_lull(from, to))
     return

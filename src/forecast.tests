@@ -3,8 +3,11 @@ import ./scene_file { parse }
 fn times_for(text: Str) -> List<F64> { times_to_look(Weather.of(parse(text))) }
 
 test "there's no need to look while calm points only drift, change their kinds or stand still" {
-  text =
-    each("whirl at 0N 0E\nwhirl at 0N 60E", "whirl at 0N 0E radius 5\n50% at 60N 90E inflow 80")
+  text = each(
+    "whirl at 0N 0E\nwhirl at 0N 60E",
+    "whirl at 0N 0E\n50% at 20N 0E inflow 60\nwhirl at 0N 90E\n50% at 20N 90E inflow 60",
+    "whirl at 0N 0E\n50% strength -0.77",
+  )
   expect times_for(text).is_empty()
 }
 
@@ -17,6 +20,6 @@ test "it says to look as a pair appears, as it cancels, and once in between" {
 }
 
 test "it says to look between two instants of calm, but not at either" {
-  times = times_for("whirl at 0N 0E\n50% strength {each(-1.0, -0.77)}")
-  expect times.map(time => time.to_fixed(4)) == ["0.5000"]
+  gust = "whirl at 0N 0E\n50% strength {each(-1.0, -0.77)}"
+  expect times_for("{gust}\n{gust}").map(time => time.to_fixed(4)) == ["0.5000"]
 }

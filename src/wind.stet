@@ -35,6 +35,8 @@ pub fn Gust.whirl(center: Vector, radius: F64, strength: F64, inflow: F64) -> Gu
   }
 }
 
+pub fn Gust.blows(self) -> Bool { @force > 0.0 }
+
 fn chord(angle: F64) -> F64 { 2.0 * (angle / 2.0).sin() }
 
 // It's a quarter at the gust's radius. It never reaches 0, so no region is left without wind.
@@ -119,7 +121,7 @@ pub fn Wind.is_smooth_since(self, earlier: Wind, point: Vector) -> Bool {
   every index, gust in @gusts {
     was = earlier.gusts[index]
     (gust.center - was.center).length() + (gust.reach - was.reach).abs()
-      <= (point - gust.center).length().hypot(gust.reach) / 3.0
+      <= ((point - gust.center).length_squared() + gust.reach * gust.reach).sqrt() / 3.0
   }
 }
 
