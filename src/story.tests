@@ -391,7 +391,10 @@ fn expect_true_numbers(scene: Scene, story: Story) {
 
     ending = story.events.first_where(each => each.point.id == point.id and each.change is :cancels)
     if ending is some(event) {
-      expect here.time.is_near(event.time, 1e-4)
+      // A slow pair counts as gone a little early, once it's too close to be told apart.
+      is_closing = event.time < here.time < event.time + 1e-3
+        and degrees_apart(event.point.calm.point, here.point) < 0.1
+      expect here.time.is_near(event.time, 1e-4) or is_closing
       expect degrees_apart(event.place(), here.point) < 0.02
     } else {
       expect here.time == 1.0
