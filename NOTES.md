@@ -1,13 +1,7 @@
 # Notes
 
 ## Open questions about the spec
-1. What kind is a +1 that's really three calm points within a tenth of a degree? It takes the kind of
-   one of them, which can change while the picture doesn't. `breeze at 30N 0E`, `breeze at 30S 0E toward W`,
-   `whirl at 0N 90E radius 10 strength 0`, `50% at 0N 60E strength 1` lists three such changes before 2%.
-   It could keep its old kind until they part, but a frame's labels would then depend on earlier frames.
-2. Should two separate instants of calm always be drawn? They're refused as a lasting calm if they fall
-   exactly on two checks in a row, such as 40.13% and 40.53%. A third check between them would make that
-   rarer, but can't rule it out.
+None.
 
 ## Rules that must always hold
 1. The winding numbers of the calm points total exactly two, in every frame.
@@ -19,7 +13,9 @@
 6. The animation loops without a jump.
 7. Every streak, label and event comes from the wind that the scene describes.
 8. A scene isn't refused just because its wind is faint, in one place or at one time.
-9. The number of frames doesn't change the story.
+9. The number of frames doesn't change the story, unless one shows something that README.md says may be
+   missed.
+10. A label depends only on its own frame's wind.
 
 ## Other rules
 - A spiral is a whirl while it goes round at least as fast as it goes in or out, to a millionth. So an
@@ -43,7 +39,8 @@
 - The report looks at least 200 times in a loop, and at least 10 times between two times that a gust
   is given, down to steps of 0.001%. It also looks between any two times at which a pair may meet, except
   within 0.001% of an instant of calm. README.md says what that can miss.
-- A pair's +1 often changes kind just after it appears or before it cancels. The report lists that too.
+- A pair's +1 often changes kind just after it appears or before it cancels. The report lists that too,
+  from when the two are a tenth of a degree apart.
 - A streak ends half a spacing from a neighbor or from its own earlier turn, at a bend that's too
   tight to follow, or about eight spacings from where it was seeded.
 - A title is the whole rest of its line, so a `#` in it doesn't start a comment.
