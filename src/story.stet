@@ -190,6 +190,8 @@ type Follower {
 fn Follower.new(weather: Weather, frame_count: Int, start: Look) -> Follower {
   proved require 1 <= frame_count <= most_frames
   proved require start.time == 0.0 and shows(weather.scene, start.time, start.wind)
+  claim identical(result.weather, weather) and result.frame_count == frame_count
+  claim identical(result.latest, start) and identical(result.censuses[0].wind, start.wind)
 
   ledger = Ledger(start.calms)
   first = Census { time: start.time, wind: start.wind, points: ledger.points }
