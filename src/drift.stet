@@ -1,5 +1,4 @@
 // Carries one calm point through time, to tell what the looks before and after can't.
-import arrays
 import ./scene { Scene, instant }
 import ./sphere { Vector }
 import ./spot { Slopes, Spot }
@@ -14,7 +13,8 @@ const most_strides = 20_000
 // Returns where two calm points meet, which are close together at `time` and coming together on the
 // way to `end`. That needn't be halfway between them. If they only pass close by, halfway will do.
 pub fn meeting(scene: Scene, first: Vector, second: Vector, time: F64, end: F64) -> Vector {
-  [a, b] = arrays.map([first, second], point => carry(scene, Fix { time, point }, end).point)
+  a = carry(scene, Fix { time, point: first }, end).point
+  b = carry(scene, Fix { time, point: second }, end).point
   sphere.unit(
     if (a - b).length() < (first - second).length() / 2.0 { a + b } else { first + second }
   )

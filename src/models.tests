@@ -1,5 +1,4 @@
 // Slow, plain ways to find out what a wind does. They use nothing of the program but the wind.
-import arrays
 import math { tau }
 import ./scene { Scene }
 import ./sphere { Vector }
@@ -51,8 +50,8 @@ pub fn carry(scene: Scene, start: Sighting, end: F64) -> Sighting {
 // returns may be gone in between, so that mustn't be done in one step.
 fn breath_around(wind: Wind, point: Vector) -> F64 {
   right = point.unit_perpendicular() else panic("a point has length 1")
-  [a, b] =
-    arrays.map([right, point.cross(right)], side => wind.at(sphere.unit(point + side * 1e-4)))
+  a = wind.at(sphere.unit(point + right * 1e-4))
+  b = wind.at(sphere.unit(point + point.cross(right) * 1e-4))
   a.length().hypot(b.length())
 }
 

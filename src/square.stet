@@ -1,6 +1,5 @@
 // Tells whether a pair could meet in a small square of the globe. None can if the wind there is
 // steady, since then it isn't calm, or if its slope is, since then it's calm at one point at most.
-import arrays
 import ./sphere { Vector }
 import ./spot { Slopes, calm_share }
 import ./wind { Blend, Wind }
@@ -46,7 +45,9 @@ fn Square.valley_unrest(self, winds: [Wind]) -> F64? {
   var walls = List<Vector>(), lefts = List<Vector>(), rights = List<Vector>()
   for wind in winds {
     for y in [-1.0, 0.0, 1.0] {
-      [left, middle, right] = arrays.map([-1.0, 0.0, 1.0], x => @blend(wind, x, y).velocity)
+      left = @blend(wind, -1.0, y).velocity
+      middle = @blend(wind, 0.0, y).velocity
+      right = @blend(wind, 1.0, y).velocity
       walls.extend([middle - left, right - middle])
       lefts.push(left)
       rights.push(right)
