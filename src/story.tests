@@ -14,6 +14,9 @@ const passing_storm = """
     50% strength 3
   """
 
+// For the slowest of the tests that draw scenes.
+type FewSeeds = u32 where it < 20
+
 test "in a steady wind nothing happens" {
   story = follow(parse("whirl at 0N 30W\nwhirl at 0N 30E"), 3)
   expect story.events.is_empty()
@@ -46,7 +49,7 @@ test "a storm's story is the same with 1 frame as with 333" {
   expect told(follow(parse(passing_storm), 1)) == told(follow(parse(passing_storm), 333))
 }
 
-test "the story doesn't depend on the number of frames" (seed: u32) {
+test "the story doesn't depend on the number of frames" (seed: FewSeeds) {
   set_time_limit(120s)
   var rng = random.new(seed), scene = random_scene(seed)
 
@@ -335,15 +338,6 @@ test "the two of a pair come or go within a degree of each other, the +1 first" 
   expect_close_pairs(follow(random_scene(seed), 1))
 }
 
-test "a pair's place is where the slow model brings each of the two" (seed: u32) {
-  set_time_limit(120s)
-  scene = random_scene(seed)
-  for event in follow(scene, 1).events.filter(each => each.change is :appears) {
-    birth = carry(scene, Sighting { time: event.time, point: event.point.calm.point }, 0.0)
-    expect degrees_apart(birth.point, event.place()) < 0.02
-  }
-}
-
 // They're three in a row at first, so the middle of any two is off to one side.
 test "a whirl that splits in three does so at its center" {
   scene = parse("whirl at 0N 0E radius 20\n50% at 0N 30W\nwhirl at 0N 0E radius 20\n50% at 0N 30E")
@@ -372,11 +366,13 @@ test "a calm point that races along a nearly calm line keeps its number" {
 }
 
 // Carries each calm point on from its birth, and expects every frame to show it there under the
-// same number, and the story to say when and where it ends.
+// same number, and the story to say where it begins, and when and where it ends.
 fn expect_true_numbers(scene: Scene, story: Story) {
   var births = story.censuses[0].points.map(point => (0.0, point))
   for event in story.events.filter(each => each.change is :appears) {
     births.push((event.time, event.point))
+    birth = carry(scene, Sighting { time: event.time, point: event.point.calm.point }, 0.0)
+    expect degrees_apart(birth.point, event.place()) < 0.02
   }
 
   for (time, point) in births {
@@ -404,11 +400,16 @@ fn expect_true_numbers(scene: Scene, story: Story) {
 
 test "a calm point keeps its number for as long as it lives" (seed: u32) {
   set_time_limit(120s)
-  for scene in [random_scene(seed), turning_tide(seed)] {
-    story = follow(scene, 4)
-    expect_true_numbers(scene, story)
-    expect_close_pairs(story)
-  }
+  scene = random_scene(seed)
+  expect_true_numbers(scene, follow(scene, 4))
+}
+
+test "calm points that replace each other quickly have numbers of their own" (seed: FewSeeds) {
+  set_time_limit(120s)
+  scene = turning_tide(seed)
+  story = follow(scene, 4)
+  expect_true_numbers(scene, story)
+  expect_close_pairs(story)
 }
 
 // As the outflow dies away the sink races round the globe, and is twice replaced on the way.
@@ -569,7 +570,7 @@ test "two whirls that trade places between two looks keep their numbers" {
 }
 
 // Twin whirls make two calm points a degree or so apart, and one follows in the other's tracks.
-test "a number never passes to a calm point that's just like its own" (seed: u32) {
+test "a number never passes to a calm point that's just like its own" (seed: FewSeeds) {
   set_time_limit(120s)
   var rng = random.new(seed)
   (gap, journey) = (2.35 + 0.2 * rng.float(), 100.0 + 70.0 * rng.float())
