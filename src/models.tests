@@ -43,6 +43,14 @@ pub fn carry(scene: Scene, start: Sighting, end: F64) -> Sighting {
     }
   }
 
+  // It outlasts an instant at which every gust dies away.
+  beyond = end.clamp(here.time - 1e-8, here.time + 1e-8)
+  (now, then) = (scene.wind_at(here.time), scene.wind_at(beyond))
+  if now.blend(here.point).force < then.blend(here.point).force / 100.0
+      and newton(then, here.point) is some(point) {
+    return carry(scene, Sighting { time: beyond, point }, end)
+  }
+
   here
 }
 

@@ -404,6 +404,11 @@ test "a calm point keeps its number for as long as it lives" (seed: u32) {
   expect_true_numbers(scene, follow(scene, 4))
 }
 
+test "a lone whirl keeps its number as it moves through an instant with no wind" {
+  scene = random_scene(1540300575)
+  expect_true_numbers(scene, follow(scene, 4))
+}
+
 test "calm points that replace each other quickly have numbers of their own" (seed: FewSeeds) {
   set_time_limit(120s)
   scene = turning_tide(seed)
