@@ -15,7 +15,11 @@ None.
 8. A scene isn't refused just because its wind is faint, in one place or at one time.
 9. The number of frames doesn't change the story, unless one shows something that README.md says may be
    missed.
-10. A label depends only on its own frame's wind.
+10. A label's kind depends only on its own frame's wind, and its number is the report's.
+11. In every frame that gives a count, the count that's read from the wind along the ring equals the sum
+    of the winding numbers inside it.
+12. The ring's count at the start and the crossings that are listed so far give that same number.
+13. A ring changes nothing else: not the streaks, the calm points, or the rest of the report.
 
 ## Other rules
 - A spiral is a whirl while it goes round at least as fast as it goes in or out, to a millionth. So an
@@ -45,5 +49,12 @@ None.
   tight to follow, or about eight spacings from where it was seeded.
 - A title is the whole rest of its line, so a `#` in it doesn't start a comment.
 - Labels stay inside the picture, between the title and the tally. In a crowd they may overlap each other.
-- A gust can't move straight to the opposite side of the globe, since no route is the shortest. The
-  scene has to give a place on the way.
+- A gust or a ring can't move straight to the opposite side of the globe, since no route is the
+  shortest. The scene has to give a place on the way.
+- Of the ring's lines that show the same time, each gives the count after the lines above it and itself.
+- A pair is astride the ring if its two are on different sides when they're first or last told apart.
+- A point that leaps the ring across an instant of calm is listed with the kind that it has afterwards.
+- A ring makes the picture wider, and the dial goes on the right, so that nothing else moves.
+- The dial has north at the top at each time that the ring is given, and turns smoothly in between.
+- There's no arrow at a place on the ring where the wind is calm, since it has no direction there.
+- With only saddles inside, the caption is like "count −1 = −1 saddle".
