@@ -1,5 +1,6 @@
 import random
 import ./calm { Calm, Kind }
+import ./ledger { Tracked }
 import ./picture { Picture }
 import ./samples { degrees_apart }
 import ./scene_file { parse }
@@ -43,9 +44,13 @@ test "in every frame, the labels that are drawn add up to two, as the tally says
   for index in 0..4 {
     svg = film.draw(index).text()
     expect svg.count(" +1</text>") - svg.count(" −1</text>") == 2
-    for label in [">source +1<", ">sink +1<"] { expect svg.count(label) == 1 }
+    for label in [">#1 source +1<", ">#2 sink +1<"] { expect svg.count(label) == 1 }
     storm = if index == 0 { 0 } else { 1 }
-    for label in [">whirl +1<", ">saddle −1<", ">1 whirl + 1 source + 1 sink − 1 saddle = 2<"] {
+    for label in [
+      ">#3 whirl +1<",
+      ">#4 saddle −1<",
+      ">1 whirl + 1 source + 1 sink − 1 saddle = 2<",
+    ] {
       expect svg.count(label) == storm
     }
   }
@@ -57,12 +62,13 @@ test "however calm points crowd together, anywhere on the rim, each label is in 
   eye = views[0].eye
   for degrees in 0..360 by 5 {
     middle = sphere.rotate(eye.east, eye.point, F64(degrees).to_radians())
-    calms = List.filled_by(1 + rng.below(8), _ => {
+    points = List.filled_by(1 + rng.below(8), _ => {
       offset = vectors.vec3(rng.float() - 0.5, rng.float() - 0.5, rng.float() - 0.5) * 0.4
-      Calm { point: sphere.unit(middle + offset), kind: Kind.all[rng.below(4)] }
+      calm = Calm { point: sphere.unit(middle + offset), kind: Kind.all[rng.below(4)] }
+      Tracked { id: 10.pow(rng.below(6)), calm }
     })
 
-    Picture { svg: marks.draw(calms, views, label_room).text(), eye }.expect_labels_in_view()
+    Picture { svg: marks.draw(points, views, label_room).text(), eye }.expect_labels_in_view()
   }
 }
 

@@ -8,6 +8,9 @@ import ./sphere { Vector }
 // A calm point keeps its id for as long as it lasts. Ids count from 1.
 pub data Tracked { id: Int, calm: Calm }
 
+// Such as "#4 saddle -1", in the report and in the pictures.
+pub fn Tracked.label(self) -> Text { "#{@id} {@calm.label()}" }
+
 pub type Change = appears | cancels | becomes(Kind)
 
 // For `becomes`, `point` is as it was before. `meeting` is where it meets its partner, if it does.

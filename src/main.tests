@@ -381,3 +381,21 @@ test "a pair in a faint wind is told from its first moment to its last" with sce
     """
   with_scenes(() => { expect report_of(scene) == expected })
 }
+
+// The storm that's there at the start cancels at 31%, and the one that's born at 69% is the same
+// storm in the next loop.
+test "a label begins with the report's number, which starts afresh with each loop" with scenarios {
+  scene = "breeze at 0N 0E radius 180\nwhirl at 0N 0E radius 20 strength 3\n50% strength 0"
+  with_scenes(() => {
+    text = report_of(scene, "-o film --frames 4 --spacing 30")
+    for (frame, labels) in [
+      (0, ["#1 source +1", "#2 saddle -1", "#3 whirl +1", "#4 sink +1"]),
+      (3, ["#1 source +1", "#6 saddle -1", "#5 whirl +1", "#4 sink +1"]),
+    ] {
+      svg = read_file("film/frame-000{frame}.svg") else panic("it wasn't saved")
+      for label in labels {
+        expect text.contains(label) and svg.contains(">{label.replace("-", "−")}<")
+      }
+    }
+  })
+}

@@ -1,33 +1,34 @@
 // Marks and labels the calm points.
 import markup
 import vectors { vec2 }
-import ./calm { Calm, Kind }
+import ./calm { Kind }
+import ./ledger { Tracked }
 import ./view { Pixel, View, rounded }
 
 // A calm point's symbol goes at `anchor`, and its label in `area`.
-type Mark { calm: Calm, anchor: Pixel, area: Area }
+type Mark { point: Tracked, anchor: Pixel, area: Area }
 
 // The labels stay inside `room`.
-pub fn draw(calms: [Calm], views: [View], room: Area) -> Html {
-  marks = lay_out(calms, views, room)
-  "{marks.map(leader)}{marks.map(mark => symbol(mark.calm.kind, mark.anchor))}{marks.map(label)}"
+pub fn draw(points: [Tracked], views: [View], room: Area) -> Html {
+  marks = lay_out(points, views, room)
+  "{marks.map(leader)}{marks.map(mark => symbol(mark.point.calm.kind, mark.anchor))}{marks.map(label)}"
 }
 
 // Each calm point is marked once, on the first view that shows it.
-fn lay_out(calms: [Calm], views: [View], room: Area) -> List<Mark> {
-  claim identical(result.map(mark => mark.calm), calms)
+fn lay_out(points: [Tracked], views: [View], room: Area) -> List<Mark> {
+  claim identical(result.map(mark => mark.point), points)
 
-  anchors = calms.map(calm => {
+  anchors = ledger.calms_of(points).map(calm => {
     half = views.first_where(each => each.shows(calm.point)) else panic("the views cover the globe")
     rounded(half.project(calm.point))
   })
 
   var taken = anchors.map(anchor => Area { center: anchor, half_size: vec2(12.0, 12.0) })
   var marks = List<Mark>()
-  for index, calm in calms {
-    area = place_label(anchors[index], calm.label().size, calm.kind is :saddle, taken, room)
+  for index, point in points {
+    area = place_label(anchors[index], point.label().size, point.calm.kind is :saddle, taken, room)
     taken.push(area)
-    marks.push(Mark { calm, anchor: anchors[index], area })
+    marks.push(Mark { point, anchor: anchors[index], area })
   }
 
   marks
@@ -35,14 +36,14 @@ fn lay_out(calms: [Calm], views: [View], room: Area) -> List<Mark> {
 
 fn leader(mark: Mark) -> Html {
   (from, to) = (mark.anchor, mark.area.center)
-  "<path class='{mark.calm.kind.name} leader' d='M{from.x} {from.y}L{to.x} {to.y}'/>"
+  "<path class='{mark.point.calm.kind.name} leader' d='M{from.x} {from.y}L{to.x} {to.y}'/>"
 }
 
 fn label(mark: Mark) -> Html {
   Area { center, half_size } = mark.area
   (corner, size) = (rounded(center - half_size), half_size * 2.0)
-  text = mark.calm.label().replace("-", "−")
-  "<g class='{mark.calm.kind.name} label'><rect x='{corner.x}' y='{corner.y}' width='{size.x}' height='{size.y}' rx='11'/><text x='{center.x}' y='{center.y + 5.0}'>{text}</text></g>"
+  text = mark.point.label().replace("-", "−")
+  "<g class='{mark.point.calm.kind.name} label'><rect x='{corner.x}' y='{corner.y}' width='{size.x}' height='{size.y}' rx='11'/><text x='{center.x}' y='{center.y + 5.0}'>{text}</text></g>"
 }
 
 // The shapes tell the kinds apart without their colors.
@@ -70,18 +71,21 @@ fn Area.overlap(self, other: Area) -> F64 {
 }
 
 // Where a label may go, from its calm point, with the best first.
-const label_offsets: List<Pixel> = [
-  vec2(0.0, -30.0),
-  vec2(0.0, 30.0),
-  vec2(58.0, 0.0),
-  vec2(-58.0, 0.0),
-  vec2(56.0, -30.0),
-  vec2(-56.0, -30.0),
-  vec2(56.0, 30.0),
-  vec2(-56.0, 30.0),
-  vec2(0.0, -56.0),
-  vec2(0.0, 56.0),
-]
+fn label_offsets(half_width: F64) -> List<Pixel> {
+  aside = half_width + 15.0
+  [
+    vec2(0.0, -30.0),
+    vec2(0.0, 30.0),
+    vec2(aside, 0.0),
+    vec2(-aside, 0.0),
+    vec2(aside - 2.0, -30.0),
+    vec2(2.0 - aside, -30.0),
+    vec2(aside - 2.0, 30.0),
+    vec2(2.0 - aside, 30.0),
+    vec2(0.0, -56.0),
+    vec2(0.0, 56.0),
+  ]
+}
 
 // Picks the place in `room` that covers least of what's there. Saddles prefer to have their labels
 // below, since they're born right beside a point of another kind.
@@ -94,8 +98,8 @@ fn place_label(
 ) -> Area {
   half_size = vec2(F64(letters) * 4.0 + 7.0, 11.0)
   sense = if prefers_below { -1.0 } else { 1.0 }
-  choices =
-    label_offsets.map(offset => Area { center: rounded(anchor + offset * sense), half_size })
+  choices = label_offsets(half_size.x)
+    .map(offset => Area { center: rounded(anchor + offset * sense), half_size })
   choices
       .filter(choice => room.holds(choice))
       .min_by(choice => taken.sum(other => choice.overlap(other)))

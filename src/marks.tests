@@ -1,3 +1,4 @@
+import ./calm { Calm }
 import ./samples { point_at }
 import ./sphere { Compass }
 
@@ -11,16 +12,17 @@ test "a calm point is marked once, where it is, even on the horizon" {
     (point_at(0.0, 210.0), "translate(450 100)"),
     (vectors.vec3(0.0, 0.0, 1.0), "translate(100 0)"),
   ] {
-    svg = draw([Calm { point, kind: :saddle }], views, room).text()
-    expect svg.count(">saddle −1<") == 1 and svg.count("symbol") == 1 and svg.contains(position)
+    svg = draw([Tracked { id: 7, calm: Calm { point, kind: :saddle } }], views, room).text()
+    expect svg.count(">#7 saddle −1<") == 1 and svg.count("symbol") == 1 and svg.contains(position)
   }
 }
 
 test "the labels of a tight cluster keep clear of it and of each other" {
+  letters = each(9, 12, 15)
   anchors = [vec2(0.0, 0.0), vec2(3.0, 1.0), vec2(-2.0, 4.0), vec2(1.0, -3.0)]
   var taken = anchors.map(anchor => Area { center: anchor, half_size: vec2(12.0, 12.0) })
   for index, anchor in anchors {
-    area = place_label(anchor, 9, index % 2 == 0, taken, room)
+    area = place_label(anchor, letters, index % 2 == 0, taken, room)
     expect taken.all(other => area.overlap(other) == 0.0)
     taken.push(area)
   }

@@ -113,7 +113,8 @@ pub fn Picture.expect_marks(self, calms: [Calm]) {
         .first_where(ends => (vec2(ends[0], ends[1]) - @pixel_of(calm.point)).length() < 0.1)
       else panic("a calm point isn't marked")
     expect @svg.contains("'{name} symbol' transform='translate({x} {y})'")
-    expect @svg.contains("<text x='{label_x}' y='{label_y + 5.0}'>{name} {winding}</text>")
+    expect @each_between("<text x='{label_x}' y='{label_y + 5.0}'>#", "</text>")
+      .any(label => label.cut(' ').1 == "{name} {winding}")
   }
 }
 

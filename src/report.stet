@@ -1,7 +1,7 @@
 // Tells the story of the calm points in words.
 import ./calm { Calm, Kind }
 import ./sphere { Place, Vector }
-import ./ledger { Event, Tracked }
+import ./ledger { Event }
 import ./story { Story }
 
 pub fn report(title: Str, story: Story) -> Text {
@@ -10,7 +10,7 @@ pub fn report(title: Str, story: Story) -> Text {
   start = story.censuses[0].points
   var lines: List<Text> = [title, "", "At the start: {tally(start.map(point => point.calm))}"]
   for point in start {
-    lines.push("  {name(point)} at {place_name(point.calm.point)}")
+    lines.push("  {point.label()} at {place_name(point.calm.point)}")
   }
 
   lines.push("")
@@ -96,10 +96,8 @@ fn event_line(event: Event) -> Text {
   }
 
   percent = (event.time * 100.0).to_fixed(2).pad_start(7)
-  "{percent}%  {name(event.point)} {verb} at {place_name(event.place())}"
+  "{percent}%  {event.point.label()} {verb} at {place_name(event.place())}"
 }
-
-fn name(point: Tracked) -> Text { "#{point.id} {point.calm.label()}" }
 
 // It's written as in a scene file, to a tenth of a degree.
 fn place_name(point: Vector) -> Text {
