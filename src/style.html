@@ -20,6 +20,7 @@
   .ripple { fill: none; stroke: currentColor; stroke-width: 2.5 }
   .bar { fill: currentColor; fill-opacity: 0.8 }
   .axis { stroke: #7f93b2; stroke-width: 0.8 }
+  .percent { font-size: 11px; fill: #9db0cc; text-anchor: middle }
   .cursor { stroke: #ffffff; stroke-width: 2 }
 </style>
 <defs>

@@ -31,6 +31,13 @@ pub fn draw(story: Story) -> Html {
     )
   }
 
+  for percent in 0..=100 by 25 {
+    x = left + F64(percent) / 100.0 * width
+    parts.push(
+      "<path class='axis' d='M{x} {top}v{height}'/><text class='percent' x='{x}' y='{top + height + 9.5}'>{percent}%</text>"
+    )
+  }
+
   """
     {parts}<path class="axis" d="M{left} {axis}h{width}"/>
     <text class="note" x="{left - 10.0}" y="{axis - 5.0}" text-anchor="end">+1 each</text>
