@@ -4,6 +4,7 @@ import itertools
 import math
 import os
 import random
+import re
 import subprocess
 import xml.etree.ElementTree as ElementTree
 from pathlib import Path
@@ -14,7 +15,8 @@ WINDINGS = {"whirl +1": 1, "source +1": 1, "sink +1": 1, "saddle −1": -1}
 
 def check_frame(frame):
     groups = [group for group in frame.iter(SVG + "g") if "label" in group.get("class", "")]
-    assert sum(WINDINGS[group.find(SVG + "text").text] for group in groups) == 2
+    labels = [re.fullmatch(r"#\d+ (.*)", group.find(SVG + "text").text) for group in groups]
+    assert sum(WINDINGS[label[1]] for label in labels) == 2
     paths = "".join(path.get("d") for path in frame.iter(SVG + "path"))
     assert paths.count("M") > 100 and set(paths) <= set("MLlhvHVaZ0123456789.- ")
 
