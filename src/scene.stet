@@ -1,7 +1,8 @@
 // What the lecturer placed on the globe, and how it changes over one loop. A time is a fraction of
 // the loop, from 0 to 1.
 import math { pi }
-import ./sphere { Place, Vector }
+import ./ring { Ring }
+import ./sphere { Compass, Place, Vector }
 import ./wind { Gust, Wind }
 
 // A change that's over within this time counts as an instant.
@@ -9,8 +10,8 @@ pub const instant = 1e-11
 
 pub type Shape = breeze | whirl
 
-// How a gust stands at one time. Angles are in degrees. Only a breeze uses `toward`, which is a
-// compass bearing, and only a whirl uses `inflow`.
+// How a gust or the ring stands at one time. Angles are in degrees. Only a breeze sets `toward`,
+// which is a compass bearing, and only a whirl sets `inflow`.
 pub data Pose {
   time: F64 = 0.0,
   place: Place,
@@ -24,7 +25,8 @@ pub data Pose {
 // the last, it returns to the first.
 pub data Role { shape: Shape, poses: List<Pose> } where not poses.is_empty()
 
-pub data Scene { title: Text, roles: List<Role> }
+// `ring` has the ring's poses, as a role has a gust's. It's empty if there's no ring.
+pub data Scene { title: Text, roles: List<Role>, ring: List<Pose> = [] }
 
 // Strengths only matter in relation to each other, so they're scaled to make the greatest 1.
 pub fn Scene.wind_at(self, time: F64) -> Wind {
@@ -37,6 +39,16 @@ pub fn Scene.wind_at(self, time: F64) -> Wind {
   Wind { gusts: @roles.map(role => role.gust_at(time.floor_mod(1.0), strongest)) }
 }
 
+pub fn Scene.ring_at(self, time: F64) -> Ring {
+  (from, to, progress) = change_at(@ring, time.floor_mod(1.0))
+  (point, east) = travel(from, to, progress)
+  Ring {
+    center: Compass { point, east, north: point.cross(east) },
+    radius: mix(from.radius, to.radius, progress).to_radians(),
+  }
+}
+
+// This and the next leave the ring out, so that it can't sway when the story looks.
 pub fn Scene.pose_times(self) -> List<F64> {
   @roles.flat_map(role => role.poses.map(pose => pose.time))
 }
@@ -55,12 +67,16 @@ pub fn Scene.quickest_change(self, from: F64, to: F64) -> F64 {
   quickest
 }
 
-fn Role.gust_at(self, time: F64, strongest: F64) -> Gust {
-  at = @poses.find_last_where(pose => pose.time <= time) else panic("the first pose is at time 0")
-  from = @poses[at]
-  to = @poses.get(at + 1) else Pose { ..@poses[0], time: 1.0 }
-  progress = ease((time - from.time) / (to.time - from.time))
+// Returns the poses before and after `time`, and how far it has eased from one to the other.
+fn change_at(poses: [Pose], time: F64) -> (Pose, Pose, F64) {
+  at = poses.find_last_where(pose => pose.time <= time) else panic("the first pose is at time 0")
+  from = poses[at]
+  to = poses.get(at + 1) else Pose { ..poses[0], time: 1.0 }
+  (from, to, ease((time - from.time) / (to.time - from.time)))
+}
 
+fn Role.gust_at(self, time: F64, strongest: F64) -> Gust {
+  (from, to, progress) = change_at(@poses, time)
   (center, heading) = travel(from, to, progress)
   radius = mix(from.radius, to.radius, progress).to_radians()
   strength = strength_at(from, to, time, strongest)

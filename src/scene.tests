@@ -65,3 +65,22 @@ test "a strength is exactly 0 at a time that only rounding keeps from it" {
   expect strength_at(from, to, time, 1.0) == 0.0
   expect strength_at(from, to, time - 1e-9, 1.0) > 0.0
 }
+
+test "a ring eases from pose to pose and back, and its inside is the side with its center" {
+  scene = Scene {
+    ..scene_of(:whirl, [pose(0.0, 0.0, 0.0)]),
+    ring: [
+      Pose { ..pose(0.0, 0.0, 0.0), radius: 10.0 },
+      Pose { ..pose(0.4, 0.0, 64.0), radius: 170.0 },
+    ],
+  }
+
+  for (time, east, radius) in [
+    (0.1, 10.0, 35.0),
+    (0.4, 64.0, 170.0),
+    (0.7, 32.0, 90.0),
+    (1.0, 0.0, 10.0),
+  ] {
+    expect scene.ring_at(time).depth(point_at(0.0, east)).to_degrees().is_near(radius, 1e-9)
+  }
+}

@@ -21,71 +21,88 @@ table CompassPoint | letters: Str | bearing: F64 {
   northwest        | "NW"         | 315.0
 }
 
+// What a scene can place on the globe, and the settings that each has.
+table Subject | shape: Shape? | settings: Str {
+  breeze      | :breeze       | "at, radius, strength or toward"
+  whirl       | :whirl        | "at, radius, strength or inflow"
+  ring        | none          | "at or radius"
+}
+
+// A line that places something, with the lines of changes below it.
+type Entry { subject: Subject, line: Int, poses: List<Pose> } where not poses.is_empty()
+
 pub fn parse(text: Str) -> Scene {
-  var title = "Wind on a Hairy Globe", roles = List<Role>(), first_lines = List<Int>()
+  var title = "Wind on a Hairy Globe", entries = List<Entry>()
   for index, line in text.trim_prefix("\u{feff}").lines() {
     words = line.cut('#').0.words().list()
     first = words.first() else continue
     {
       if first == "title" {
         title = line.trim().trim_prefix("title").trim()
-      } else if Shape.from_name(first) is some(shape) {
-        roles.push(Role { shape, poses: [first_pose(shape, words[1..])] })
-        first_lines.push(index + 1)
+      } else if Subject.from_name(first) is some(subject) {
+        if subject is :ring and entries.any(entry => entry.subject is :ring) {
+          fail bad("a scene can have only one ring")
+        }
+
+        entries.push(Entry { subject, line: index + 1, poses: [first_pose(subject, words[1..])] })
       } else if first.strip_suffix("%") is some(percent) {
-        if roles.is_empty() { fail bad("a change needs a breeze or a whirl above it") }
-        add_pose(edit roles[roles.size - 1], percent, words[1..])
+        if entries.is_empty() {
+          fail bad("a change needs a breeze, a whirl or a ring above it")
+        }
+
+        add_pose(edit entries[entries.size - 1], percent, words[1..])
       } else {
-        fail bad("expected title, breeze, whirl or a time such as 50%, but found '{first}'")
+        fail bad("expected title, breeze, whirl, ring or a time such as 50%, but found '{first}'")
       }
     } catch e {
       fail Mistake { line: index + 1, message: e.message }
     }
   }
 
+  roles = entries.filter_map(entry => Role { shape: try entry.subject.shape, poses: entry.poses })
   if roles.is_empty() {
     fail Mistake { line: none, message: "there's no breeze or whirl" }
   }
 
-  for index, role in roles {
-    if scene.are_opposite(last_pose(role).place, role.poses[0].place) {
+  for entry in entries {
+    if scene.are_opposite(last_pose(entry).place, entry.poses[0].place) {
       fail Mistake {
-        line: first_lines[index],
+        line: entry.line,
         message: "it ends opposite where it starts, so add a place on the way back",
       }
     }
   }
 
-  Scene { title, roles }
+  Scene { title, roles, ring: entries.first_where(entry => entry.subject is :ring)?.poses else [] }
 }
 
-fn last_pose(role: Role) -> Pose { role.poses[role.poses.size - 1] }
+fn last_pose(entry: Entry) -> Pose { entry.poses[entry.poses.size - 1] }
 
-fn first_pose(shape: Shape, words: [Str]) -> Pose {
+fn first_pose(subject: Subject, words: [Str]) -> Pose {
   if not words.has("at") {
-    fail bad("a {shape.name} needs a place, such as 'at 40N 30W'")
+    fail bad("a {subject.name} needs a place, such as 'at 40N 30W'")
   }
 
-  with_settings(Pose { place: Place { latitude: 0.0, longitude: 0.0 } }, shape, words)
+  with_settings(Pose { place: Place { latitude: 0.0, longitude: 0.0 } }, subject, words)
 }
 
 // Whatever the line doesn't mention stays as it was in the pose before.
-fn add_pose(edit role: Role, percent: Str, words: [Str]) {
-  previous = last_pose(role)
+fn add_pose(edit entry: Entry, percent: Str, words: [Str]) {
+  previous = last_pose(entry)
   time = number(percent, "a time") / 100.0
   if not (previous.time < time < 1.0) {
     fail bad("times must be in order, above 0% and below 100%")
   }
 
-  pose = with_settings(Pose { ..previous, time }, role.shape, words)
+  pose = with_settings(Pose { ..previous, time }, entry.subject, words)
   if scene.are_opposite(previous.place, pose.place) {
     fail bad("that's opposite the place before, so add a place on the way")
   }
 
-  role.poses.push(pose)
+  entry.poses.push(pose)
 }
 
-fn with_settings(start: Pose, shape: Shape, words: [Str]) -> Pose {
+fn with_settings(start: Pose, subject: Subject, words: [Str]) -> Pose {
   var pose = start, seen = List<Str>(), at = 0
   while at < words.size {
     name = words[at]
@@ -96,16 +113,13 @@ fn with_settings(start: Pose, shape: Shape, words: [Str]) -> Pose {
         latitude: coordinate(latitude, "N", "S", 90.0),
         longitude: coordinate(longitude, "E", "W", 180.0),
       }
+      ["radius", word, ..] if subject is :ring => pose.radius = number_in(word, name, 2.0, 178.0)
       ["radius", word, ..] => pose.radius = number_in(word, name, min_radius_degrees, 180.0)
-      ["strength", word, ..] => pose.strength = number(word, name)
-      ["toward", word, ..] if shape is :breeze => pose.toward = bearing(word)
-      ["inflow", word, ..] if shape is :whirl => pose.inflow = number_in(word, name, -90.0, 90.0)
-      else => {
-        own = if shape is :breeze { "toward" } else { "inflow" }
-        fail bad(
-          "expected at, radius, strength or {own} with its value, but found '{words[at..].join(" ")}'"
-        )
-      }
+      ["strength", word, ..] if subject is not :ring => pose.strength = number(word, name)
+      ["toward", word, ..] if subject is :breeze => pose.toward = bearing(word)
+      ["inflow", word, ..] if subject is :whirl => pose.inflow = number_in(word, name, -90.0, 90.0)
+      else =>
+        fail bad("expected {subject.settings} with its value, but found '{words[at..].join(" ")}'")
     }
 
     at += if name == "at" { 3 } else { 2 }

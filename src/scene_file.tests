@@ -32,6 +32,13 @@ test "a later pose keeps whatever it doesn't mention" {
   }
 }
 
+test "a ring has the changes below it, and is no gust" {
+  scene = parse("whirl at 0N 0E\nring at 5N 6E\n50% radius 2\nbreeze at 0N 9E\n20% radius 9")
+  start = Pose { place: Place { latitude: 5.0, longitude: 6.0 }, radius: 40.0 }
+  expect scene.ring == [start, Pose { ..start, time: 0.5, radius: 2.0 }]
+  expect scene.roles == parse("whirl at 0N 0E\nbreeze at 0N 9E\n20% radius 9").roles
+}
+
 test "a file from Windows reads the same" {
   expect parse("\u{feff}" + sample.replace("\n", "\r\n")) == parse(sample)
 }
@@ -39,8 +46,8 @@ test "a file from Windows reads the same" {
 test "each mistake is explained, with its line" {
   for (text, expected) in [
     ("# nothing", "0: there's no breeze or whirl"),
-    ("\ngale", "2: expected title, breeze, whirl or a time such as 50%, but found 'gale'"),
-    ("50% strength 2", "1: a change needs a breeze or a whirl above it"),
+    ("\ngale", "2: expected title, breeze, whirl, ring or a time such as 50%, but found 'gale'"),
+    ("50% strength 2", "1: a change needs a breeze, a whirl or a ring above it"),
     ("whirl radius 9", "1: a whirl needs a place, such as 'at 40N 30W'"),
     ("whirl at 91N 0E", "1: expected 0 to 90 followed by N or S, but found '91N'"),
     ("whirl at 0N -5E", "1: expected 0 to 180 followed by E or W, but found '-5E'"),
@@ -66,6 +73,25 @@ test "each mistake is explained, with its line" {
     (
       "whirl at 0N 0E\n30% at 0N 90E\n60% at 0N 180E",
       "1: it ends opposite where it starts, so add a place on the way back",
+    ),
+    ("ring at 0N 0E", "0: there's no breeze or whirl"),
+    ("ring radius 9", "1: a ring needs a place, such as 'at 40N 30W'"),
+    ("whirl at 0N 0E\nring at 0N 0E\nring at 0N 90E", "3: a scene can have only one ring"),
+    ("ring at 0N 0E radius 1.9", "1: radius must be from 2 to 178, but found 1.9"),
+    (
+      "whirl at 0N 0E\nring at 0N 0E radius 178\n  50% radius 179",
+      "3: radius must be from 2 to 178, but found 179",
+    ),
+    ("ring at 0N 0E strength 1", "1: expected at or radius with its value, but found 'strength 1'"),
+    ("ring at 0N 0E toward N", "1: expected at or radius with its value, but found 'toward N'"),
+    ("ring at 0N 0E\n9% inflow 5", "2: expected at or radius with its value, but found 'inflow 5'"),
+    (
+      "ring at 0N 0E\n50% at 0N 180E",
+      "2: that's opposite the place before, so add a place on the way",
+    ),
+    (
+      "whirl at 0N 0E\nring at 0N 0E\n30% at 0N 90E\n60% at 0N 180E",
+      "2: it ends opposite where it starts, so add a place on the way back",
     ),
   ] {
     expect mistake_in(text) == expected

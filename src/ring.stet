@@ -1,0 +1,11 @@
+// A circle on the globe. Its inside is the side with its center, even if that's the larger side.
+import ./sphere { Compass, Vector }
+
+// `radius` is in radians. Places on the ring are given as angles, counterclockwise from
+// `center.east`, so a walk toward greater angles has the inside on its left.
+pub data Ring { center: Compass, radius: F64 }
+
+// Returns how far inside `point` is, in radians. It's below 0 outside.
+pub fn Ring.depth(self, point: Vector) -> F64 {
+  @radius - sphere.angle_between(@center.point, point)
+}
