@@ -1,4 +1,5 @@
 // Carries one calm point through time, to tell what the looks before and after can't.
+import ./lull
 import ./scene { Scene, instant }
 import ./sphere { Vector }
 import ./spot { Slopes, Spot }
@@ -55,6 +56,21 @@ fn calm_beside(wind: Wind, start: Vector) -> (Vector, Slopes)? {
     if not ((point + move - start).length() < longest_stride) { return none }
     point = sphere.unit(point + move)
     if move.length() < 1e-7 { return (point, slopes) }
+  }
+
+  none
+}
+
+// Finds a calm point within `reach` of `start`, as exactly as rounding allows. Unlike the function
+// above, it waits for a flat point, which Newton's method nears only slowly.
+pub fn home_in(wind: Wind, start: Vector, reach: F64 = longest_stride) -> Vector? {
+  if lull.has_no_wind(wind) { return none }
+  var spot = Spot.at(wind, start)
+  for _ in 0..40 {
+    if spot.share.length() < 2e-14 { return spot.point }
+    next = spot.point + Slopes.at(wind, spot.point).move_to_calm(spot.share)
+    if not ((next - start).length() < reach) { return none }
+    spot = Spot.at(wind, next)
   }
 
   none

@@ -28,8 +28,10 @@ const stride = 0.0004
 const line_strides = 1000
 const blur_strides = 10
 
+pub fn has_no_wind(wind: Wind) -> Bool { probes.all(point => Spot.at(wind, point).is_calm()) }
+
 pub fn clarity(wind: Wind) -> Clarity {
-  if probes.all(point => Spot.at(wind, point).is_calm()) { return :no_wind }
+  if has_no_wind(wind) { return :no_wind }
   var octants = List<Cell>()
   for (x, y) in [(1.0, 1.0), (1.0, -1.0), (-1.0, 1.0), (-1.0, -1.0)] {
     (a, b) = (Spot.at(wind, vec3(x, 0.0, 0.0)), Spot.at(wind, vec3(0.0, y, 0.0)))

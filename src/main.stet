@@ -53,7 +53,7 @@ spec fn is_followed() -> Bool {
   last scene_file.parse(_) returned scene
     and weather.has_no_lasting_calm(scene)
     and last story.follow(_, _) returned followed
-    and identical(followed.scene, scene)
+    and identical(followed.weather.scene, scene)
 }
 
 fn run(options: Options) {

@@ -28,17 +28,19 @@ spec fn are_calms_of(wind: Wind, calms: [Calm]) -> Bool {
 pub data Leap { time: F64, id: Int }
 
 // `censuses` has one for each frame, and then one for the end of the loop. That one has the same
-// calm points as the first, in the same order, though their ids may differ.
+// calm points as the first, in the same order, though their ids may differ. `looks` has one for
+// each time that the story looked, from 0 to 1.
 pub type Story {
-  pub readonly scene: ProofOnly<Scene>,
+  pub readonly weather: Weather,
   pub readonly censuses: List<Census>,
+  pub readonly looks: List<Census>,
   pub readonly events: List<Event>,
   pub readonly leaps: List<Leap>,
 }
-  claim has_no_lasting_calm(@scene)
+  claim has_no_lasting_calm(@weather.scene)
   claim @censuses.size >= 2
   claim every frame, census in @censuses[..@censuses.size - 1] {
-    is_frame(@scene, frame, @censuses.size - 1, census)
+    is_frame(@weather.scene, frame, @censuses.size - 1, census)
   }
   // The loop ends with the very wind that it began with.
   claim @censuses[@censuses.size - 1].time == 1.0
@@ -58,7 +60,7 @@ spec fn is_frame(scene: Scene, frame: Int, frame_count: Int, census: Census) -> 
 
 // However few frames there are, we look this often, and up to this often when something happens.
 const longest_step = 1.0 / 200.0
-const shortest_step = 1e-5
+pub const shortest_step = 1e-5
 
 // However quickly a gust goes from one pose to its next, we look this many times on the way, but no
 // more often than the shortest step.
@@ -70,7 +72,7 @@ const most_frames = 10_000
 pub fn follow(scene: Scene, frame_count: Int) -> Story {
   require 1 <= frame_count <= most_frames
   claim if succeeds {
-    identical(result.scene, scene) and result.censuses.size == frame_count + 1
+    identical(result.weather.scene, scene) and result.censuses.size == frame_count + 1
   }
 
   claim if fails { cancels_twice_running(scene) }
@@ -80,13 +82,14 @@ pub fn follow(scene: Scene, frame_count: Int) -> Story {
   start = Look { time: 0.0, wind, calms: calm.find_calms(wind) }
   var follower = Follower(weather, frame_count, start)
   follower.advance(Look { ..start, time: 1.0 })
-  Follower { censuses, ledger, leaps, .. } = take follower
+  Follower { censuses, looks, ledger, leaps, .. } = take follower
 
   // No frame is left, since each comes before the end of the loop.
   prove censuses.size == frame_count or time_of(censuses.size, frame_count) < 1.0
   Story {
-    scene: proof_only(scene),
+    weather,
     censuses: censuses + [Census { time: 1.0, wind, points: ledger.points }],
+    looks,
     events: ledger.events,
     leaps,
   }
@@ -119,6 +122,11 @@ pub fn Story.trail(self, frame: Int, point: Tracked, count: Int) -> List<Vector>
   }
 
   trail
+}
+
+// Returns the last look up to `time`, whose numbers and kinds still hold then.
+pub fn Story.look_before(self, time: F64) -> read Census {
+  @looks[@looks.partition_point(look => look.time <= time) - 1]
 }
 
 // A census whose calm points have no ids yet.
@@ -174,6 +182,7 @@ type Follower {
   latest: Look,
   ledger: Ledger,
   censuses: List<Census>,
+  looks: List<Census>,
   leaps: List<Leap> = [],
 }
   claim 0.0 <= @latest.time == @ledger.time
@@ -196,7 +205,7 @@ fn Follower.new(weather: Weather, frame_count: Int, start: Look) -> Follower {
   ledger = Ledger(start.calms)
   first = Census { time: start.time, wind: start.wind, points: ledger.points }
   due = forecast.times_to_look(weather)
-  Follower { weather, due, frame_count, latest: start, ledger, censuses: [first] }
+  Follower { weather, due, frame_count, latest: start, ledger, censuses: [first], looks: [first] }
 }
 
 // Moves on to `look`, by way of any closer looks that it takes to pin down what happens. Those
@@ -279,6 +288,7 @@ fn Follower.record(edit self, look: Look, origins: [Int?], passed: [Census]) {
     }
   }
 
+  @looks.push(Census { time: look.time, wind: look.wind, points: @ledger.points })
   @latest = look
 }
 
