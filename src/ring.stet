@@ -5,6 +5,10 @@ import ./sphere { Compass, Vector }
 // `center.east`, so a walk toward greater angles has the inside on its left.
 pub data Ring { center: Compass, radius: F64 }
 
+// In radians. A calm point as near as this is on the ring, as far as a picture can tell. It's the
+// distance within which two calm points count as being in one place.
+pub const margin = 0.002
+
 // Returns how far inside `point` is, in radians. It's below 0 outside.
 pub fn Ring.depth(self, point: Vector) -> F64 {
   @radius - sphere.angle_between(@center.point, point)

@@ -48,6 +48,21 @@ pub fn Scene.ring_at(self, time: F64) -> Ring {
   }
 }
 
+// Returns the most that the ring's distance from any point can change between two times, in
+// radians.
+pub fn Scene.ring_sweep(self, from: F64, to: F64) -> F64 {
+  var sweep = 0.0, time = from
+  while time < to {
+    (start, end, progress) = change_at(@ring, time)
+    time = min(end.time, to)
+    whole = sphere.angle_between(start.place.point(), end.place.point())
+      + (end.radius - start.radius).abs().to_radians()
+    sweep += whole * (ease((time - start.time) / (end.time - start.time)) - progress)
+  }
+
+  sweep
+}
+
 // This and the next leave the ring out, so that it can't sway when the story looks.
 pub fn Scene.pose_times(self) -> List<F64> {
   @roles.flat_map(role => role.poses.map(pose => pose.time))

@@ -52,6 +52,12 @@ pub fn Slopes.move_to_calm(self, share: Vector) -> Vector {
     * (1.0 / @determinant())
 }
 
+// Returns about how far from a calm point the wind would still be calm, if these slopes held.
+pub fn Slopes.calm_radius(self) -> F64 {
+  if @determinant() == 0.0 { return F64.infinity() }
+  calm_share * (@rightward.length() + @upward.length()) / @determinant().abs()
+}
+
 // Whether they could be those of one calm point, a moment apart.
 pub fn Slopes.are_like(self, other: Slopes) -> Bool {
   change = (other.along(@right) - @rightward).length() + (other.along(@up) - @upward).length()
