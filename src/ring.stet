@@ -1,4 +1,5 @@
 // A circle on the globe. Its inside is the side with its center, even if that's the larger side.
+import ./calm { Calm }
 import ./sphere { Compass, Vector }
 
 // `radius` is in radians. Places on the ring are given as angles, counterclockwise from
@@ -13,3 +14,7 @@ pub const margin = 0.002
 pub fn Ring.depth(self, point: Vector) -> F64 {
   @radius - sphere.angle_between(@center.point, point)
 }
+
+pub fn Ring.touches(self, point: Vector) -> Bool { @depth(point).abs() <= margin }
+
+pub fn Ring.inside(self, calms: [Calm]) -> List<Calm> { calms.filter(calm => @depth(calm.point) >= 0.0) }

@@ -55,6 +55,13 @@ pub fn random_scene(seed: u32) -> Scene {
   Scene { title: "Random", roles }
 }
 
+// The same, with a ring of any size that has two poses.
+pub fn ringed_scene(seed: u32) -> Scene {
+  var rng = random.new(seed +% 1)
+  poses = [0.0, 0.1 + 0.8 * rng.float()].map(time => Pose { ..random_pose(edit rng, time), radius: 2.0 + 176.0 * rng.float(), toward: 90.0 })
+  Scene { ..random_scene(seed), ring: poses }
+}
+
 // A breeze that blows north against a broad outflow, and only just overcomes it. That leaves a pair
 // on their meridian, and `calm` is one of the two. The wind around them can be very flat.
 pub data Standoff { breeze: Pose, outflow: Pose, calm: Vector }
