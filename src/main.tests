@@ -399,3 +399,145 @@ test "a label begins with the report's number, which starts afresh with each loo
     }
   })
 }
+
+// The ring's lines come before the last, and the rest of the report is as it is without the ring.
+fn expect_ring_report(text: Str, expected: Str, options: Str = "") {
+  var gusts = "", is_ring = false
+  for line in text.lines() {
+    if not line.contains("%") { is_ring = line.starts_with("ring") }
+    if not is_ring { gusts.add("{line}\n") }
+  }
+
+  with_scenes(() => {
+    expect report_of(text, options)
+      == report_of(gusts, options).replace("\n\nCalm points", "\n\n{expected}\n\nCalm points")
+  })
+}
+
+test "a growing ring takes in both poles, which are listed by number" with scenarios {
+  set_time_limit(120s)
+  scene = """
+    whirl at 90N 0E radius 120
+    ring at 0N 0E radius 2
+      50% radius 178
+    """
+  expected = """
+    The ring at the start: count 0, around nothing
+      25.00%  #1 whirl +1 enters, count 1
+      25.00%  #2 whirl +1 enters, count 2
+      75.00%  #1 whirl +1 leaves, count 1
+      75.00%  #2 whirl +1 leaves, count 0
+    """
+  expect_ring_report(scene, expected)
+}
+
+test "a moving ring's count follows the points that enter and leave" with scenarios {
+  set_time_limit(120s)
+  scene = """
+    whirl at 0N 40W radius 30
+    whirl at 0N 40E radius 30
+    ring at 0N 20W radius 31
+      30% at 5N 25E radius 28
+      60% at 80N 180E
+    """
+  expected = """
+    The ring at the start: count 0, around #2 #3
+       9.86%  #2 whirl +1 leaves, count -1
+      18.44%  #4 whirl +1 enters, count 0
+      34.99%  #3 saddle -1 leaves, count 1
+      39.03%  #4 whirl +1 leaves, count 0
+      86.81%  #2 whirl +1 enters, count 1
+      87.81%  #3 saddle -1 enters, count 0
+    """
+  expect_ring_report(scene, expected)
+}
+
+test "a pair that appears inside the ring is listed only when one leaves" with scenarios {
+  set_time_limit(120s)
+  scene = """
+    whirl at 90N 0E radius 120
+    ring at 30N 40W radius 22
+    whirl at 30N 40W radius 25 strength 0
+      30% strength -2
+    """
+  expected = """
+    The ring at the start: count 0, around nothing
+      13.42%  #4 saddle -1 leaves, count 1
+      68.69%  #4 saddle -1 enters, count 0
+    """
+  expect_ring_report(scene, expected)
+}
+
+test "a saddle's brief visits are listed, even with one frame" with scenarios {
+  set_time_limit(120s)
+  scene = """
+    breeze at 0N 0E radius 20 strength 0.2
+    whirl at 0N 65E radius 120 inflow -90
+      50% strength -3
+    ring at 0N 50E radius 27
+    """
+  expected = """
+    The ring at the start: count 1, around #2
+      15.94%  #4 saddle -1 enters, count 0
+      16.69%  #6 saddle -1 leaves, count 1
+      83.31%  #8 saddle -1 enters, count 0
+      84.06%  #10 saddle -1 leaves, count 1
+    """
+  expect_ring_report(scene, expected, "--frames 1")
+}
+
+test "a point that's exactly on the ring is reported inside" with scenarios {
+  set_time_limit(120s)
+  scene = """
+    whirl at 0N 0E
+    ring at 0N 40E
+    """
+  expected = """
+    The ring at the start: count 1, around #2
+    Nothing enters or leaves.
+    """
+  expect_ring_report(scene, expected)
+}
+
+test "a point that leaps the ring across an instant of calm leaves and enters" with scenarios {
+  set_time_limit(120s)
+  scene = """
+    whirl at 0N 0E
+      25% strength 0
+      75% strength 0
+    whirl at 0N 60E strength 0
+      25% strength 0
+      50% strength 1
+      75% strength 0
+    ring at 0N 0E radius 20
+    """
+  expected = """
+    The ring at the start: count 1, around #2
+      25.00%  #2 whirl +1 leaves, count 0
+      75.00%  #2 whirl +1 enters, count 1
+    """
+  expect_ring_report(scene, expected, "--frames 7")
+}
+
+// The saddle is reached a hair before the whirls.
+test "crossings that show the same time go by number, and the counts follow the lines"
+    with scenarios {
+  expected = """
+    The ring at the start: count 0, around nothing
+      25.00%  #1 whirl +1 enters, count 1
+      25.00%  #2 whirl +1 enters, count 2
+      25.00%  #3 saddle -1 enters, count 1
+      25.00%  #4 whirl +1 enters, count 2
+      75.00%  #1 whirl +1 leaves, count 1
+      75.00%  #2 whirl +1 leaves, count 0
+      75.00%  #3 saddle -1 leaves, count 1
+      75.00%  #4 whirl +1 leaves, count 0
+    """
+  scene = """
+    whirl at 0N 40W radius 30
+    whirl at 0N 40E radius 30
+    ring at 89.99N 0E radius 2
+      50% radius 178
+    """
+  expect_ring_report(scene, expected)
+}

@@ -1,5 +1,6 @@
 // Tells the story of the calm points in words.
 import ./calm { Calm, Kind }
+import ./crossing { Crossing, Traffic }
 import ./sphere { Place, Vector }
 import ./ledger { Event }
 import ./story { Story }
@@ -24,8 +25,44 @@ pub fn report(title: Str, story: Story) -> Text {
   for event in story.events { lines.push(event_line(event)) }
 
   lines.push("")
+  if crossing.follow(story) is some(traffic) {
+    lines.append(ring_lines(traffic))
+    lines.push("")
+  }
+
   "{lines.join("\n")}\n{summary(story)}"
 }
+
+fn ring_lines(traffic: Traffic) -> List<Text> {
+  numbers = traffic.start.map(point => "#{point.id}").join(" ")
+  around = if numbers.is_empty() { "nothing" } else { numbers }
+  var lines: List<Text> = ["The ring at the start: count {traffic.start_count()}, around {around}"]
+  if traffic.crossings.is_empty() { lines.push("Nothing enters or leaves.") }
+  for (Crossing { time, point, way }, count) in with_counts(traffic) {
+    lines.push("{percent(time)}  {point.label()} {way.name}, count {count}")
+  }
+
+  lines
+}
+
+// Returns the crossings as they're listed, each with the count afterwards.
+fn with_counts(traffic: Traffic) -> List<(Crossing, Int)> {
+  claim result.size == traffic.crossings.size
+  claim every at, line in result {
+    line.1 == (if at == 0 { traffic.start_count() } else { result[at - 1].1 }) + line.0.gain()
+  }
+
+  var lines = List<(Crossing, Int)>(), count = traffic.start_count()
+  for each in traffic.crossings.sorted_by(each => (percent(each.time), each.point.id)) {
+    count += each.gain()
+    lines.push((each, count))
+  }
+
+  lines
+}
+
+// It's padded, so later times also come later as text.
+fn percent(time: F64) -> Text { "{(time * 100.0).to_fixed(2).pad_start(7)}%" }
 
 fn summary(story: Story) -> Text {
   claim result.ends_with(" always total 2.\n")
@@ -95,8 +132,7 @@ fn event_line(event: Event) -> Text {
     :becomes(kind) => "becomes a {kind.name}"
   }
 
-  percent = (event.time * 100.0).to_fixed(2).pad_start(7)
-  "{percent}%  {event.point.label()} {verb} at {place_name(event.place())}"
+  "{percent(event.time)}  {event.point.label()} {verb} at {place_name(event.place())}"
 }
 
 // It's written as in a scene file, to a tenth of a degree.

@@ -17,4 +17,6 @@ pub fn Ring.depth(self, point: Vector) -> F64 {
 
 pub fn Ring.touches(self, point: Vector) -> Bool { @depth(point).abs() <= margin }
 
-pub fn Ring.inside(self, calms: [Calm]) -> List<Calm> { calms.filter(calm => @depth(calm.point) >= 0.0) }
+pub fn Ring.inside(self, calms: [Calm]) -> List<Calm> {
+  calms.filter(calm => @depth(calm.point) >= 0.0)
+}

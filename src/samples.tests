@@ -58,7 +58,12 @@ pub fn random_scene(seed: u32) -> Scene {
 // The same, with a ring of any size that has two poses.
 pub fn ringed_scene(seed: u32) -> Scene {
   var rng = random.new(seed +% 1)
-  poses = [0.0, 0.1 + 0.8 * rng.float()].map(time => Pose { ..random_pose(edit rng, time), radius: 2.0 + 176.0 * rng.float(), toward: 90.0 })
+  poses = [0.0, 0.1 + 0.8 * rng.float()].map(time => Pose {
+    ..random_pose(edit rng, time),
+    radius: 2.0 + 176.0 * rng.float(),
+    toward: 90.0,
+  })
+
   Scene { ..random_scene(seed), ring: poses }
 }
 
