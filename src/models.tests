@@ -97,3 +97,24 @@ pub fn kind_by_watching(wind: Wind, center: Vector) -> Text? {
 }
 
 type Speeds { outward: F64, around: F64 }
+
+// Walks round a circle in tiny even steps, with its center on the left. Returns the
+// counterclockwise turns that the wind makes relative to the walker's heading, plus one.
+pub fn count_by_walking(wind: Wind, center: Vector, radius: F64) -> Int {
+  axis = center.unit_perpendicular() else panic("a center has length 1")
+  start = sphere.rotate(center, axis, radius)
+  steps = 20_000
+  turns = List.filled_by(steps, step => {
+    point = sphere.rotate(start, center, tau * F64(step) / F64(steps))
+    (heading, velocity) = (center.cross(point), wind.at(point))
+    heading.cross(velocity).dot(point).atan2(heading.dot(velocity)) / tau
+  })
+
+  var total = 1.0
+  for step, turn in turns {
+    change = turns[(step + 1) % steps] - turn
+    total += change - change.round()
+  }
+
+  total.round().to_int() else panic("it's finite")
+}

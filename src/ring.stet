@@ -10,6 +10,14 @@ pub data Ring { center: Compass, radius: F64 }
 // distance within which two calm points count as being in one place.
 pub const margin = 0.002
 
+// Returns where a walker on the ring stands. Their heading is `east`, and their left is `north`.
+pub fn Ring.walker_at(self, place: F64) -> Compass {
+  outward = @center.east * place.cos() + @center.north * place.sin()
+  point = @center.point * @radius.cos() + outward * @radius.sin()
+  heading = @center.point.cross(outward)
+  Compass { point, east: heading, north: point.cross(heading) }
+}
+
 // Returns how far inside `point` is, in radians. It's below 0 outside.
 pub fn Ring.depth(self, point: Vector) -> F64 {
   @radius - sphere.angle_between(@center.point, point)

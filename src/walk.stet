@@ -1,0 +1,119 @@
+// Walks once round the ring with its inside on the left, and counts the turns that the wind makes.
+import math { pi, tau }
+import vectors { Vec2, vec2 }
+import ./calm { Calm }
+import ./drift
+import ./ring { Ring }
+import ./sphere { Vector }
+import ./spot { calm_share }
+import ./wind { Wind }
+
+// The wind at a place on the ring. `bearing` is its angle to the left of the walker's heading.
+pub data Arrow { place: F64, bearing: F64 }
+
+// There's no count while the wind is calm on the ring. `inside` has the calm points inside it.
+pub data Reading { arrows: List<Arrow>, count: Int?, inside: List<Calm> }
+
+// There's an arrow at the start of each of this many equal arcs, and more where the wind turns
+// fast.
+const arc_count = 24
+
+// It's a little under a quarter turn, to allow for rounding in the picture.
+const widest_turn = 0.49 * pi
+
+// In radians round the ring. The wind only turns within so short a step if it's calm there.
+const shortest_step = 1e-9
+
+// `calms` are all the calm points of `wind`.
+pub fn read(circle: Ring, wind: Wind, calms: [Calm]) -> Reading {
+  claim identical(result.inside, circle.inside(calms))
+  claim if result.count is some(count) {
+    count == result.inside.sum(calm => calm.winding())
+      and not calms.any(calm => circle.touches(calm.point))
+  }
+
+  amplified = wind.amplified()
+  arcs = List.filled_by(arc_count, arc => steps_along(circle, amplified, arc))
+  turns = (arcs.sum(steps => turn_along(steps)) / tau).round().to_int() else panic("it's finite")
+  inside = circle.inside(calms)
+
+  // The two can only differ if the ring runs between calm points that are too close to be listed.
+  is_calm = turns + 1 != inside.sum(calm => calm.winding())
+    or calms.any(calm => circle.touches(calm.point))
+    or arcs.any(steps => passes_calm(circle, amplified, steps))
+  Reading {
+    arrows: arcs.flat_map(steps => arrows_along(steps)),
+    count: if is_calm { none } else { turns + 1 },
+    inside,
+  }
+}
+
+// `wind` is its share, as (ahead, left).
+type Step { place: F64, point: Vector, wind: Vec2<F64> }
+
+fn Step.at(circle: Ring, wind: Wind, place: F64) -> Step {
+  walker = circle.walker_at(place)
+  share = wind.share_at(walker.point)
+  Step { place, point: walker.point, wind: vec2(share.dot(walker.east), share.dot(walker.north)) }
+}
+
+fn Step.is_calm(self) -> Bool { @wind.length() < calm_share }
+
+fn Step.turn_to(self, next: Step) -> F64 { @wind.cross(next.wind).atan2(@wind.dot(next.wind)) }
+
+// Returns steps from one end of an arc to the other, so close that the wind changes little in each.
+fn steps_along(circle: Ring, wind: Wind, arc: Int) -> List<Step> {
+  (start, end) = (tau * F64(arc) / F64(arc_count), tau * F64(arc + 1) / F64(arc_count))
+  var steps: List<Step> = [Step.at(circle, wind, start)]
+  var goals: List<Step> = [Step.at(circle, wind, end)]
+  while goals.pop() is some(to) {
+    from = steps[steps.size - 1]
+    middle = Step.at(circle, wind, (from.place + to.place) / 2.0)
+    if to.place - from.place < shortest_step or is_gentle(wind, from, middle, to) {
+      steps.push(to)
+    } else {
+      goals.extend([to, middle])
+    }
+  }
+
+  steps
+}
+
+fn is_gentle(wind: Wind, from: Step, middle: Step, to: Step) -> Bool {
+  (to.point - from.point).length() <= wind.smooth_distance(middle.point) and [from, to].all(end => {
+    (end.wind - middle.wind).length() < middle.wind.length() / 4.0
+      or end.is_calm() and middle.is_calm()
+  })
+}
+
+fn turn_along(steps: [Step]) -> F64 {
+  var turn = 0.0
+  for at in 1..steps.size { turn += steps[at - 1].turn_to(steps[at]) }
+  turn
+}
+
+// This also finds a pair that counts as being in one place, and so has no label.
+fn passes_calm(circle: Ring, wind: Wind, steps: [Step]) -> Bool {
+  steps.any(step => {
+    step.is_calm()
+      or drift.home_in(wind, step.point, 5.0 * ring.margin) is some(point) and circle.touches(point)
+  })
+}
+
+// The last step is left for the next arc. Where the wind is calm, it has no direction to show.
+fn arrows_along(steps: [Step]) -> List<Arrow> {
+  var shown = List<Step>()
+  for at, step in steps[..steps.size - 1] {
+    if step.is_calm() { continue }
+    if shown.last() is some(last) and could_be_neighbors(last, steps[at + 1]) { continue }
+    shown.push(step)
+  }
+
+  shown.map(step => Arrow { place: step.place, bearing: step.wind.y.atan2(step.wind.x) })
+}
+
+// They have to be alike both to the walker and on the dial, where the walker turns too.
+fn could_be_neighbors(from: Step, to: Step) -> Bool {
+  turn = from.turn_to(to)
+  not to.is_calm() and max(turn.abs(), (turn + to.place - from.place).abs()) <= widest_turn
+}
