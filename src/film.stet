@@ -5,15 +5,17 @@ import math { tau }
 import vectors { vec2 }
 import ./comb { Frame }
 import ./comets
+import ./dial
 import ./ledger
 import ./marks { Area }
 import ./report
 import ./sphere { Compass, Place, Vector }
-import ./story { Story }
+import ./story { Census, Story }
 import ./streak { Spacing }
 import ./timeline
 import ./traces
 import ./view { View }
+import ./walk
 
 // The near side starts centered on `facing`, and the globe turns east `turns` times in a loop.
 pub data Settings { frame_count: Int, seconds: F64, spacing: Spacing, facing: Place, turns: Int }
@@ -30,7 +32,10 @@ pub type Film { title: Text, settings: Settings, frames: List<Frame>, story: Sto
 
 const style: Html = embed "style.html"
 
-// The whole width of the picture, between the title and the tally.
+// The width of the picture, apart from a ring's dial, which goes to the right of all that.
+const globes_width = 1280.0
+
+// That whole width, between the title and the tally.
 const label_room: Area = Area { center: vec2(640.0, 338.0), half_size: vec2(640.0, 285.0) }
 
 pub fn Film.new(title: Str, story: Story, settings: Settings) -> Film {
@@ -86,10 +91,19 @@ pub fn Film.draw(self, index: Int) -> Html {
     {streaks}
     {views.map(shade_and_poles)}
     {traces.draw(@story, index, views)}
-    {timeline.cursor(time)}
+    {timeline.cursor(time)}{@draw_ring(census)}
     {marks.draw(census.points, views, label_room)}
     <text class="tally" x="640" y="640">{report.tally(calms).replace("-", "−")}</text>
     """
+}
+
+fn Film.has_ring(self) -> Bool { not @story.weather.scene.ring.is_empty() }
+
+fn Film.draw_ring(self, census: Census) -> Html {
+  if not @has_ring() { return "" }
+  circle = @story.weather.scene.ring_at(census.time)
+  reading = walk.read(circle, census.wind, ledger.calms_of(census.points))
+  dial.draw(reading, vec2(globes_width + dial.width / 2.0, 342.0))
 }
 
 // Wraps a frame's drawing so that it shows only during its part of the loop. A viewer that can't
@@ -119,10 +133,11 @@ fn show_between(start: F64, end: F64, seconds: F64) -> Html {
 pub fn Film.document(self, content: Html) -> Text {
   globes = @settings.views_at(0.0).map(globe)
   title_size = min(27, 2000 / (@title.char_count() + 1) + 1)
+  width = globes_width + if @has_ring() { dial.width } else { 0.0 }
   svg: Html = """
-    <svg xmlns="http://www.w3.org/2000/svg" viewBox="0 0 1280 720" style="background: #060b17">
+    <svg xmlns="http://www.w3.org/2000/svg" viewBox="0 0 {width} 720" style="background: #060b17">
     {style}
-    <rect width="1280" height="720" fill="#060b17"/>
+    <rect width="{width}" height="720" fill="#060b17"/>
     <text class="title" x="640" y="46" font-size="{title_size}">{@title}</text>
     <text class="note" x="60" y="100">near side</text>
     <text class="note" x="1220" y="100" text-anchor="end">far side</text>

@@ -3,7 +3,9 @@ import random
 import server/scenarios { CommandResult, read_file, run_command, write_file }
 import ./calm
 import ./picture { Picture }
-import ./samples { calm_circle, calm_everywhere, random_scene, scene_text }
+import ./samples {
+  calm_circle, calm_everywhere, degrees_apart, random_scene, ringed_scene, scene_text,
+}
 
 const storm = """
   title A passing storm
@@ -540,4 +542,42 @@ test "crossings that show the same time go by number, and the counts follow the 
       50% radius 178
     """
   expect_ring_report(scene, expected)
+}
+
+type FewSeeds = u32 where it < 12
+
+// Returns the count that a report's lines give for the ring at a time.
+fn count_told(text: Str, time: F64) -> Int? {
+  lines = text.lines().filter(line => {
+    line.starts_with("The ring")
+      or line.contains(", count ")
+        and line.cut('%').0.trim().to_float() is some(percent)
+        and percent <= time * 100.0
+  })
+
+  lines.last()?.cut_text("count ").1?.cut(',').0.to_int()
+}
+
+test "the dial, the calm points inside and the report agree in each saved frame" (seed: FewSeeds)
+    with scenarios {
+  set_time_limit(120s)
+  scene = ringed_scene(seed + 100)
+  with_scenes(() => {
+    text = report_of(scene_text(scene), "-o film --frames 9 --spacing 30")
+    for frame in 0..9 {
+      time = F64(frame) / 9.0
+      svg = read_file("film/frame-000{frame}.svg") else panic("it wasn't saved")
+      picture = Picture { svg, eye: Place { latitude: 22.0, longitude: -360.0 * time }.compass() }
+      (wind, circle) = (scene.wind_at(time), scene.ring_at(time))
+      var sum = 0, nearest = 180.0
+      for calm in calm.find_calms(wind) {
+        beyond = degrees_apart(calm.point, circle.center.point) - circle.radius.to_degrees()
+        if beyond <= 0.0 { sum += calm.winding() }
+        nearest = min(nearest, beyond.abs())
+      }
+
+      if nearest < 0.115 { continue }
+      expect picture.dial_count(wind, circle) == sum and count_told(text, time) == sum
+    }
+  })
 }

@@ -1,7 +1,9 @@
 // Reads a saved frame back, and compares it with a wind. It shares no drawing code with the
 // program.
+import math { pi, tau }
 import vectors { Vec2, vec2 }
 import ./calm { Calm, Kind }
+import ./ring { Ring }
 import ./samples { degrees_apart }
 import ./sphere { Compass, Vector }
 import ./wind { Wind }
@@ -145,4 +147,44 @@ pub fn Picture.expect_counts(self, calms: [Calm]) {
     bars = @each_between("'{kind.name} bar'", "/>").map(bar => numbers_in(bar.replace("'", " ")))
     expect bars.count(bar => bar[0] < cursor < bar[0] + bar[2]) == count
   }
+}
+
+fn angle_from(a: Pixel, b: Pixel) -> F64 { b.cross(a).atan2(a.dot(b)) }
+
+// The dial's arrows have one length, and each has the angle to the ring that the wind has there.
+// Returns the caption's count, which is the turns that they make.
+pub fn Picture.dial_count(self, wind: Wind, circle: Ring) -> Int {
+  [x, y, radius] = numbers_in(@each_between("<circle class='dial'", "/>")[0].replace("'", " "))
+    else panic("it has a place and a size")
+  shafts = @lines("<path class='dial-arrows'").chunks(2).map(parts => parts[0])
+  expect shafts.size >= 24 and @svg.contains("viewBox=\"0 0 1640 720\"")
+
+  var turns = List<F64>()
+  for at, shaft in shafts {
+    (spoke, arrow, next) =
+      (shaft[0] - vec2(x, y), shaft[1] - shaft[0], shafts[(at + 1) % shafts.size])
+    expect spoke.length().is_near(radius, 0.1) and 1280.0 < shaft[1].x < 1640.0
+    expect arrow.length().is_near((next[1] - next[0]).length(), 0.3)
+    turns.push(angle_from(arrow, next[1] - next[0]))
+
+    start = sphere.rotate(circle.center.point, circle.center.north, circle.radius)
+    drawn = angle_from(spoke, arrow) - pi / 2.0
+
+    // Its place is only known to a tenth of a pixel, and the wind can turn a long way in that.
+    expect any step in -70..=70 {
+      point = sphere.rotate(
+        start,
+        circle.center.point,
+        angle_from(vec2(1.0, 0.0), spoke) + F64(step) * 1e-5,
+      )
+      degrees_apart(sphere.rotate(circle.center.point.cross(point), point, drawn), wind.at(point))
+        < 1.0
+    }
+  }
+
+  caption = @each_between("class='caption'", "</")[0].cut('>').1 else panic("it has a caption")
+  count = (turns.sum() / tau).round().to_int() else panic("it's finite")
+  expect turns.all(turn => turn.abs() <= pi / 2.0)
+  expect caption.replace("−", "-").replace(",", " ").starts_with("count {count} ")
+  count
 }

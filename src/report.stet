@@ -86,17 +86,23 @@ pub fn tally(calms: [Calm]) -> Text {
   proved require calms.sum(calm => calm.winding()) == 2
   claim result.ends_with(" = 2")
 
-  var text = "", sum = 0
+  "{sum_of(calms)} = {terms(calms).sum(term => term.1 * term.0.winding)}"
+}
+
+// Such as "1 whirl - 2 saddles", or "-1 saddle".
+pub fn sum_of(calms: [Calm]) -> Text {
+  var text = ""
   for (kind, count) in terms(calms) {
     if not text.is_empty() {
       text.add(if kind.winding > 0 { " + " } else { " - " })
+    } else if kind.winding < 0 {
+      text.add("-")
     }
 
     text.add(count.with_noun(kind.name, "{kind.name}s"))
-    sum += count * kind.winding
   }
 
-  "{text} = {sum}"
+  text
 }
 
 // Returns each kind that there is, and how many there are of it.

@@ -153,18 +153,23 @@ pub fn scene_text(scene: Scene) -> Text {
   var text = ""
   for role in scene.roles {
     for pose in role.poses {
-      Place { latitude, longitude } = pose.place
-      text.add(if pose.time == 0.0 { "{role.shape.name}" } else { "{pose.time * 100.0}%" })
-      text.add(" at {latitude.abs()}{if latitude < 0.0 { "S" } else { "N" }}")
-      text.add(" {longitude.abs()}{if longitude < 0.0 { "W" } else { "E" }}")
-      text.add(" radius {pose.radius} strength {pose.strength}")
+      text.add("{pose_text(role.shape.name, pose)} strength {pose.strength}")
       text.add(
         if role.shape is :whirl { " inflow {pose.inflow}\n" } else { " toward {pose.toward}\n" }
       )
     }
   }
 
+  for pose in scene.ring { text.add("{pose_text("ring", pose)}\n") }
   text
+}
+
+fn pose_text(name: Str, pose: Pose) -> Text {
+  Place { latitude, longitude } = pose.place
+  var text = if pose.time == 0.0 { "{name}" } else { "{pose.time * 100.0}%" }
+  text.add(" at {latitude.abs()}{if latitude < 0.0 { "S" } else { "N" }}")
+  text.add(" {longitude.abs()}{if longitude < 0.0 { "W" } else { "E" }}")
+  "{text} radius {pose.radius}"
 }
 
 fn random_pose(edit rng: random.Rng, time: F64) -> Pose {

@@ -22,6 +22,9 @@
   .axis { stroke: #7f93b2; stroke-width: 0.8 }
   .percent { font-size: 11px; fill: #9db0cc; text-anchor: middle }
   .cursor { stroke: #ffffff; stroke-width: 2 }
+  .dial { fill: #ff9f45; fill-opacity: 0.14; stroke: #ff9f45; stroke-width: 2.2 }
+  .dial-arrows { fill: none; stroke: #ffffff; stroke-width: 1.8; stroke-linecap: round; stroke-linejoin: round }
+  .caption { text-anchor: middle }
 </style>
 <defs>
   <radialGradient id="sea" cx="0.4" cy="0.34" r="0.72">

@@ -46,6 +46,12 @@ pub fn View.ribbon(self, ribs: [Rib]) -> Text {
   path
 }
 
+// Returns path data for an arrow's shaft, and then for its head.
+pub fn arrow(tail: Pixel, tip: Pixel) -> Text {
+  (neck, side) = (tail.mix(tip, 0.76), (tip - tail).perpendicular() * 0.13)
+  path_through([tail, tip]) + path_through([neck + side, tip, neck - side])
+}
+
 // How far a path may stray, in pixels, to save a point. That makes the files several times smaller.
 const tolerance = 0.15
 
