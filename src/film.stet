@@ -6,6 +6,7 @@ import vectors { vec2 }
 import ./comb { Frame }
 import ./comets
 import ./dial
+import ./hoop
 import ./ledger
 import ./marks { Area }
 import ./report
@@ -91,7 +92,7 @@ pub fn Film.draw(self, index: Int) -> Html {
     {streaks}
     {views.map(shade_and_poles)}
     {traces.draw(@story, index, views)}
-    {timeline.cursor(time)}{@draw_ring(census)}
+    {timeline.cursor(time)}{@draw_ring(census, views)}
     {marks.draw(census.points, views, label_room)}
     <text class="tally" x="640" y="640">{report.tally(calms).replace("-", "−")}</text>
     """
@@ -99,11 +100,12 @@ pub fn Film.draw(self, index: Int) -> Html {
 
 fn Film.has_ring(self) -> Bool { not @story.weather.scene.ring.is_empty() }
 
-fn Film.draw_ring(self, census: Census) -> Html {
+fn Film.draw_ring(self, census: Census, views: [View]) -> Html {
   if not @has_ring() { return "" }
   circle = @story.weather.scene.ring_at(census.time)
   reading = walk.read(circle, census.wind, ledger.calms_of(census.points))
-  dial.draw(reading, vec2(globes_width + dial.width / 2.0, 342.0))
+  center = vec2(globes_width + dial.width / 2.0, 342.0)
+  "{hoop.draw(circle, reading.arrows, views)}{dial.draw(reading, center)}"
 }
 
 // Wraps a frame's drawing so that it shows only during its part of the loop. A viewer that can't

@@ -88,3 +88,16 @@ test "a frame with no wind has the streaks of the wind just after it" {
 
   expect film.frames[0].coat.streaks.size == film.frames[1].coat.streaks.size
 }
+
+test "a ring adds to a frame, and changes nothing that's there without it" {
+  storm = "breeze at 0N 0E radius 180\nwhirl at 0N 0E radius 20 strength 0\n50% strength 3"
+  plain = film_of(storm, 3)
+  ringed = film_of("ring at 0N 0E radius 9\n19.2% radius 12\n19.21% at 30N 0E\n{storm}", 3)
+  expect ringed.story.events == plain.story.events
+  for index in 0..3 {
+    census = ringed.story.censuses[index]
+    added = ringed.draw_ring(census, ringed.settings.views_at(census.time)).text()
+    expect added.contains("class='ring'") and added.contains("class='dial'")
+    expect ringed.draw(index).text().replace(added, "") == plain.draw(index).text()
+  }
+}

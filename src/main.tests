@@ -576,6 +576,7 @@ test "the dial, the calm points inside and the report agree in each saved frame"
         nearest = min(nearest, beyond.abs())
       }
 
+      picture.expect_ring(wind, circle)
       if nearest < 0.115 { continue }
       expect picture.dial_count(wind, circle) == sum and count_told(text, time) == sum
     }

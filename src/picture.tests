@@ -188,3 +188,54 @@ pub fn Picture.dial_count(self, wind: Wind, circle: Ring) -> Int {
   expect caption.replace("−", "-").replace(",", " ").starts_with("count {count} ")
   count
 }
+
+// The ring's line goes all round it, just its inside is tinted, and its arrows point downwind.
+pub fn Picture.expect_ring(self, wind: Wind, circle: Ring) {
+  (center, radius) = (circle.center.point, circle.radius.to_degrees())
+  edges = @lines("<path class='ring'")
+  for corner in edges.flat_map(edge => edge.map(pixel => @point_of(pixel))) {
+    expect not @faces(corner) or degrees_apart(corner, center).is_near(radius, 0.1)
+  }
+
+  start = sphere.rotate(center, circle.center.east, circle.radius)
+  for step in 0..50 {
+    pixel = @pixel_of(sphere.rotate(start, center, tau * F64(step) / 50.0))
+    expect edges.any(edge => any at in 1..edge.size {
+      distance_to(pixel, edge[at - 1], edge[at]) < 0.3
+    })
+  }
+
+  tints = @lines("<path class='tint'")
+  for point in sphere.even_points(300) {
+    beyond = degrees_apart(point, center) - radius
+    if beyond.abs() < 1.0 or point.dot(@eye.point).abs() < 0.1 { continue }
+    expect tints.any(outline => is_filled(outline, @pixel_of(point))) == (beyond < 0.0)
+  }
+
+  shafts = @lines("<path class='ring-arrows'").chunks(2).map(parts => parts[0])
+  expect shafts.size >= 24
+  for shaft in shafts {
+    tail = @point_of(shaft[0])
+    if not @faces(tail) { continue }
+    expect degrees_apart(tail, center).is_near(radius, 0.1)
+
+    // Beside a calm point, the wind turns even within the rounding of the tail.
+    winds = [(0.05, 0.05), (0.05, -0.05), (-0.05, 0.05), (-0.05, -0.05)].map(((x, y)) => {
+      point = @point_of(shaft[0] + vec2(x, y))
+      @pixel_of(point + sphere.unit(wind.at(point)) * 0.01) - @pixel_of(point)
+    })
+
+    doubt = winds.map(other => angle_from(winds[0], other).abs()).max() else panic("there are four")
+    expect angle_from(winds[0], shaft[1] - shaft[0]).abs() < doubt + 2.0.to_radians()
+  }
+}
+
+// This is SVG's rule for filling a path.
+fn is_filled(outline: [Pixel], pixel: Pixel) -> Bool {
+  var turn = 0.0
+  for at, corner in outline {
+    turn += angle_from(corner - pixel, outline[(at + 1) % outline.size] - pixel)
+  }
+
+  turn.abs() > pi
+}

@@ -1,4 +1,5 @@
 // A circle on the globe. Its inside is the side with its center, even if that's the larger side.
+import math { pi }
 import ./calm { Calm }
 import ./sphere { Compass, Vector }
 
@@ -27,4 +28,17 @@ pub fn Ring.touches(self, point: Vector) -> Bool { @depth(point).abs() <= margin
 
 pub fn Ring.inside(self, calms: [Calm]) -> List<Calm> {
   calms.filter(calm => @depth(calm.point) >= 0.0)
+}
+
+// Returns points along the part of this ring that's inside another, in the order of a walk. So the
+// parts of two rings that are inside each other join up, to go round all that's inside both.
+pub fn Ring.part_inside(self, other: Ring) -> List<Vector> {
+  // A place's height along the other's axis is a middle value, plus `swing` times a cosine.
+  axis = other.center.point
+  (east, north) = (axis.dot(@center.east), axis.dot(@center.north))
+  swing = east.hypot(north) * @radius.sin()
+  needed = other.radius.cos() - axis.dot(@center.point) * @radius.cos()
+  if needed >= swing { return [] }
+  spread = if needed <= -swing { pi } else { (needed / swing).acos() }
+  List.filled_by(181, step => @walker_at(north.atan2(east) + spread * F64(step - 90) / 90.0).point)
 }

@@ -30,6 +30,11 @@ pub fn View.line(self, points: [Vector]) -> Text {
   path
 }
 
+// The same for a line that has already been cut off at the horizon.
+pub fn View.whole_line(self, points: [Vector]) -> Text {
+  if points.is_empty() { "" } else { path_through(points.map(point => @project(point))) }
+}
+
 // A cross section of a ribbon. Its edges are at `middle + side` and `middle - side`.
 pub data Rib { middle: Vector, side: Vector }
 
