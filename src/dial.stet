@@ -9,8 +9,8 @@ import ./walk { Reading }
 // The dial and its caption stay within a strip that's this wide.
 pub const width = 360.0
 
-const radius = 115.0
-const arrow_length = 36.0
+const radius = 130.0
+const arrow_length = 31.0
 
 pub fn draw(reading: Reading, center: Pixel) -> Html {
   arrows = reading.arrows.map(arrow => {
@@ -24,7 +24,7 @@ pub fn draw(reading: Reading, center: Pixel) -> Html {
     <circle class='dial' cx='{center.x}' cy='{center.y}' r='{radius}'/>
     <text class='note' x='{center.x}' y='{center.y + 5.0}' text-anchor='middle'>inside</text>
     <path class='dial-arrows' d='{arrows.join("")}'/>
-    <text class='caption' x='{center.x}' y='{center.y + radius + 76.0}' font-size='{size}'>{text}</text>
+    <text class='caption' x='{center.x}' y='{center.y + radius + 70.0}' font-size='{size}'>{text}</text>
     """
 }
 

@@ -22,11 +22,11 @@
   .axis { stroke: #7f93b2; stroke-width: 0.8 }
   .percent { font-size: 11px; fill: #9db0cc; text-anchor: middle }
   .cursor { stroke: #ffffff; stroke-width: 2 }
-  .tint { fill: #ff9f45; fill-opacity: 0.14 }
+  .tint { fill: #ff9f45; fill-opacity: 0.1 }
   .ring { fill: none; stroke: #ff9f45; stroke-width: 2.2; stroke-linejoin: round }
   .ring-arrows { fill: none; stroke: #ffc58f; stroke-width: 1.8; stroke-linecap: round; stroke-linejoin: round }
   .dial { fill: #ff9f45; fill-opacity: 0.14; stroke: #ff9f45; stroke-width: 2.2 }
-  .dial-arrows { fill: none; stroke: #ffc58f; stroke-width: 1.8; stroke-linecap: round; stroke-linejoin: round }
+  .dial-arrows { fill: none; stroke: #ffffff; stroke-width: 1.8; stroke-linecap: round; stroke-linejoin: round }
   .caption { text-anchor: middle }
 </style>
 <defs>
