@@ -582,3 +582,20 @@ test "the dial, the calm points inside and the report agree in each saved frame"
     }
   })
 }
+
+const ring_sample: Str = embed "../scenes/ring.wind"
+
+test "the sample's ring starts empty, takes in a whirl and its saddle, and grows to count 2"
+    with scenarios {
+  with_scenes(() => {
+    expect report_of(ring_sample, "-o film --frames 8 --spacing 30").contains("around nothing")
+    for (frame, caption) in [
+      (0, "count 0, nothing inside"),
+      (1, "count 1 = 1 whirl"),
+      (3, "count 0 = 1 whirl − 1 saddle"),
+      (6, "count 2 = 3 whirls − 1 saddle"),
+    ] {
+      expect read_file("film/frame-000{frame}.svg") is some(svg) and svg.contains(">{caption}<")
+    }
+  })
+}

@@ -71,9 +71,9 @@ assert samples
 for sample in samples:
     check_film(sample, 180 if sample.stem == "storms" else 12)
 
-# Thirty gusts, down to the smallest radius, combed at the finest spacing.
+# Thirty gusts, down to the smallest radius, combed at the finest spacing, under a ring.
 rng = random.Random(1)
-lines = ["title <Crowded> & \x01 odd"]
+lines = ["title <Crowded> & \x01 odd", "ring at 0N 0E radius 2", "50% at 60N 170E radius 178"]
 for index in range(30):
     place = f"{rng.randrange(90)}{rng.choice('NS')} {rng.randrange(180)}{rng.choice('EW')}"
     shape = ["whirl", "breeze"][index % 2]
