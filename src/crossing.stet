@@ -32,7 +32,11 @@ pub fn follow(story: Story) -> Traffic? {
   // Wherever a frame can give a count, the start and the crossings so far come to the sum inside.
   claim if result is some(traffic) {
     every census in story.censuses {
-      agrees(traffic, story.weather.scene.ring_at(census.time), census.time, census.points)
+      circle = story.weather.scene.ring_at(census.time)
+      calms = ledger.calms_of(census.points)
+      if ring.is_clear_of(circle, calms) {
+        traffic.count_at(census.time) == ring.sum_inside(circle, calms)
+      }
     }
   }
 

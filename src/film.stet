@@ -10,6 +10,7 @@ import ./hoop
 import ./ledger
 import ./marks { Area }
 import ./report
+import ./ring
 import ./sphere { Compass, Place, Vector }
 import ./story { Census, Story }
 import ./streak { Spacing }
@@ -101,6 +102,16 @@ pub fn Film.draw(self, index: Int) -> Html {
 fn Film.has_ring(self) -> Bool { not @story.weather.scene.ring.is_empty() }
 
 fn Film.draw_ring(self, census: Census, views: [View]) -> Html {
+  // A count that's shown is the sum of this frame's points that are inside the ring at its time.
+  claim before dial.draw(shown, _) {
+    if shown.count is some(count) {
+      count == ring.sum_inside(
+        @story.weather.scene.ring_at(census.time),
+        ledger.calms_of(census.points),
+      )
+    }
+  }
+
   if not @has_ring() { return "" }
   circle = @story.weather.scene.ring_at(census.time)
   reading = walk.read(circle, census.wind, ledger.calms_of(census.points))

@@ -27,6 +27,8 @@ pub fn Ring.depth(self, point: Vector) -> F64 {
 pub fn Ring.touches(self, point: Vector) -> Bool { @depth(point).abs() <= margin }
 
 pub fn Ring.inside(self, calms: [Calm]) -> List<Calm> {
+  claim result.sum(calm => calm.winding()) == sum_inside(self, calms)
+
   calms.filter(calm => @depth(calm.point) >= 0.0)
 }
 
@@ -41,4 +43,13 @@ pub fn Ring.part_inside(self, other: Ring) -> List<Vector> {
   if needed >= swing { return [] }
   spread = if needed <= -swing { pi } else { (needed / swing).acos() }
   List.filled_by(181, step => @walker_at(north.atan2(east) + spread * F64(step - 90) / 90.0).point)
+}
+
+// What the ring's count has to be, if it's clear of all these calm points.
+pub spec fn sum_inside(circle: Ring, calms: [Calm]) -> Int {
+  calms.sum(calm => if circle.depth(calm.point) >= 0.0 { calm.winding() } else { 0 })
+}
+
+pub spec fn is_clear_of(circle: Ring, calms: [Calm]) -> Bool {
+  every calm in calms { not circle.touches(calm.point) }
 }

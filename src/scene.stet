@@ -39,6 +39,11 @@ pub fn Scene.wind_at(self, time: F64) -> Wind {
   Wind { gusts: @roles.map(role => role.gust_at(time.floor_mod(1.0), strongest)) }
 }
 
+pub proof fn ring_makes_no_wind(scene: Scene, time: F64) {
+  require 0.0 <= time <= 1.0
+  claim identical(scene.wind_at(time), Scene { ..scene, ring: [] }.wind_at(time))
+}
+
 pub fn Scene.ring_at(self, time: F64) -> Ring {
   (from, to, progress) = change_at(@ring, time.floor_mod(1.0))
   (point, east) = travel(from, to, progress)

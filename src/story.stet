@@ -82,17 +82,7 @@ pub fn follow(scene: Scene, frame_count: Int) -> Story {
   start = Look { time: 0.0, wind, calms: calm.find_calms(wind) }
   var follower = Follower(weather, frame_count, start)
   follower.advance(Look { ..start, time: 1.0 })
-  Follower { censuses, looks, ledger, leaps, .. } = take follower
-
-  // No frame is left, since each comes before the end of the loop.
-  prove censuses.size == frame_count or time_of(censuses.size, frame_count) < 1.0
-  Story {
-    weather,
-    censuses: censuses + [Census { time: 1.0, wind, points: ledger.points }],
-    looks,
-    events: ledger.events,
-    leaps,
-  }
+  follower.finish()
 }
 
 fn time_of(frame: Int, frame_count: Int) -> F64 {
@@ -290,6 +280,19 @@ fn Follower.record(edit self, look: Look, origins: [Int?], passed: [Census]) {
 
   @looks.push(Census { time: look.time, wind: look.wind, points: @ledger.points })
   @latest = look
+}
+
+fn Follower.finish(take self) -> Story {
+  proved require has_no_lasting_calm(@weather.scene)
+  proved require @latest.time == 1.0 and identical(@latest.wind, @censuses[0].wind)
+  claim identical(result.weather, @weather) and result.censuses.size == @frame_count + 1
+
+  Follower { weather, frame_count, latest, ledger, censuses, looks, leaps, .. } = take self
+
+  // No frame is left, since each comes before the end of the loop.
+  prove censuses.size == frame_count or time_of(censuses.size, frame_count) < 1.0
+  end = Census { time: 1.0, wind: latest.wind, points: ledger.points }
+  Story { weather, censuses: censuses + [end], looks, events: ledger.events, leaps }
 }
 
 // Returns a time between two looks at which to look as well, if they leave anything open. It isn't

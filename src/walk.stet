@@ -26,10 +26,9 @@ const shortest_step = 1e-9
 
 // `calms` are all the calm points of `wind`.
 pub fn read(circle: Ring, wind: Wind, calms: [Calm]) -> Reading {
-  claim identical(result.inside, circle.inside(calms))
+  claim result.inside.sum(calm => calm.winding()) == ring.sum_inside(circle, calms)
   claim if result.count is some(count) {
-    count == result.inside.sum(calm => calm.winding())
-      and not calms.any(calm => circle.touches(calm.point))
+    count == ring.sum_inside(circle, calms) and ring.is_clear_of(circle, calms)
   }
 
   amplified = wind.amplified()
