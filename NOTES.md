@@ -52,6 +52,8 @@ None.
 - A gust or a ring can't move straight to the opposite side of the globe, since no route is the
   shortest. The scene has to give a place on the way.
 - Of the ring's lines that show the same time, each gives the count after the lines above it and itself.
+- A visit that goes no more than about a twentieth of a degree past the ring isn't listed, so that a point
+  which travels along the ring doesn't flicker in and out.
 - A pair is astride the ring if its two are on different sides when they're first or last told apart.
 - A point that leaps the ring across an instant of calm is listed with the kind that it has afterwards.
 - A ring makes the picture wider, and the dial goes on the right, so that nothing else moves.
