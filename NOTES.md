@@ -1,7 +1,13 @@
 # Notes
 
 ## Open questions about the spec
-None.
+- Should `--min-life` leave out a brief point whose partner stays? Its ticket says to leave out each brief
+  point, but then the partner would appear or cancel alone and the total wouldn't be two, against rules 1
+  and 3. So such a point stays. This is common: in scenes/storms.wind, no `--min-life` leaves out anything.
+- What should the ring say while a pair that's left out is astride it? The wind's count then isn't the sum of
+  the points that are shown (rules 11 and 12), and keeping the pair would let a ring change the rest of the
+  report (rule 13). So the pair is left out, and the dial gives no count in those frames. The count on
+  another point's crossing in that time leaves the pair out, and so differs from the arrows' turns.
 
 ## Rules that must always hold
 1. The winding numbers of the calm points total exactly two, in every frame.
@@ -60,3 +66,6 @@ None.
 - The dial has north at the top at each time that the ring is given, and turns smoothly in between.
 - There's no arrow at a place on the ring where the wind is calm, since it has no direction there.
 - With only saddles inside, the caption is like "count −1 = −1 saddle".
+- A point that cancels at 100.00% isn't there at the end of the loop, and one that appears at 0.00% isn't
+  there at the start, so `--min-life` can leave them out.
+- Labels and the chart's rows are laid out as if the points that are left out weren't there.
