@@ -64,6 +64,12 @@ fn with_counts(traffic: Traffic) -> List<(Crossing, Int)> {
 // It's padded, so later times also come later as text.
 fn percent(time: F64) -> Text { "{(time * 100.0).to_fixed(2).pad_start(7)}%" }
 
+// Returns a time as it's printed, in hundredths of a percent. It's read from the text, since
+// rounding the number can go the other way near a tie.
+pub fn printed_hundredths(time: F64) -> Int {
+  percent(time).trim().trim_suffix("%").replace(".", "").to_int() else panic("a time is finite")
+}
+
 fn summary(story: Story) -> Text {
   claim result.ends_with(" always total 2.\n")
 
