@@ -1,12 +1,17 @@
 // Chooses the calm points that only flash by, so that they can be left out.
 import ./ledger { Event }
 import ./report
+import ./story { Story }
 
 pub type Percent = F64 where 0.0 <= it <= 100.0, "must be from 0 to 100"
 
+pub fn leave_out(edit story: Story, min_life: Percent) {
+  story.leave_out(choose(story.events, min_life))
+}
+
 // Returns the ids of the points that live for less than `min_life`, apart from any that has a
 // partner that stays.
-pub fn choose(events: [Event], min_life: Percent) -> Set<Int> {
+fn choose(events: [Event], min_life: Percent) -> Set<Int> {
   ends = events.filter(event => event.change is :appears | :cancels)
   in_whole_pairs(short_lived(ends, min_life), ends)
 }

@@ -1,4 +1,4 @@
-// Lists the calm points that enter and leave the ring.
+// Lists the calm points that enter and leave the ring, of those that are shown.
 import ./ledger { Tracked }
 import ./ring { Ring }
 import ./route
@@ -31,9 +31,9 @@ pub fn follow(story: Story) -> Traffic? {
 
   // Wherever a frame can give a count, the start and the crossings so far come to the sum inside.
   claim if result is some(traffic) {
-    every census in story.censuses {
+    every frame, census in story.censuses {
       circle = story.weather.scene.ring_at(census.time)
-      calms = ledger.calms_of(census.points)
+      calms = ledger.calms_of(story.shown_points(frame))
       if ring.is_clear_of(circle, calms) {
         traffic.count_at(census.time) == ring.sum_inside(circle, calms)
       }
@@ -45,7 +45,7 @@ pub fn follow(story: Story) -> Traffic? {
   rings = story.censuses.map(census => scene.ring_at(census.time))
   traffic = find_traffic(story, rings)
   for frame, census in story.censuses {
-    if not agrees(traffic, rings[frame], census.time, census.points) {
+    if not agrees(traffic, rings[frame], census.time, story.shown_points(frame)) {
       panic("the crossings account for every frame")
     }
   }
@@ -76,7 +76,7 @@ fn find_traffic(story: Story, rings: [Ring]) -> Traffic {
 
   // The ledger lists each next to its partner. Only a pair that's astride the ring changes the
   // count.
-  for pair in story.events.filter(event => event.change is :appears | :cancels).chunks(2) {
+  for pair in story.shown_events().filter(event => event.change is :appears | :cancels).chunks(2) {
     [event] = pair.filter(each => is_inside(by_id, each.point, each.time)) else continue
     way: Way = if event.change is :appears { :enters } else { :leaves }
     crossings.push(Crossing { time: event.time, point: event.point, way })

@@ -3,6 +3,7 @@ import io
 import markup
 import printf
 import system
+import ./brief
 import ./film { Film, Settings }
 import ./report
 import ./scene_file
@@ -21,6 +22,9 @@ data Options {
   latitude: Latitude = 22.0,      // the degrees north that the near side faces
   longitude: Longitude = 0.0,     // the degrees east that it faces at the start
   turns: Int = 1,                 // how many times the globe turns in a loop
+  // leave out calm points that live for less than N percent of the loop, unless a partner stays (0
+  // to 100)
+  min_life: brief.Percent = 0.0,
 }
 
 Options is cli.Cli { scene as "SCENE", out as "-o --out FOLDER" }
@@ -58,7 +62,8 @@ spec fn is_followed() -> Bool {
 
 fn run(options: Options) {
   scene = scene_file.parse(io.read_text(options.scene.path()))
-  followed = story.follow(scene, options.frames)
+  var followed = story.follow(scene, options.frames)
+  brief.leave_out(edit followed, options.min_life)
   if options.out is some(folder) {
     io.make_folders(folder.path())
     save(Film(scene.title, followed, options.settings()), options.frames, folder.path())

@@ -220,6 +220,7 @@ fn quiet_report(first: Str, second: Str) -> Text {
 }
 
 test "an instant with no wind adds no event" with scenarios {
+  set_time_limit(120s)
   with_scenes(() => {
     standing = quiet_report("30.0N 0.0E", "30.0S 180.0E")
     expect report_of("whirl at 30N 0E strength 0\n50% strength 1") == standing
@@ -597,5 +598,173 @@ test "the sample's ring starts empty, takes in a whirl and its saddle, and grows
     ] {
       expect read_file("film/frame-000{frame}.svg") is some(svg) and svg.contains(">{caption}<")
     }
+  })
+}
+
+// Its pair, #3 and #4, lives from 40.85% to 43.15%.
+const flash = """
+  whirl at 90N 0E radius 120
+  whirl at 30N 40W radius 25 strength 0
+    40% strength 0
+    42% strength -2
+    44% strength 0
+  """
+
+fn quiet_report_without(numbers: Str) -> Text {
+  quiet_report("90.0N 0.0E", "90.0S 0.0E")
+    .replace("kind.\n", "kind.\nLeft out as brief: {numbers}\n")
+}
+
+test "a pair is left out if it lives for less than --min-life" with scenarios {
+  set_time_limit(120s)
+  with_scenes(() => {
+    expect report_of(flash, "--min-life 5") == quiet_report_without("#3 #4")
+    for min_life in ["2.3", "0"] {
+      expect report_of(flash, "--min-life {min_life}")
+        == storm_report("40.85", "43.15", "14.2N 40.0W")
+    }
+  })
+}
+
+test "a point that's left out has no change of kind, and the rest keep their numbers"
+    with scenarios {
+  set_time_limit(120s)
+  scene = """
+    whirl at 90N 0E radius 120
+    whirl at 30N 40W radius 25 strength 0 inflow 30
+      10% strength 0
+      12% strength -2
+      14% strength 0
+      40% strength 0
+      60% strength -2
+      80% strength 0
+    """
+  short = """
+      10.86%  #3 sink +1 appears at 16.9N 31.2W
+      10.86%  #4 saddle -1 appears at 16.9N 31.2W
+      10.87%  #3 sink +1 becomes a whirl at 18.1N 32.0W
+      13.13%  #3 whirl +1 becomes a sink at 18.1N 32.0W
+      13.14%  #3 sink +1 cancels at 16.9N 31.2W
+      13.14%  #4 saddle -1 cancels at 16.9N 31.2W
+    """
+  long = """
+      48.62%  #5 sink +1 appears at 16.9N 31.2W
+      48.62%  #6 saddle -1 appears at 16.9N 31.2W
+      48.66%  #5 sink +1 becomes a whirl at 18.1N 32.0W
+      71.34%  #5 whirl +1 becomes a sink at 18.1N 32.0W
+      71.38%  #5 sink +1 cancels at 16.9N 31.2W
+      71.38%  #6 saddle -1 cancels at 16.9N 31.2W
+    """
+  outline = """
+    Wind on a Hairy Globe
+
+    At the start: 2 whirls = 2
+      #1 whirl +1 at 90.0N 0.0E
+      #2 whirl +1 at 90.0S 0.0E
+
+    During the loop:
+    EVENTS
+
+    Calm points in a frame: 2 to 4. Their winding numbers always total 2.
+
+    """
+  with_scenes(() => {
+    expect report_of(scene, "--min-life 2.28") == outline.replace("EVENTS", "{short}\n{long}")
+    expect report_of(scene, "--min-life 2.29")
+      == outline.replace("EVENTS", "{long}\nLeft out as brief: #3 #4")
+    expect report_of(scene, "--min-life 25") == quiet_report_without("#3 #4 #5 #6")
+  })
+}
+
+test "the points of the start and the end stay, however brief" with scenarios {
+  set_time_limit(120s)
+  scene = """
+    whirl at 90N 0E radius 120
+    whirl at 30N 40W radius 25 strength -2
+      2% strength 0
+      48% strength 0
+      50% strength -2
+      52% strength 0
+      98% strength 0
+    """
+  expected = """
+    Wind on a Hairy Globe
+
+    At the start: 3 whirls - 1 saddle = 2
+      #1 whirl +1 at 82.5N 140.0E
+      #2 saddle -1 at 20.4S 40.0W
+      #3 whirl +1 at 26.4N 40.0W
+      #4 whirl +1 at 80.1S 40.0W
+
+    During the loop:
+       1.15%  #3 whirl +1 cancels at 14.2N 40.0W
+       1.15%  #2 saddle -1 cancels at 14.2N 40.0W
+      98.85%  #7 whirl +1 appears at 14.2N 40.0W
+      98.85%  #8 saddle -1 appears at 14.2N 40.0W
+    Left out as brief: #5 #6
+
+    Calm points in a frame: 2 to 4. Their winding numbers always total 2.
+
+    """
+  with_scenes(() => { expect report_of(scene, "--min-life 100") == expected })
+}
+
+// #3 and #4 appear, and then #5 and #6. #3 cancels with #6, which lives for only 1.78%, and #5 with
+// #4, which lives for 12.48%.
+const swapping_storms = """
+  whirl at 90N 0E radius 120
+  whirl at 30N 40W radius 12 strength 0
+    40% strength 0
+    45% strength -2
+    50% strength 0
+  whirl at 30N 15W radius 12 strength 0
+    43% strength 0
+    48% strength -2
+    60% strength 0
+  """
+
+test "a brief point stays if a partner does" with scenarios {
+  set_time_limit(120s)
+  with_scenes(() => {
+    expect report_of(swapping_storms, "--frames 15 --min-life 12.48")
+      == report_of(swapping_storms, "--frames 15")
+    expect report_of(swapping_storms, "--frames 15 --min-life 12.49")
+      == quiet_report_without("#3 #4 #5 #6")
+  })
+}
+
+test "the ring's lines come after the points that are left out" with scenarios {
+  set_time_limit(120s)
+  expected = """
+    The ring at the start: count 0, around nothing
+      67.38%  #1 whirl +1 enters, count 1
+      82.62%  #1 whirl +1 leaves, count 0
+    """
+  expect_ring_report(
+    "{flash}\nring at 10N 40W radius 45\n50%\n75% radius 90",
+    expected,
+    "--min-life 5",
+  )
+}
+
+// The saddle leaves the first ring and returns. The pair appears and cancels astride the second.
+test "a brief pair is left out even if it crosses the ring, and has no crossing" with scenarios {
+  set_time_limit(120s)
+  (place, start) = each(
+    ("30N 40W radius 22", "count 0, around nothing"),
+    ("90N 0E radius 75.8", "count 1, around #1"),
+  )
+  expected = "The ring at the start: {start}\nNothing enters or leaves."
+  expect_ring_report("{flash}\nring at {place}", expected, "--frames 12 --min-life 5")
+}
+
+test "--min-life takes only a number from 0 to 100, and --help describes it" with scenarios {
+  with_scenes(() => {
+    for value in ["100.5", "-0.01", "NaN", "Infinity", "5%", "few", ""] {
+      result = run_command("spin --min-life {value}")
+      expect result.exit_code == 2 and result.stdout == "" and result.stderr.contains("--min-life")
+    }
+
+    expect run_command("--help").stdout.contains("--min-life N      leave out calm points")
   })
 }

@@ -14,15 +14,19 @@ pub fn report(title: Str, story: Story) -> Text {
     lines.push("  {point.label()} at {place_name(point.calm.point)}")
   }
 
+  events = story.shown_events()
   lines.push("")
   lines.push(
-    if story.events.is_empty() {
+    if events.is_empty() {
       "None appears, cancels or changes its kind."
     } else {
       "During the loop:"
     }
   )
-  for event in story.events { lines.push(event_line(event)) }
+  for event in events { lines.push(event_line(event)) }
+  if not story.left_out.is_empty() {
+    lines.push("Left out as brief: {numbered(story.left_out.keys().sorted())}")
+  }
 
   lines.push("")
   if crossing.follow(story) is some(traffic) {
@@ -33,8 +37,10 @@ pub fn report(title: Str, story: Story) -> Text {
   "{lines.join("\n")}\n{summary(story)}"
 }
 
+fn numbered(ids: [Int]) -> Text { ids.map(id => "#{id}").join(" ") }
+
 fn ring_lines(traffic: Traffic) -> List<Text> {
-  numbers = traffic.start.map(point => "#{point.id}").join(" ")
+  numbers = numbered(traffic.start.map(point => point.id))
   around = if numbers.is_empty() { "nothing" } else { numbers }
   var lines: List<Text> = ["The ring at the start: count {traffic.start_count()}, around {around}"]
   if traffic.crossings.is_empty() { lines.push("Nothing enters or leaves.") }
@@ -73,8 +79,9 @@ pub fn printed_hundredths(time: F64) -> Int {
 fn summary(story: Story) -> Text {
   claim result.ends_with(" always total 2.\n")
 
-  counts = span(story.censuses.map(census => census.points.size))
-  totals = span(story.censuses.map(census => census.points.sum(point => point.calm.winding())))
+  frames = List.filled_by(story.censuses.size, frame => story.shown_points(frame))
+  counts = span(frames.map(points => points.size))
+  totals = span(frames.map(points => points.sum(point => point.calm.winding())))
   "Calm points in a frame: {counts}. Their winding numbers always total {totals}.\n"
 }
 

@@ -16,12 +16,14 @@ pub const tick = 1.0 / 16_384.0
 // is steady then or the point is too flat to be carried along.
 pub data Route { id: Int, fixes: List<Fix> }
 
+// A point that's left out gets none.
 pub fn routes(story: Story) -> List<Route> {
   scene = story.weather.scene
   var by_id = Map<Int, List<Fix>>()
   for at, look in story.looks {
     winds = if at == 0 { [] } else { winds_between(scene, story.looks[at - 1], look) }
     for point in look.points {
+      if not story.is_shown(point.id) { continue }
       end = fix_in(look.wind, look.time, point.calm.point)
       edit fixes = by_id.get_or_insert(point.id, [])
       if fixes.last() is some(start) { fixes.append(fixes_between(scene, winds, start, end)) }

@@ -29,13 +29,15 @@ pub data Leap { time: F64, id: Int }
 
 // `censuses` has one for each frame, and then one for the end of the loop. That one has the same
 // calm points as the first, in the same order, though their ids may differ. `looks` has one for
-// each time that the story looked, from 0 to 1.
+// each time that the story looked, from 0 to 1. `left_out` has the ids of the points that the
+// report and the pictures don't show. The other fields still have those.
 pub type Story {
   pub readonly weather: Weather,
   pub readonly censuses: List<Census>,
   pub readonly looks: List<Census>,
   pub readonly events: List<Event>,
   pub readonly leaps: List<Leap>,
+  pub readonly left_out: Set<Int> = Set(),
 }
   claim has_no_lasting_calm(@weather.scene)
   claim @censuses.size >= 2
@@ -91,6 +93,18 @@ fn time_of(frame: Int, frame_count: Int) -> F64 {
   claim frame == 0 or F64(frame - 1) / F64(frame_count) < result
 
   F64(frame) / F64(frame_count)
+}
+
+pub fn Story.leave_out(edit self, take ids: Set<Int>) { @left_out = ids }
+
+pub fn Story.is_shown(self, id: Int) -> Bool { not @left_out.has(id) }
+
+pub fn Story.shown_points(self, frame: Int) -> List<Tracked> {
+  @censuses[frame].points.filter(point => @is_shown(point.id))
+}
+
+pub fn Story.shown_events(self) -> List<Event> {
+  @events.filter(event => @is_shown(event.point.id))
 }
 
 // Returns where a calm point of a frame is, and then where it was in up to `count` earlier frames.
