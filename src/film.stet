@@ -77,8 +77,7 @@ pub fn Film.draw(self, index: Int) -> Html {
   // The marks and the streaks are of one wind, and the marks total 2.
   claim marks.draw.calls.size == 1 and comets.draw.calls.size == 1
   claim before marks.draw(points, _, _) {
-    identical(points, @story.censuses[index].points)
-      and points.sum(point => point.calm.winding()) == 2
+    identical(points, @story.shown_points(index)) and points.sum(point => point.calm.winding()) == 2
   }
 
   claim before comets.draw(frame, _, _, _) { identical(frame, @frames[index]) }
@@ -87,14 +86,15 @@ pub fn Film.draw(self, index: Int) -> Html {
   views = @settings.views_at(time)
   streaks = comets.draw(@frames[index], @settings.spacing, @settings.beats() * time, views)
   census = @story.censuses[index]
-  calms = ledger.calms_of(census.points)
+  points = @story.shown_points(index)
+  calms = ledger.calms_of(points)
   """
     {views.map(grid)}
     {streaks}
     {views.map(shade_and_poles)}
     {traces.draw(@story, index, views)}
     {timeline.cursor(time)}{@draw_ring(census, views)}
-    {marks.draw(census.points, views, label_room)}
+    {marks.draw(points, views, label_room)}
     <text class="tally" x="640" y="640">{report.tally(calms).replace("-", "−")}</text>
     """
 }

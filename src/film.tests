@@ -1,4 +1,5 @@
 import random
+import ./brief
 import ./calm { Calm, Kind }
 import ./ledger { Tracked }
 import ./picture { Picture }
@@ -15,9 +16,11 @@ fn settings_for(frame_count: Int, turns: Int = 1) -> Settings {
   }
 }
 
-fn film_of(text: Str, frame_count: Int) -> Film {
+fn film_of(text: Str, frame_count: Int, min_life: brief.Percent = 0.0) -> Film {
   scene = parse(text)
-  Film(scene.title, story.follow(scene, frame_count), settings_for(frame_count))
+  var followed = story.follow(scene, frame_count)
+  brief.leave_out(edit followed, min_life)
+  Film(scene.title, followed, settings_for(frame_count))
 }
 
 test "the globe and the comets end the loop where they began" {
@@ -99,5 +102,44 @@ test "a ring adds to a frame, and changes nothing that's there without it" {
     added = ringed.draw_ring(census, ringed.settings.views_at(census.time)).text()
     expect added.contains("class='ring'") and added.contains("class='dial'")
     expect ringed.draw(index).text().replace(added, "") == plain.draw(index).text()
+  }
+}
+
+// The first storm's pair lives for 17% of the loop, and its last ripple is gone by frame 8. The
+// second's lives for 29%.
+const two_storms = """
+  whirl at 90N 0E radius 120
+  whirl at 30N 40W radius 25 strength 0
+    15% strength -2
+    30% strength 0
+    40% strength 0
+    65% strength -2
+    90% strength 0
+  """
+
+test "a pair that's left out isn't drawn or counted, and the rest is as it was" {
+  set_time_limit(120s)
+  (whole, cut) = (film_of(two_storms, 24), film_of(two_storms, 24, min_life: 20.0))
+  for part in [">#3 whirl", "saddle symbol", "saddle trail", "whirl ripple", "saddle ripple"] {
+    expect any index in 0..8 { whole.draw(index).text().contains(part) }
+  }
+
+  for index in 0..24 {
+    (before, after) = (whole.draw(index).text(), cut.draw(index).text())
+    staying = whole.story.censuses[index].points.filter(point => point.id is not 3 | 4)
+    eye = cut.settings.views_at(F64(index) / 24.0)[0].eye
+    picture = Picture { svg: cut.document(cut.draw(index)), eye }
+    picture.expect_marks(ledger.calms_of(staying))
+    picture.expect_counts(ledger.calms_of(staying))
+    if index >= 8 {
+      expect after == before
+      continue
+    }
+
+    // The streaks come before the shade, and the traces after it.
+    expect after.cut_text("url(#shade)").0 == before.cut_text("url(#shade)").0
+    expect not after.contains("saddle") and not after.contains("ripple")
+    expect after.count("whirl trail") == before.count("whirl trail") - before.count("saddle trail")
+    expect after.contains(">#1 whirl +1<") and after.contains(">#2 whirl +1<")
   }
 }

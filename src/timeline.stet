@@ -2,7 +2,8 @@
 // are stacked above it, so there are always two more rows above than below.
 import markup
 import ./calm { Kind }
-import ./story { Census, Story }
+import ./ledger { Tracked }
+import ./story { Story }
 
 const left = 190.0
 const width = 900.0
@@ -13,13 +14,12 @@ const height = 54.0
 type Bar { row: Int, kind: Kind, first: Int, end: Int }
 
 pub fn draw(story: Story) -> Html {
-  frames = story.censuses[..story.censuses.size - 1]
-  bars = bars_of(frames)
+  bars = bars_of(story)
   rows_above = (bars.map(bar => bar.row).max() else panic("there are always calm points")) + 1
   rows_below = rows_above - 2
   row_height = min(height / F64(rows_above + rows_below), 12.0)
   axis = (top + F64(rows_above) * row_height).round_to(1)
-  frame_width = width / F64(frames.size)
+  frame_width = width / F64(story.censuses.size - 1)
 
   var parts = List<Html>()
   for bar in bars {
@@ -50,10 +50,10 @@ pub fn cursor(time: F64) -> Html {
   "<path class='cursor' d='M{(left + time * width).round_to(1)} {top - 3.0}v{height + 6.0}'/>"
 }
 
-fn bars_of(frames: [Census]) -> List<Bar> {
+fn bars_of(story: Story) -> List<Bar> {
   var bars = List<Bar>()
-  for frame, census in frames {
-    for (row, kind) in rows_of(census) {
+  for frame in 0..story.censuses.size - 1 {
+    for (row, kind) in rows_of(story.shown_points(frame)) {
       if edit bars.last_where(bar => bar.row == row) is some(bar)
           and bar.end == frame
           and bar.kind == kind {
@@ -68,14 +68,15 @@ fn bars_of(frames: [Census]) -> List<Bar> {
 }
 
 // The oldest calm points are nearest the axis.
-fn rows_of(census: Census) -> List<(Int, Kind)> {
-  claim result.size == census.points.size
+fn rows_of(shown: [Tracked]) -> List<(Int, Kind)> {
+  proved require shown.sum(point => point.calm.winding()) == 2
+  claim result.size == shown.size
 
   // There are two more rows above the axis than below.
   claim result.sum(row => if row.0 >= 0 { 1 } else { -1 }) == 2
 
   var rows = List<(Int, Kind)>(), above = 0, below = 0
-  points = census.points.sorted_by(each => each.id)
+  points = shown.sorted_by(each => each.id)
   for at, point in points {
     invariant rows.sum(row => if row.0 >= 0 { 1 } else { -1 })
       == points[..at].sum(each => each.calm.winding())

@@ -19,7 +19,7 @@ pub fn draw(story: Story, frame: Int, views: [View]) -> Html {
   trail_frames =
     (F64(story.censuses.size - 1) * trail_time).floor().to_int() else panic("it's finite")
   var paths = List<Html>()
-  for point in census.points {
+  for point in story.shown_points(frame) {
     ribs = tapered(story.trail(frame, point, trail_frames))
     if ribs.size < 2 { continue }
     outline = views.map(view => view.ribbon(ribs)).join("")
@@ -28,6 +28,7 @@ pub fn draw(story: Story, frame: Int, views: [View]) -> Html {
 
   for event in story.events {
     (radius, opacity) = ripple(event, census.time) else continue
+    if not story.is_shown(event.point.id) { continue }
     ring = circle(event.point.calm.point, radius)
     line = views.map(view => view.line(ring)).join("")
     paths.push(
