@@ -12,7 +12,7 @@ import ./marks { Area }
 import ./report
 import ./ring
 import ./sphere { Compass, Place, Vector }
-import ./story { Census, Story }
+import ./story { Story }
 import ./streak { Spacing }
 import ./timeline
 import ./traces
@@ -85,7 +85,6 @@ pub fn Film.draw(self, index: Int) -> Html {
   time = @settings.time_of(index)
   views = @settings.views_at(time)
   streaks = comets.draw(@frames[index], @settings.spacing, @settings.beats() * time, views)
-  census = @story.censuses[index]
   points = @story.shown_points(index)
   calms = ledger.calms_of(points)
   """
@@ -93,7 +92,7 @@ pub fn Film.draw(self, index: Int) -> Html {
     {streaks}
     {views.map(shade_and_poles)}
     {traces.draw(@story, index, views)}
-    {timeline.cursor(time)}{@draw_ring(census, views)}
+    {timeline.cursor(time)}{@draw_ring(index, views)}
     {marks.draw(points, views, label_room)}
     <text class="tally" x="640" y="640">{report.tally(calms).replace("-", "−")}</text>
     """
@@ -101,20 +100,22 @@ pub fn Film.draw(self, index: Int) -> Html {
 
 fn Film.has_ring(self) -> Bool { not @story.weather.scene.ring.is_empty() }
 
-fn Film.draw_ring(self, census: Census, views: [View]) -> Html {
-  // A count that's shown is the sum of this frame's points that are inside the ring at its time.
+fn Film.draw_ring(self, index: Int, views: [View]) -> Html {
+  // A count that's shown is the sum of this frame's points that are inside the ring at its time,
+  // with or without those that are left out.
   claim before dial.draw(shown, _) {
     if shown.count is some(count) {
-      count == ring.sum_inside(
-        @story.weather.scene.ring_at(census.time),
-        ledger.calms_of(census.points),
-      )
+      now = @story.weather.scene.ring_at(@story.censuses[index].time)
+      count == ring.sum_inside(now, ledger.calms_of(@story.censuses[index].points))
+        and count == ring.sum_inside(now, ledger.calms_of(@story.shown_points(index)))
     }
   }
 
   if not @has_ring() { return "" }
+  census = @story.censuses[index]
   circle = @story.weather.scene.ring_at(census.time)
   reading = walk.read(circle, census.wind, ledger.calms_of(census.points))
+    .showing(circle.inside(ledger.calms_of(@story.shown_points(index))))
   center = vec2(globes_width + dial.width / 2.0, 342.0)
   "{hoop.draw(circle, reading.arrows, views)}{dial.draw(reading, center)}"
 }

@@ -99,7 +99,7 @@ test "a ring adds to a frame, and changes nothing that's there without it" {
   expect ringed.story.events == plain.story.events
   for index in 0..3 {
     census = ringed.story.censuses[index]
-    added = ringed.draw_ring(census, ringed.settings.views_at(census.time)).text()
+    added = ringed.draw_ring(index, ringed.settings.views_at(census.time)).text()
     expect added.contains("class='ring'") and added.contains("class='dial'")
     expect ringed.draw(index).text().replace(added, "") == plain.draw(index).text()
   }

@@ -758,6 +758,25 @@ test "a brief pair is left out even if it crosses the ring, and has no crossing"
   expect_ring_report("{flash}\nring at {place}", expected, "--frames 12 --min-life 5")
 }
 
+// Frame 5 is at 41.67%, when the pair is there.
+test "the dial doesn't count a pair that's left out, and gives no count while it's astride"
+    with scenarios {
+  set_time_limit(120s)
+  (place, whole, cut) = each(
+    ("10N 40W radius 45", "count 0 = 1 whirl − 1 saddle", "count 0, nothing inside"),
+    ("30N 40W radius 85", "count 1 = 2 whirls − 1 saddle", "count 1 = 1 whirl"),
+    ("30N 40W radius 22", "count 1 = 1 whirl", "a brief pair is astride the ring"),
+  )
+  with_scenes(() => {
+    for (min_life, caption) in [(0, whole), (5, cut)] {
+      options = "-o film --frames 12 --spacing 30 --min-life {min_life}"
+      _ = report_of("{flash}\nring at {place}", options)
+      expect read_file("film/frame-0005.svg") is some(svg) and svg.contains(">{caption}<")
+      expect read_file("film/frame-0006.svg") is some(next) and next.contains(">count ")
+    }
+  })
+}
+
 test "--min-life takes only a number from 0 to 100, and --help describes it" with scenarios {
   with_scenes(() => {
     for value in ["100.5", "-0.01", "NaN", "Infinity", "5%", "few", ""] {

@@ -11,8 +11,16 @@ import ./wind { Wind }
 // The wind at a place on the ring. `bearing` is its angle to the left of the walker's heading.
 pub data Arrow { place: F64, bearing: F64 }
 
-// There's no count while the wind is calm on the ring. `inside` has the calm points inside it.
-pub data Reading { arrows: List<Arrow>, count: Int?, inside: List<Calm> }
+// There's no count while the wind is calm on the ring, or a pair that's left out is astride it.
+// `inside` has the calm points inside it.
+pub data Reading { arrows: List<Arrow>, count: Int?, inside: List<Calm>, is_astride: Bool = false }
+
+// Returns the reading for a picture that shows only these of the points inside. The others turn the
+// arrows all the same, so unless they total 0, no count is true of both the arrows and the marks.
+pub fn Reading.showing(take self, take inside: List<Calm>) -> Reading {
+  is_astride = @count is some(count) and count != inside.sum(calm => calm.winding())
+  Reading { arrows: @arrows, count: if is_astride { none } else { @count }, inside, is_astride }
+}
 
 // There's an arrow at the start of each of this many equal arcs, and more where the wind turns
 // fast.
