@@ -1,25 +1,68 @@
 // Chooses the calm points that only flash by, so that they can be left out.
-import ./ledger { Event }
+part proofs/brief
+
+import ./ledger { Event, Name, Tracked }
 import ./report
 import ./story { Story }
 
 pub type Percent = F64 where 0.0 <= it <= 100.0, "must be from 0 to 100"
 
 pub fn leave_out(edit story: Story, min_life: Percent) {
-  story.leave_out(choose(story.events, min_life))
+  claim identical(story.weather, old story.weather)
+  claim identical(story.censuses, old story.censuses) and identical(story.events, old story.events)
+  claim every id in story.left_out { is_brief(story.events, id, min_life) }
+
+  ids = choose(story.events, min_life)
+  prove every census in story.censuses { ledger.total_of(census.points, ids) == 0 } by {
+    frame_is_balanced(story.censuses[0].points, story.events, census.time, census.points, ids)
+  }
+
+  story.leave_out(ids)
 }
 
 // Returns the ids of the points that live for less than `min_life`, apart from any that has a
 // partner that stays.
 fn choose(events: [Event], min_life: Percent) -> Set<Int> {
+  claim every id in result { is_brief(events, id, min_life) }
+
+  // At any time, those of them that have appeared and not yet canceled total 0.
+  claim every time: F64 { added_by(events, time, result.keys()) == 0 }
+
   ends = events.filter(event => event.change is :appears | :cancels)
-  in_whole_pairs(short_lived(ends, min_life), ends)
+  ids = in_whole_pairs(short_lived(events, min_life), ends)
+  prove every time: F64 { added_by(events, time, ids.keys()) == 0 } by {
+    pairs_add_nothing(ends, time, ids)
+    filter_sum(
+      events,
+      event => event.change is :appears | :cancels,
+      event => added(event, time, ids.keys()),
+    )
+  }
+
+  ids
+}
+
+spec fn is_brief(events: [Event], id: Int, min_life: F64) -> Bool {
+  any birth in events {
+    birth.change is :appears and birth.point.id == id and any end in events {
+      end.change is :cancels and end.point.id == id and life(birth.time, end.time) < min_life
+    }
+  }
 }
 
 // A point that's there at the start never appears, and one that's there at the end never cancels.
 fn short_lived(events: [Event], min_life: Percent) -> Set<Int> {
+  claim every id in result { is_brief(events, id, min_life) }
+
   var births = Map<Int, F64>(), ids = Set<Int>()
   for Event { time, point, change, .. } in events {
+    invariant every id in ids { is_brief(events, id, min_life) }
+    invariant every id, born in births {
+      any event in events {
+        event.change is :appears and event.point.id == id and identical(event.time, born)
+      }
+    }
+
     if change is :appears { births[point.id] = time }
     if change is :cancels and births.get(point.id) is some(birth) and life(birth, time) < min_life {
       ids.add(point.id)
@@ -35,13 +78,49 @@ fn life(birth: F64, end: F64) -> F64 {
 }
 
 // A point can cancel with another than it appeared with. If either of those stays, it has to stay
-// too, or the rest wouldn't total 2. `ends` has each event next to its partner's.
-fn in_whole_pairs(take ids: Set<Int>, ends: [Event]) -> Set<Int> {
-  pairs = ends.chunks(2).map(pair => (pair[0].point.id, pair[1].point.id))
+// too, or the rest wouldn't total 2.
+fn in_whole_pairs(brief: Set<Int>, ends: [Event]) -> Set<Int> {
+  require are_paired(ends)
+  claim is_within(result, brief) and parts_no_pair(result, ends)
+
+  // No more stay than have to.
+  claim every other: Set<Int> {
+    if is_within(other, brief) and parts_no_pair(other, ends) { is_within(other, result) }
+  }
+
+  pairs = List.filled_by(ends.size / 2, at => (ends[2 * at].point.id, ends[2 * at + 1].point.id))
+  var ids = brief
   while pairs.first_where(((a, b)) => ids.has(a) != ids.has(b)) is some((first, second)) {
+    invariant is_within(ids, brief)
+    invariant every other: Set<Int> {
+      if is_within(other, brief) and parts_no_pair(other, ends) { is_within(other, ids) }
+    }
+
     ids.swap_remove(first)
     ids.swap_remove(second)
   }
 
   ids
+}
+
+// The ledger lists each that appears or cancels next to its partner.
+fn are_paired(ends: [Event]) -> Bool {
+  ends.size % 2 == 0
+    and every at in 0..ends.size / 2 { are_partners(ends[2 * at], ends[2 * at + 1]) }
+}
+
+fn are_partners(a: Event, b: Event) -> Bool {
+  a.time == b.time and a.change == b.change and a.point.calm.winding() == -b.point.calm.winding()
+}
+
+spec fn parts_no_pair(ids: Set<Int>, ends: [Event]) -> Bool {
+  every at in 0..ends.size / 2 {
+    ids.has(ends[2 * at].point.id) == ids.has(ends[2 * at + 1].point.id)
+  }
+}
+
+spec fn is_within(ids: Set<Int>, others: Set<Int>) -> Bool {
+  every id: Int {
+    if ids.has(id) { others.has(id) }
+  }
 }

@@ -49,6 +49,11 @@ pub spec fn held(points: [Tracked], name: Name) -> Int {
   points.count(point => is_named(point, name))
 }
 
+// The total of the winding numbers of the points that have these ids.
+pub spec fn total_of(points: [Tracked], ids: Set<Int>) -> Int {
+  points.sum(point => if ids.has(point.id) { point.calm.winding() } else { 0 })
+}
+
 pub spec fn gained_by(events: [Event], time: F64, name: Name) -> Int {
   events.sum(event => if event.time <= time { gain(event, name) } else { 0 })
 }
@@ -78,7 +83,7 @@ spec fn winding_if(event: Event, change: Change) -> Int {
   if event.change == change { event.point.calm.winding() } else { 0 }
 }
 
-spec fn keeps_winding(event: Event) -> Bool {
+pub spec fn keeps_winding(event: Event) -> Bool {
   if event.change is :becomes(kind) {
     kind != event.point.calm.kind and kind.winding == event.point.calm.winding()
   }

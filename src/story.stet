@@ -54,6 +54,7 @@ pub type Story {
   claim ledger.renumbers_none(@events)
   // No id is given to two calm points, even at different times.
   claim every id: Int { ledger.times_given(@censuses[0].points, @events, id) <= 1 }
+  claim every census in @censuses { ledger.total_of(census.points, @left_out) == 0 }
 
 // Frames are evenly spaced in time, and each has the scene's wind.
 spec fn is_frame(scene: Scene, frame: Int, frame_count: Int, census: Census) -> Bool {
@@ -95,12 +96,20 @@ fn time_of(frame: Int, frame_count: Int) -> F64 {
   F64(frame) / F64(frame_count)
 }
 
-pub fn Story.leave_out(edit self, take ids: Set<Int>) { @left_out = ids }
+pub fn Story.leave_out(edit self, take ids: Set<Int>) {
+  proved require every census in @censuses { ledger.total_of(census.points, ids) == 0 }
+
+  @left_out = ids
+}
 
 pub fn Story.is_shown(self, id: Int) -> Bool { not @left_out.has(id) }
 
 pub fn Story.shown_points(self, frame: Int) -> List<Tracked> {
-  @censuses[frame].points.filter(point => @is_shown(point.id))
+  claim result.sum(point => point.calm.winding()) == 2
+
+  points = @censuses[frame].points
+  proof ledger.rest_total(points, @left_out)
+  points.filter(point => @is_shown(point.id))
 }
 
 pub fn Story.shown_events(self) -> List<Event> {

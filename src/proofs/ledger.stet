@@ -152,3 +152,8 @@ proof fn step_is_sound(
     total_at(next.events, at, :appears) == 0 and total_at(next.events, at, :cancels) == 0
   }
 }
+
+pub proof fn rest_total(points: [Tracked], ids: Set<Int>) {
+  claim points.filter(point => not ids.has(point.id)).sum(point => point.calm.winding())
+    == points.sum(point => point.calm.winding()) - total_of(points, ids)
+}
