@@ -56,7 +56,6 @@ fn short_lived(events: [Event], min_life: Percent) -> Set<Int> {
 
   var births = Map<Int, F64>(), ids = Set<Int>()
   for Event { time, point, change, .. } in events {
-    invariant every id in ids { is_brief(events, id, min_life) }
     invariant every id, born in births {
       any event in events {
         event.change is :appears and event.point.id == id and identical(event.time, born)

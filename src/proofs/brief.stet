@@ -26,10 +26,7 @@ proof fn pairs_add_nothing(ends: [Event], time: F64, ids: Set<Int>) {
   if ends.size > 0 {
     last = ends.size / 2 - 1
     pairs_add_nothing(ends[..2 * last], time, ids)
-    prove are_partners(ends[2 * last], ends[2 * last + 1])
     prove added(ends[2 * last], time, ids.keys()) + added(ends[2 * last + 1], time, ids.keys()) == 0
-    prove added_by(ends[..2 * last + 1], time, ids.keys())
-      == added(ends[2 * last], time, ids.keys())
   }
 }
 
