@@ -2,7 +2,7 @@
 import ./calm { Calm, Kind }
 import ./crossing { Crossing, Traffic }
 import ./sphere { Place, Vector }
-import ./ledger { Event }
+import ./ledger { Event, Tracked }
 import ./story { Story }
 
 pub fn report(title: Str, story: Story) -> Text {
@@ -79,10 +79,16 @@ pub fn printed_hundredths(time: F64) -> Int {
 fn summary(story: Story) -> Text {
   claim result.ends_with(" always total 2.\n")
 
-  frames = List.filled_by(story.censuses.size, frame => story.shown_points(frame))
-  counts = span(frames.map(points => points.size))
-  totals = span(frames.map(points => points.sum(point => point.calm.winding())))
+  counts =
+    span(story.censuses.map(census => census.points.count(point => story.is_shown(point.id))))
+  totals = span(story.censuses.map(census => total_without(census.points, story.left_out)))
   "Calm points in a frame: {counts}. Their winding numbers always total {totals}.\n"
+}
+
+fn total_without(points: [Tracked], ids: Set<Int>) -> Int {
+  claim result == points.sum(point => point.calm.winding()) - ledger.total_of(points, ids)
+
+  points.sum(point => if ids.has(point.id) { 0 } else { point.calm.winding() })
 }
 
 // Such as "2 to 4", or just "2".
