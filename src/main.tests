@@ -787,3 +787,63 @@ test "--min-life takes only a number from 0 to 100, and --help describes it" wit
     expect run_command("--help").stdout.contains("--min-life N      leave out calm points")
   })
 }
+
+// Two storms pass close together, so that they often swap partners, and cross a ring.
+fn passing_storms(edit rng: random.Rng) -> Text {
+  var text = "whirl at 90N 0E radius 120\nring at 25N 15E radius {5 + rng.below(20)}\n"
+  text.add("50%\n75% radius 90\n")
+  for _ in 0..2 {
+    start = 35 + rng.below(10)
+    text.add("""
+      whirl at 30N {rng.below(40)}E radius 12 strength 0 inflow {rng.below(181) - 90}
+        {start}% strength 0
+        {start + 4}% strength -2
+        {start + 6 + rng.below(10)}% strength 0
+
+      """)
+  }
+
+  text
+}
+
+// Works out from a whole report's words which numbers to leave out. A point has to be brief, and so
+// does each that it's linked to by a time and a place.
+fn numbers_to_leave_out(text: Str, min_life: Int) -> List<Text> {
+  lines = text.lines().filter(line => line.contains(" appears at") or line.contains(" cancels at"))
+  rows = lines.map(line => line.words().map(word => "{word}"))
+  var numbers = List<Text>()
+  for birth in rows.filter(row => row[4] == "appears") {
+    end = rows.first_where(row => row[1] == birth[1] and row[4] == "cancels") else continue
+    times = [birth[0], end[0]].filter_map(time => time.trim_suffix("%").to_float())
+    if times[1] - times[0] < F64(min_life) - 0.005 { numbers.push(birth[1]) }
+  }
+
+  for _ in rows {
+    for row in rows {
+      partners = rows.filter(other => other[0] == row[0] and other[4..] == row[4..])
+      if partners.any(other => not numbers.has(other[1])) { numbers.retain(each => each != row[1]) }
+    }
+  }
+
+  numbers
+}
+
+// A crossing's count is cut off.
+fn lines_of_points(text: Str) -> List<Text> {
+  text.lines().filter(line => line.contains("  #")).map(line => "{line.cut(',').0}")
+}
+
+test "--min-life takes just the brief points' lines out of a random report" (seed: FewSeeds)
+    with scenarios {
+  set_time_limit(120s)
+  var rng = random.new(seed)
+  (scene, min_life) = (passing_storms(edit rng), 4 + rng.below(8))
+  with_scenes(() => {
+    whole = report_of(scene, "--frames 25")
+    cut = report_of(scene, "--frames 25 --min-life {min_life}")
+    numbers = numbers_to_leave_out(whole, min_life)
+    expect lines_of_points(cut)
+      == lines_of_points(whole).filter(line => not numbers.any(each => line.contains("{each} ")))
+    expect cut.contains("Left out as brief: {numbers.join(" ")}\n") != numbers.is_empty()
+  })
+}
