@@ -22,8 +22,8 @@ data Options {
   latitude: Latitude = 22.0,      // the degrees north that the near side faces
   longitude: Longitude = 0.0,     // the degrees east that it faces at the start
   turns: Int = 1,                 // how many times the globe turns in a loop
-  // leave out calm points that live for less than N percent of the loop, unless a partner stays (0
-  // to 100)
+  // leave out calm points that live for less than N percent of the loop,
+  // unless a partner stays (0 to 100)
   min_life: brief.Percent = 0.0,
 }
 
