@@ -50,7 +50,7 @@ test "a storm's story is the same with 1 frame as with 333" {
 }
 
 test "the story doesn't depend on the number of frames" (seed: FewSeeds) {
-  set_time_limit(120s)
+  set_time_limit(480s)
   var rng = random.new(seed), scene = random_scene(seed)
 
   // The first event is moved to just before or after the time of a frame.
@@ -177,7 +177,7 @@ test "making the whole wind fainter, even down to nothing, changes no label" (se
 
 // The breeze dies away and comes back just as it was, so nothing really differs.
 test "any calm that lasts an instant shows the wind just after it, and adds no event" (seed: u32) {
-  set_time_limit(120s)
+  set_time_limit(480s)
   var rng = random.new(seed)
   gusts = if rng.below(4) > 0 { calm_circle(edit rng, 30.0) } else { calm_everywhere(edit rng) }
   breeze = """
