@@ -91,3 +91,89 @@ README.md or NOTES.md allows each of these, or is silent, but each could hurt a 
    `40.13% strength 0`, `40.33% strength 1` and `40.53% strength 0` is.
 6. **README.md doesn't say that many moving gusts are slow.** The report of 20 whirls of radius 15, each
    moving to a random place and back, under a ring, took 129 s.
+
+## 2027-01-08, second review, of 10f45e2
+
+The code is as it was for the review above, so this one looked elsewhere.
+
+### What was tried
+- 400 random scenes with sudden changes, instants of calm, tiny gusts, or very unequal strengths. They
+  were drawn at spacings of 6 to 30, from over the poles too, and turning either way. None panicked. In 921
+  of their frames, the marks and streaks away from the horizon agreed with a separate model, with no bald
+  patch. Their reports led to bug 4.
+- The same scenes turned 37 degrees east, with their gusts in reverse order. Two reports differed: one by gap
+  7, and one by a short change of kind that README.md says may be missed.
+- 241 of those with and without their ring, and 144 at 997 to 4,000 frames. No other line changed.
+- About 60 scenes that a lecturer might build: wind belts, circles of breezes, and circles of up to 12
+  whirls that turn opposite ways.
+- `loop.svg` played in Chromium, at the defaults, at the finest spacing and at 2,000 frames. Just one frame
+  showed at a time, over the end of the loop too. The last two took the memory that README.md says.
+- 9,999 frames, long titles, two runs into one folder, and a run that's killed while it saves.
+
+### One new bug
+
+**4. Calm points that move very fast are listed as canceling and appearing again, under new numbers.**
+
+    breeze at 0N 0E radius 2
+    whirl at 90N 0E radius 120
+      1% strength -1
+
+As the whirl reverses, #1 and saddle #4 rush together along 180E and cancel once, at 24.1N. A separate model
+shows them closing steadily, and the program itself gives 24.1N when the whirl turns back at 50.50%. But at
+1, 180 and 1,000 frames it prints:
+
+       0.50%  #1 whirl +1 cancels at 34.1N 180.0E
+       0.50%  #4 saddle -1 cancels at 13.4N 180.0E
+       0.50%  #5 whirl +1 appears at 31.2N 180.0E
+       0.50%  #6 saddle -1 appears at 16.6N 180.0E
+       0.50%  #5 whirl +1 cancels at 31.2N 180.0E
+       0.50%  #6 saddle -1 cancels at 16.6N 180.0E
+
+There's no such pair as #5 and #6 (rules 3 and 7 in NOTES.md). And the real pair cancels 21 degrees apart,
+though both lines should give where they meet, "however fast they move". The breeze blows throughout, so it's
+no instant of calm. Even if it counted as one, only what differs across it should be listed.
+
+The reversal needn't be quick. With `50% strength -1`, a pair appears 14 degrees apart. Give the breeze
+`strength 0.01` as well, and 12 pairs appear, where `strength 0.1` gives 6. The source that lasts until 25.26%
+is then renumbered from #2 to #5. Each case had a small or weak gust beside a large one that reverses. The
+first came from a random scene with no symmetry.
+
+### More inputs for the bugs above
+
+**Like bug 1, with two breezes of the default size.**
+
+    breeze at 45N 0E
+      50% toward N
+    breeze at 45N 180E
+      50% toward N
+
+They cancel along a line for an instant, at 0%. At every other time the north pole is a sink and the south
+pole a source, since air runs straight along 90E and 90W from one to the other. So nothing should be listed.
+The program starts with "2 whirls", and lists changes of kind at 0.25% and 99.75%. The first frame has whirl
+marks on straight streaks, so the labels flash once in each loop.
+
+**Like bug 3, with wind belts and one storm.** Put a breeze at each of 0E, 90E, 180E and 90W, on each of 0N
+(`toward W`), 45N and 45S. That report takes 0.1 s. Add these lines and it takes 94 s on an idle machine, or
+about three minutes with six breezes to a belt:
+
+    whirl at 15N 40W radius 10 strength 0
+      50% at 35N 70W strength 2
+
+### For the owner to decide
+7. **A breeze that's told to face the opposite way turns left or right by chance.** The scene below lists no
+   event. Move the breeze to `30N 40E`, which only turns the whole scene about the whirl's axis, and it lists
+   eight. A move to the opposite place is refused because no route is the shortest, but this passes unremarked.
+
+       whirl at 90N 0E radius 120
+       breeze at 30N 30E toward NE strength 2
+         50% toward SW
+
+8. **The most frames that are allowed make a `loop.svg` that can't be played.** scenes/ring.wind at
+   `--frames 9999` took 220 s and 10 GB, and exited with 0. Its 1.5 GB file crashed Chromium's tab, on a
+   machine with 24 GB. At 2,000 frames, that of scenes/storms.wind took 22 s to open.
+9. **A run that's killed while it saves leaves two films mixed.** Over an older film, 57 frames were new, and
+   the rest and `loop.svg` were old. Running it again mends that.
+10. **Six whirls can't spread from one point** (like gap 3). Start them at `90N 0E` with strengths of 1 and -1
+    in turn, and move them by 50% to 45N, 60 degrees apart. They cancel exactly only at 0%, but the scene is
+    refused with "there's no wind at 0.13%". Four whirls are accepted.
+11. **A long title in capitals is cut off at both ends.** One of 82 characters ran 8 pixels over each edge.
