@@ -63,7 +63,8 @@
 - A pair is astride the ring if its two are on different sides when they're first or last told apart.
 - A point that leaps the ring across an instant of calm is listed with the kind that it has afterwards.
 - A ring makes the picture wider, and the dial goes on the right, so that nothing else moves.
-- The dial has north at the top at each time that the ring is given, and turns smoothly in between.
+- The dial has north at the top at each time that the ring is given, and turns smoothly in between, by the
+  same rule as a breeze.
 - There's no arrow at a place on the ring where the wind is calm, since it has no direction there.
 - With only saddles inside, the caption is like "count −1 = −1 saddle".
 - A point that cancels at 100.00% isn't there at the end of the loop, and one that appears at 0.00% isn't

@@ -1,6 +1,6 @@
 // What the lecturer placed on the globe, and how it changes over one loop. A time is a fraction of
 // the loop, from 0 to 1.
-import math { pi }
+import math { pi, tau }
 import ./ring { Ring }
 import ./sphere { Compass, Place, Vector }
 import ./wind { Gust, Wind }
@@ -136,12 +136,21 @@ fn travel(from: Pose, to: Pose, progress: F64) -> (Vector, Vector) {
   distance = sphere.angle_between(start, end)
 
   carried = sphere.rotate(from.heading(), axis, distance)
-  twist = carried.cross(to.heading()).dot(end).atan2(carried.dot(to.heading()))
-  twisted = sphere.rotate(from.heading(), start, twist * progress)
+  twisted = sphere.rotate(from.heading(), start, turn(carried, to.heading(), end) * progress)
   (
     sphere.rotate(start, axis, distance * progress),
     sphere.rotate(twisted, axis, distance * progress),
   )
+}
+
+// Two headings are opposite if they're so to a millionth of a degree, and a little for rounding.
+const opposite_degrees = 180.0 - 1.0001e-6
+
+// Returns the counterclockwise angle by which one heading at `point` turns to another. That's the
+// shorter way, or clockwise if they're opposite.
+fn turn(from: Vector, to: Vector, point: Vector) -> F64 {
+  shorter = from.cross(to).dot(point).atan2(from.dot(to))
+  if shorter.to_degrees() >= opposite_degrees { shorter - tau } else { shorter }
 }
 
 fn Pose.heading(self) -> Vector {
