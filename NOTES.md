@@ -1,13 +1,7 @@
 # Notes
 
 ## Open questions about the spec
-- Should `--min-life` leave out a brief point whose partner stays? Its ticket says to leave out each brief
-  point, but then the partner would appear or cancel alone and the total wouldn't be two, against rules 1
-  and 3. So such a point stays. This is common: in scenes/storms.wind, no `--min-life` leaves out anything.
-- What should the ring say while a pair that's left out is astride it? The wind's count then isn't the sum of
-  the points that are shown (rules 11 and 12), and keeping the pair would let a ring change the rest of the
-  report (rule 13). So the pair is left out, and the dial gives no count in those frames. The count on
-  another point's crossing in that time leaves the pair out, and so differs from the arrows' turns.
+None.
 
 ## Rules that must always hold
 1. The winding numbers of the calm points total exactly two, in every frame.
@@ -17,15 +11,19 @@
 4. Streaks stay on the surface and follow the wind, over the poles as anywhere else.
 5. Streaks are evenly spaced: none crowds a neighbor, and no patch is left bald.
 6. The animation loops without a jump.
-7. Every streak, label and event comes from the wind that the scene describes.
+7. Every streak, label and event comes from the wind that the scene describes. Each listed event really
+   happens, once.
 8. A scene isn't refused just because its wind is faint, in one place or at one time.
 9. The number of frames doesn't change the story, unless one shows something that README.md says may be
    missed.
 10. A label's kind depends only on its own frame's wind, and its number is the report's.
 11. In every frame that gives a count, the count that's read from the wind along the ring equals the sum
-    of the winding numbers inside it.
-12. The ring's count at the start and the crossings that are listed so far give that same number.
+    of the winding numbers inside it. While a left-out pair is astride the ring, the dial gives no count.
+12. The ring's count at the start and the crossings that are listed so far give that same number. The ring's
+    lines count only the points that are shown, even while a left-out pair is astride it.
 13. A ring changes nothing else: not the streaks, the calm points, or the rest of the report.
+14. A brief point stays if a partner stays, whatever `--min-life` is.
+15. Moving a whole scene east moves its story east, apart from numbering, ties and what may be missed.
 
 ## Other rules
 - A spiral is a whirl while it goes round at least as fast as it goes in or out, to a millionth. So an
