@@ -1,0 +1,31 @@
+#!/usr/bin/env python3
+"""Checks that the built program reports a near miss in several seconds, with nothing lost."""
+import os
+import resource
+import subprocess
+from pathlib import Path
+
+# It's the processor's time, which a busy machine hardly changes, and leaves room for a slow one.
+MOST_SECONDS = 20
+
+
+def report_of(scene):
+    Path("scene.wind").write_text(scene)
+    before = resource.getrusage(resource.RUSAGE_CHILDREN).ru_utime
+    run = subprocess.run([os.environ["PROGRAM"], "scene.wind"], check=True, capture_output=True, text=True)
+    seconds = resource.getrusage(resource.RUSAGE_CHILDREN).ru_utime - before
+    assert seconds < MOST_SECONDS, f"this took {seconds:.0f} s:\n{scene}"
+    return run.stdout
+
+
+equator = report_of("whirl at 90N 0E\nwhirl at 90S 0E\nbreeze at 0N 0E radius 5\n50% at 0N 90E")
+assert " - 2 saddles = 2" in equator and "None appears, cancels or changes its kind." in equator
+
+breezes = [
+    f"breeze at {latitude} {longitude} toward {toward}\n"
+    for latitude, toward in [("0N", "W"), ("45N", "E"), ("45S", "E")]
+    for longitude in ["0E", "90E", "180E", "90W"]
+]
+belts = report_of("".join(breezes) + "whirl at 15N 40W radius 10 strength 0\n50% at 35N 70W strength 2")
+assert "At the start: 10 whirls - 8 saddles = 2" in belts
+assert [belts.count(verb) for verb in [" appears ", " cancels ", " becomes "]] == [14, 14, 18]
