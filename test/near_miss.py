@@ -1,6 +1,7 @@
 #!/usr/bin/env python3
 """Checks that the built program reports a near miss in several seconds, with nothing lost."""
 import os
+import random
 import resource
 import subprocess
 from pathlib import Path
@@ -29,3 +30,12 @@ breezes = [
 belts = report_of("".join(breezes) + "whirl at 15N 40W radius 10 strength 0\n50% at 35N 70W strength 2")
 assert "At the start: 10 whirls - 8 saddles = 2" in belts
 assert [belts.count(verb) for verb in [" appears ", " cancels ", " becomes "]] == [14, 14, 18]
+
+# Two gusts cancel along a circle at any tilt, and a moving breeze only just breaks that calm.
+rng = random.Random(1)
+for strength in [1e-2, 1e-4, 1e-6]:
+    north, east, radius = rng.randrange(90), rng.randrange(180), rng.randrange(20, 60)
+    here, opposite = f"at {north}N {east}E radius {radius}", f"at {north}S {180 - east}W radius {radius}"
+    breeze = f"breeze at 10S 30E radius 90 strength {strength}\n50% at {rng.randrange(60)}N 70E"
+    report_of(f"whirl {here}\nwhirl {opposite}\n{breeze}")
+    report_of(f"whirl {here}\nwhirl at {north}N {east}E radius 120 strength -0.7\n{breeze}")
