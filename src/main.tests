@@ -931,3 +931,67 @@ test "a breeze that turns a degree short of facing about goes the shorter way" w
       == turning_report(["85.6N 126.9W", "85.3S 119.8W"], events, "2 to 4")
   })
 }
+
+test "a source and a sink beside a nearly calm line aren't labeled as whirls" with scenarios {
+  set_time_limit(120s)
+  expected = """
+    Wind on a Hairy Globe
+
+    At the start: 2 whirls + 1 source + 1 sink - 2 saddles = 2
+      #1 saddle -1 at 0.0N 180.0E
+      #2 whirl +1 at 90.0N 0.0E
+      #3 source +1 at 0.0N 90.0W
+      #4 whirl +1 at 90.0S 0.0E
+      #5 saddle -1 at 8.1S 0.0E
+      #6 sink +1 at 0.0N 90.0E
+
+    None appears, cancels or changes its kind.
+
+    Calm points in a frame: 6. Their winding numbers always total 2.
+
+    """
+  with_scenes(() => {
+    expect report_of("whirl at 90N 0E\nwhirl at 90S 0E\nbreeze at 0N 0E radius 5") == expected
+  })
+}
+
+test "a source and a sink keep their kinds next to an instant's calm line" with scenarios {
+  set_time_limit(240s)
+  turn = each("50% toward N", "2% toward N\n98% toward N")
+  expected = """
+    Wind on a Hairy Globe
+
+    At the start: 1 source + 1 sink = 2
+      #1 sink +1 at 90.0N 0.0E
+      #2 source +1 at 90.0S 0.0E
+
+    None appears, cancels or changes its kind.
+
+    Calm points in a frame: 2. Their winding numbers always total 2.
+
+    """
+  with_scenes(() => {
+    expect report_of("breeze at 45N 0E\n{turn}\nbreeze at 45N 180E\n{turn}") == expected
+  })
+}
+
+test "one change of kind gets one line, though its mirror image happens with it" with scenarios {
+  set_time_limit(240s)
+  scene = """
+    whirl at 30N 0E
+    whirl at 30N 90E
+    whirl at 30N 180E
+    whirl at 30N 90W
+    breeze at 90N 0E strength 0
+      50% strength 1
+    """
+  with_scenes(() => {
+    changes = report_of(scene).lines().filter(line => line.contains(" becomes "))
+    expect changes.map(line => "{line.trim().cut(' ').0} {line.cut('+').1 else ""}").sorted() == [
+      "41.84% 1 becomes a sink at 63.5N 16.6E",
+      "41.84% 1 becomes a source at 63.5N 16.6W",
+      "58.16% 1 becomes a whirl at 63.5N 16.6E",
+      "58.16% 1 becomes a whirl at 63.5N 16.6W",
+    ]
+  })
+}
