@@ -4,7 +4,7 @@ import ./samples {
   degrees_apart, east_breeze, nearly_calm_ring, point_at, random_wind, whirl, wreath,
 }
 import ./scene_file { parse }
-import ./sphere { Place }
+import ./sphere { Compass, Place }
 import ./wind { Gust }
 
 fn label_near(wind: Wind, point: Vector, degrees: F64 = 0.01) -> Text {
@@ -78,6 +78,58 @@ test "two whirls that turn the same way have a saddle between them" {
 test "whirls with no inflow make no source or sink, even on a nearly calm ring" {
   expect find_calms(nearly_calm_ring()).map(calm => calm.kind.name).sorted()
     == ["saddle", "whirl", "whirl", "whirl"]
+}
+
+fn random_compass(edit rng: random.Rng) -> Compass {
+  Place { latitude: rng.float() * 180.0 - 90.0, longitude: rng.float() * 360.0 }.compass()
+}
+
+// The whirls cancel along a circle, and the breeze blows straight along it. No air crosses it.
+test "where no air goes round there's no whirl, however nearly the gusts cancel" (seed: u32) {
+  set_time_limit(120s)
+  var rng = random.new(seed)
+  Compass { point, east, north } = random_compass(edit rng)
+  (radius, strength) = (20.0 + 160.0 * rng.float(), 1e-5.pow(rng.float()))
+  breeze = Gust.breeze(point, (90.0 + 90.0 * rng.float()).to_radians(), strength, east)
+  wind = Wind { gusts: [whirl(north, radius), whirl(north * -1.0, radius), breeze] }
+  expect label_near(wind, east * -1.0, degrees: 0.1) == "source +1"
+  expect label_near(wind, east, degrees: 0.1) == "sink +1"
+}
+
+test "where no air flows in or out there's no source or sink, however nearly they cancel" (
+  seed: u32,
+) {
+  set_time_limit(120s)
+  var rng = random.new(seed)
+  (axis, aside) = (random_compass(edit rng).point, random_compass(edit rng).point)
+  faint = whirl(aside, 180.0, 1e-10.pow(rng.float()))
+  wind = Wind { gusts: [whirl(axis, 10.0), whirl(axis, 90.0, strength: -0.5), faint] }
+  expect find_calms(wind).all(calm => calm.kind is :whirl | :saddle)
+}
+
+// Looks can be as close as 1e-8 of the loop, so any blur in the change would show as a flicker.
+test "a spiral that tightens changes its kind sharply, and alike wherever it is" (seed: u32) {
+  set_time_limit(120s)
+  var rng = random.new(seed), loose = 20.0, tight = 70.0
+  (here, push) = (random_compass(edit rng), 0.1 + 0.3 * rng.float())
+  while tight - loose > 1e-10 {
+    inflow = (loose + tight) / 2.0
+    if spiral_label(here, push, inflow) == "whirl +1" { loose = inflow } else { tight = inflow }
+  }
+
+  for place in [here, random_compass(edit rng)] {
+    for power in 1..=9 {
+      expect spiral_label(place, push, loose - 0.1.powi(power)) == "whirl +1"
+      expect spiral_label(place, push, tight + 0.1.powi(power)) == "sink +1"
+    }
+  }
+}
+
+// The breeze pushes the calm point off the whirl's center.
+fn spiral_label(place: Compass, push: F64, inflow: F64) -> Text {
+  breeze = Gust.breeze(place.point, 1.0, push, place.east)
+  wind = Wind { gusts: [whirl(place.point, inflow: inflow), breeze] }
+  label_near(wind, place.point, degrees: 10.0)
 }
 
 // The first two cancel along a circle, and the third blows across that everywhere.
