@@ -1,5 +1,7 @@
 // Names the calm points of a wind by what it does around each.
+import ./drift
 import ./sphere { Vector }
+import ./spot { Slopes }
 import ./wind { Wind }
 import ./winding { Knot }
 
@@ -46,16 +48,36 @@ fn calms_of(wind: Wind, knot: Knot) -> List<Calm> {
   calms
 }
 
-// The search stops a little way off. Where the wind has hardly any slope at the calm point itself,
-// the slope that far off can be all of another kind. A whirl's own calm points are known exactly.
+// In radians. A calm point is no farther than this from where the search stops.
+const search_error = 0.001
+
+// The search may stop a little way off. Where the wind has hardly any slope in some direction, the
+// slope that far off can be all of another kind. A whirl's own calm points are known exactly.
 fn pinpoint(wind: Wind, found: Vector) -> Vector {
-  wind.axis_ends().first_where(end => {
-    (end - found).length() < 0.001 and wind.share_at(end).length() < 1e-14
-  }) else found
+  axis_end = wind.axis_ends().first_where(end => {
+    (end - found).length() < search_error and wind.share_at(end).length() < 1e-14
+  })
+
+  axis_end else slide_across(wind, drift.home_in(wind, found, search_error) else found)
+}
+
+// Even if a point is too flat to be placed along a nearly calm line, it can be put right on it.
+fn slide_across(wind: Wind, start: Vector) -> Vector {
+  var point = start
+  for _ in 0..3 {
+    move = Slopes.at(wind, point).move_across(wind.share_at(point)) else break
+    if move.length() > search_error { break }
+    point = sphere.unit(point + move)
+  }
+
+  point
 }
 
 // Without this, rounding would decide a tie, and an inflow of 45 could flicker between two kinds.
 const tie_margin = 1e-6
+
+// Rounding can change a slope by about this much.
+const slope_rounding = 2e-14
 
 // Takes a point that winds once. Near it the wind is a linear map of the offset. Its eigenvalues'
 // real part is how fast the air moves out, and their imaginary part is how fast it goes round. The
@@ -63,36 +85,18 @@ const tie_margin = 1e-6
 fn classify(wind: Wind, point: Vector) -> Kind {
   claim result.winding == 1
 
-  right = point.unit_perpendicular() else panic("a point has length 1")
-  up = point.cross(right)
+  slopes = Slopes.at(wind, point)
+  (divergence, determinant) = (slopes.divergence(), slopes.determinant())
+  if divergence.abs() <= slope_rounding { return :whirl }
 
-  // Where the gusts all but cancel, what changes over a short step is mostly rounding. But a long
-  // step won't do if the wind picks up just beside the point, since it would take that for a slope.
-  here = wind.blend(point)
-  is_faint = [right, up].all(direction => {
-    (wind.at(sphere.unit(point + direction * 1e-4)) - here.velocity).length() < 1e-10 * here.force
-  })
-
-  step = if is_faint { 1e-3 } else { 1e-5 }
-  (rightward, upward) = (slope(wind, point, right, step), slope(wind, point, up, step))
-  divergence = rightward.dot(right) + upward.dot(up)
-  determinant = rightward.cross(upward).dot(point)
-
-  // On a nearly calm ring the determinant is lost in rounding. The wind there shears, and nothing
-  // flows out.
-  rounding = 1e-8 * (rightward.length_squared() + upward.length_squared())
-  if divergence * divergence < 2.0 * max(determinant * (1.0 + tie_margin), rounding) {
+  // Air that flows out or in, and can't be seen to go round, doesn't.
+  doubt = slope_rounding * slopes.size()
+  if determinant > doubt
+      and divergence * divergence < 2.0 * (determinant * (1.0 + tie_margin) + doubt) {
     return :whirl
   }
 
   if divergence > 0.0 { :source } else { :sink }
-}
-
-// Returns how fast the wind changes, going from `point` in `direction`.
-fn slope(wind: Wind, point: Vector, direction: Vector, step: F64) -> Vector {
-  ahead = wind.at(sphere.unit(point + direction * step))
-  behind = wind.at(sphere.unit(point - direction * step))
-  (ahead - behind) * (0.5 / step)
 }
 
 // Such as "saddle -1".

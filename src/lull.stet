@@ -116,11 +116,8 @@ fn calm_strides(wind: Wind, start: Vector) -> Int {
 fn settle(wind: Wind, start: Vector) -> Vector? {
   var spot = Spot.at(wind, start)
   while not spot.is_calm() {
-    slopes = Slopes.at(wind, spot.point)
-    across = slopes.steepest()
-    slope = slopes.along(across)
-    if slope.length_squared() == 0.0 { return none }
-    next = Spot.at(wind, spot.point - across * (spot.share.dot(slope) / slope.length_squared()))
+    move = try Slopes.at(wind, spot.point).move_across(spot.share)
+    next = Spot.at(wind, spot.point + move)
     if next.share.length() > spot.share.length() / 2.0 { return none }
     spot = next
   }

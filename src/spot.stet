@@ -21,14 +21,8 @@ pub type Slopes { right: Vector, up: Vector, rightward: Vector, upward: Vector }
 pub fn Slopes.at(wind: Wind, point: Vector) -> Slopes {
   right = point.unit_perpendicular() else panic("a point has length 1")
   up = point.cross(right)
-  Slopes { right, up, rightward: measure(wind, point, right), upward: measure(wind, point, up) }
-}
-
-fn measure(wind: Wind, point: Vector, direction: Vector) -> Vector {
-  step = 1e-5
-  (ahead, behind) =
-    (Spot.at(wind, point + direction * step), Spot.at(wind, point - direction * step))
-  (ahead.share - behind.share) * (0.5 / step)
+  [rightward, upward] = wind.share_slopes(point, [right, up])
+  Slopes { right, up, rightward, upward }
 }
 
 pub fn Slopes.along(self, direction: Vector) -> Vector {
@@ -42,8 +36,14 @@ pub fn Slopes.steepest(self) -> Vector {
   @right * angle.cos() + @up * angle.sin()
 }
 
+// How fast the wind changes at all.
+pub fn Slopes.size(self) -> F64 { @rightward.length() + @upward.length() }
+
+// How fast the air spreads out.
+pub fn Slopes.divergence(self) -> F64 { @rightward.dot(@right) + @upward.dot(@up) }
+
 // It's above 0 at a calm point that winds forward, below 0 at a saddle, and 0 where they meet.
-fn Slopes.determinant(self) -> F64 { @rightward.cross(@upward).dot(@right.cross(@up)) }
+pub fn Slopes.determinant(self) -> F64 { @rightward.cross(@upward).dot(@right.cross(@up)) }
 
 // Returns the move that would take a share of the wind to nothing, if these slopes held on the way.
 pub fn Slopes.move_to_calm(self, share: Vector) -> Vector {
@@ -52,15 +52,22 @@ pub fn Slopes.move_to_calm(self, share: Vector) -> Vector {
     * (1.0 / @determinant())
 }
 
+// Returns the move in the steepest direction that would leave the least of it.
+pub fn Slopes.move_across(self, share: Vector) -> Vector? {
+  across = @steepest()
+  slope = @along(across)
+  if slope.length_squared() == 0.0 { return none }
+  across * (-share.dot(slope) / slope.length_squared())
+}
+
 // Returns about how far from a calm point the wind would still be calm, if these slopes held.
 pub fn Slopes.calm_radius(self) -> F64 {
   if @determinant() == 0.0 { return F64.infinity() }
-  calm_share * (@rightward.length() + @upward.length()) / @determinant().abs()
+  calm_share * @size() / @determinant().abs()
 }
 
 // Whether they could be those of one calm point, a moment apart.
 pub fn Slopes.are_like(self, other: Slopes) -> Bool {
   change = (other.along(@right) - @rightward).length() + (other.along(@up) - @upward).length()
-  change < (@rightward.length() + @upward.length()) / 2.0
-    and 0.5 < other.determinant() / @determinant() < 2.0
+  change < @size() / 2.0 and 0.5 < other.determinant() / @determinant() < 2.0
 }

@@ -1,4 +1,5 @@
 // The wind over the whole globe at one instant, which is the sum of its breezes and whirls.
+import arrays
 import ./sphere { Vector }
 
 // A smaller gust would be hidden by its own marker, and would slow the search for calm points.
@@ -41,8 +42,16 @@ fn chord(angle: F64) -> F64 { 2.0 * (angle / 2.0).sin() }
 
 // It's a quarter at the gust's radius. It never reaches 0, so no region is left without wind.
 fn Gust.weight(self, point: Vector) -> F64 {
-  spread = 1.0 + (point - @center).length_squared() / (@reach * @reach)
-  1.0 / (spread * spread)
+  nearness = @nearness(point)
+  nearness * nearness
+}
+
+fn Gust.weight_gradient(self, point: Vector) -> Vector {
+  (@center - point) * (4.0 * @weight(point) * @nearness(point) / (@reach * @reach))
+}
+
+fn Gust.nearness(self, point: Vector) -> F64 {
+  @reach * @reach / (@reach * @reach + (point - @center).length_squared())
 }
 
 pub data Wind { gusts: List<Gust> }
@@ -83,15 +92,46 @@ pub fn Wind.share_at(self, point: Vector) -> Vector {
 pub data Blend { velocity: Vector, force: F64 }
 
 pub inline fn Wind.blend(self, point: Vector) -> Blend {
-  var pull = Vector.zero(), spin = Vector.zero(), force = 0.0
+  var sum = Sum {}
+  for gust in @gusts { sum.add(gust, gust.weight(point)) }
+
+  Blend { velocity: sum.velocity(point), force: sum.force }
+}
+
+// Returns how fast `share_at` changes, going from `point` in each of two directions along the
+// surface. It's exact but for rounding, which a difference between two places would magnify.
+pub fn Wind.share_slopes(self, point: Vector, directions: [Vector; 2]) -> [Vector; 2] {
+  var here = Sum {}, changes = [Sum {}; 2]
   for gust in @gusts {
-    weight = gust.weight(point)
-    pull += gust.pull * weight
-    spin += gust.spin * weight
-    force += gust.force * weight
+    (weight, gradient) = (gust.weight(point), gust.weight_gradient(point))
+    here.add(gust, weight)
+    for at in 0..2 { changes[at].add(gust, gradient.dot(directions[at])) }
   }
 
-  Blend { velocity: sphere.along_surface(pull, point) + spin.cross(point), force }
+  if here.force == 0.0 { return [Vector.zero(); 2] }
+  velocity = here.velocity(point)
+  arrays.map([0, 1], at => {
+    (direction, change) = (directions[at], changes[at])
+    turning = here.spin.cross(direction)
+      - direction * here.pull.dot(point)
+      - point * here.pull.dot(direction)
+    (change.velocity(point) + turning - velocity * (change.force / here.force)).map(
+      part => part / here.force
+    )
+  })
+}
+
+// Gusts added up, each with a weight.
+type Sum { pull: Vector = Vector.zero(), spin: Vector = Vector.zero(), force: F64 = 0.0 }
+
+fn Sum.add(edit self, gust: Gust, weight: F64) {
+  @pull += gust.pull * weight
+  @spin += gust.spin * weight
+  @force += gust.force * weight
+}
+
+fn Sum.velocity(self, point: Vector) -> Vector {
+  sphere.along_surface(@pull, point) + @spin.cross(point)
 }
 
 // Returns the same wind, scaled so that its greatest force is 1. The speeds of a very faint wind

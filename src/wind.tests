@@ -28,3 +28,15 @@ test "gusts add up" {
   apart = Wind { gusts: [a] }.at(point) + Wind { gusts: [b] }.at(point)
   expect (Wind { gusts: [a, b] }.at(point) - apart).length() < 1e-9
 }
+
+test "the slopes are what a short step either way shows" (seed: u32) {
+  wind = random_wind(seed)
+  for point in sphere.even_points(20) {
+    right = point.unit_perpendicular() else panic("a point has length 1")
+    directions = [right, point.cross(right)]
+    for at, slope in wind.share_slopes(point, directions) {
+      ends = [1e-6, -1e-6].map(step => wind.share_at(sphere.unit(point + directions[at] * step)))
+      expect (slope - (ends[0] - ends[1]) * 0.5e6).length() < 1e-6
+    }
+  }
+}
