@@ -3,6 +3,7 @@
 // A pair can only meet, to appear or to cancel, where the wind is calm and has no slope in some
 // direction. So this halves stretches of time and quarters cells of the globe, and drops each cell
 // as soon as that's ruled out in it for a whole stretch.
+import parallel
 import vectors { vec3 }
 import ./scene { instant }
 import ./sphere { Vector }
@@ -22,7 +23,7 @@ const lull_margin = 1e-5
 // Returns a time between each two at which a pair may meet, in order.
 pub fn times_to_look(weather: Weather) -> List<F64> {
   scene = weather.scene
-  var ends = (scene.pose_times() + [1.0]).sorted_by(time => time), found = Findings {}
+  var ends = (scene.pose_times() + [1.0]).sorted_by(time => time), stretches = List<(F64, F64)>()
   ends.dedup()
   for at in 1..ends.size {
     (from, to) = (ends[at - 1], ends[at])
@@ -30,19 +31,24 @@ pub fn times_to_look(weather: Weather) -> List<F64> {
     count = (share * F64(first_stretches)).ceil().to_int(1, first_stretches)
       else panic("this is all or part of a change")
     cuts = List.filled_by(count, part => from + (to - from) * F64(part) / F64(count)) + [to]
-    for part in 0..count {
-      watch(weather, cuts[part], cuts[part + 1], cube_faces(), edit found)
-    }
+    for part in 0..count { stretches.push((cuts[part], cuts[part + 1])) }
   }
 
-  meetings = found.meetings.sorted_by(time => time)
+  findings = parallel.map(stretches, ((from, to)) => {
+    var found = Findings {}
+    watch(weather, from, to, cube_faces(), edit found)
+    found
+  })
+
+  meetings = findings.flat_map(found => found.meetings).sorted_by(time => time)
+  lulls = findings.flat_map(found => found.lulls)
   var times = List<F64>()
   for at in 1..meetings.size {
     (from, to) = (meetings[at - 1], meetings[at])
     if to - from > 10.0 * instant { times.push((from + to) / 2.0) }
   }
 
-  times.filter(time => not found.lulls.any(lull => lull.is_near(time, lull_margin)))
+  times.filter(time => not lulls.any(lull => lull.is_near(time, lull_margin)))
 }
 
 // The times at which a pair may meet, and those of them at which the gusts all but cancel.

@@ -3,9 +3,11 @@
 //
 // A line needn't wind, and can be tiny, so this quarters every cell of the globe whose wind isn't
 // steady. From each of the smallest it slides down to a calm spot, and tries to walk on from there.
+import parallel
 import vectors { vec3 }
 import ./sphere { Vector }
 import ./spot { Slopes, Spot }
+import ./square
 import ./wind { Wind }
 
 // From the worst to the best. A wind is blurred if it's so close to one of the first two that its
@@ -38,7 +40,8 @@ pub fn clarity(wind: Wind) -> Clarity {
     for z in [1.0, -1.0] { octants.push([a, b, Spot.at(wind, vec3(0.0, 0.0, z))]) }
   }
 
-  search_all(wind, octants)
+  parallel.map(octants, octant => search(wind, octant)).min_by(found => Int(found))
+    else panic("there are eight")
 }
 
 const probes: List<Vector> = sphere.even_points(64)
@@ -68,6 +71,10 @@ fn search(wind: Wind, cell: Cell) -> Clarity {
   middle = sphere.unit(a.point + b.point + c.point)
   size = (a.point - b.point).length()
   if size < 3.0 * wind.smooth_distance(middle) and is_steady(spots) { return :clear }
+
+  // Without this, a line that's only nearly calm would be cut into the smallest cells.
+  radius = cell.map(corner => (corner.point - middle).length()).max() else panic("it has corners")
+  if square.is_quiet(wind, middle, radius, F64(blur_strides) * stride) { return :clear }
   if size > smallest_cell {
     return search_all(wind, [[a, ab, ca], [ab, b, bc], [ca, bc, c], [bc, ca, ab]])
   }

@@ -6,7 +6,7 @@ fn unrest_of(winds: [Wind], center: Vector, radius: F64) -> F64? {
   (try Square.around(center, radius, winds)).unrest(winds)
 }
 
-fn is_quiet(winds: [Wind], center: Vector, radius: F64) -> Bool {
+fn stays_quiet(winds: [Wind], center: Vector, radius: F64) -> Bool {
   unrest_of(winds, center, radius) is some(share) and share < steady_throughout
 }
 
@@ -26,7 +26,7 @@ test "a nearly calm line needs no tiny squares" {
       .min_by(north => ring.share_at(point_at(north, 0.0)).length())
     else panic("there are some")
   for longitude in 0..360 by 10 {
-    expect is_quiet([ring], point_at(latitude, F64(longitude)), 0.01)
+    expect stays_quiet([ring], point_at(latitude, F64(longitude)), 0.01)
   }
 }
 
@@ -42,8 +42,8 @@ test "a square that holds a pair is never quiet, nor one in which it comes and g
     breeze: Pose { ..standoff.breeze, strength: standoff.breeze.strength * 0.99 },
   }.scene().wind_at(0.0)
 
-  expect not is_quiet([paired], center, radius)
-  expect not is_quiet([weaker, paired, weaker], center, radius)
+  expect not stays_quiet([paired], center, radius)
+  expect not stays_quiet([weaker, paired, weaker], center, radius)
 }
 
 test "nothing can be told where the gusts cancel" {

@@ -91,6 +91,8 @@ pub fn Wind.share_at(self, point: Vector) -> Vector {
 // `force` is the total of the gusts' forces at a point, before any of them cancel.
 pub data Blend { velocity: Vector, force: F64 }
 
+pub fn Blend.is_under(self, share: F64) -> Bool { @velocity.length() <= share * @force }
+
 pub inline fn Wind.blend(self, point: Vector) -> Blend {
   var sum = Sum {}
   for gust in @gusts { sum.add(gust, gust.weight(point)) }
@@ -169,7 +171,9 @@ pub fn Wind.is_smooth_since(self, earlier: Wind, point: Vector) -> Bool {
 pub fn Wind.smooth_distance(self, point: Vector) -> F64 {
   var nearest = 0.09
   for gust in @gusts {
-    nearest = min(nearest, (point - gust.center).length_squared() + gust.reach * gust.reach)
+    if gust.reach * gust.reach >= nearest { continue }
+    own = (point - gust.center).length_squared() + gust.reach * gust.reach
+    if own < nearest { nearest = own }
   }
 
   nearest.sqrt() / 3.0

@@ -5,8 +5,10 @@
 // that share an edge count it with opposite signs, so everything cancels over the whole globe,
 // except that the compass itself turns once around each of the chart's two poles. That leaves 2.
 import math { pi, tau }
+import parallel
 import vectors { Vec2, vec2, vec3 }
 import ./sphere { Compass, Vector }
+import ./square
 import ./wind { Wind }
 
 // A tiny patch, and how many times the wind turns counterclockwise on one such walk around it.
@@ -18,6 +20,9 @@ const resolution = 0.002
 // Patches with a winding number are halved down to this size, and edges down to the next.
 const knot_size = 1e-6
 const shortest_edge = 1e-9
+
+// The halves of a patch as large as this are searched on separate cores.
+const shared_radius = 0.5
 
 pub fn find_knots(wind: Wind) -> List<Knot> {
   claim result.sum(knot => knot.winding) == 2
@@ -41,7 +46,8 @@ pub fn find_knots(wind: Wind) -> List<Knot> {
   var knots = List<Knot>()
   add_knot(edit knots, Knot { point: chart(0.0, pi / 2.0).point, winding: 1 + band.north })
   add_knot(edit knots, Knot { point: chart(0.0, -pi / 2.0).point, winding: 1 - band.south })
-  search(wind, band, edit knots)
+  for knot in search(wind, band) { add_knot(edit knots, knot) }
+
   knots
 }
 
@@ -60,18 +66,19 @@ fn add_knot(edit knots: List<Knot>, knot: Knot) {
   if knots[at].winding == 0 { _ = knots.remove(at) }
 }
 
-fn search(wind: Wind, patch: Patch, edit knots: List<Knot>) {
-  claim knots.sum(each => each.winding) == (old knots).sum(each => each.winding) + patch.winding()
-  claim if (old knots).all(each => each.winding != 0) { knots.all(each => each.winding != 0) }
+// Returns a knot for each of the smallest patches that wind, however close together they are.
+fn search(wind: Wind, patch: Patch) -> List<Knot> {
+  claim result.sum(knot => knot.winding) == patch.winding()
 
-  if needs_halving(wind, patch) {
-    (first, second) = halve(wind, patch)
-    search(wind, first, edit knots)
-    search(wind, second, edit knots)
-  } else if patch.winding() != 0 {
-    middle = patch.south_west.position.mix(patch.north_east.position, 0.5)
-    add_knot(edit knots, Knot { point: chart(middle.x, middle.y).point, winding: patch.winding() })
+  if not needs_halving(wind, patch) {
+    if patch.winding() == 0 { return [] }
+    return [Knot { point: patch.middle(), winding: patch.winding() }]
   }
+
+  (first, second) = halve(wind, patch)
+  if patch.radius() < shared_radius { return search(wind, first) + search(wind, second) }
+  (found, more) = parallel.both_complete(() => search(wind, first), () => search(wind, second))
+  found + more
 }
 
 // The corners of a patch, and the swings along each side, going east or north.
@@ -90,6 +97,14 @@ fn Patch.winding(self) -> Int { @south + @east - @north - @west }
 
 fn Patch.extent(self) -> Vec2<F64> { @north_east.position - @south_west.position }
 
+// All of it is this near to its middle.
+fn Patch.radius(self) -> F64 { @extent().length() / 2.0 }
+
+fn Patch.middle(self) -> Vector {
+  position = @south_west.position.mix(@north_east.position, 0.5)
+  chart(position.x, position.y).point
+}
+
 // A patch whose winding number is 0 may still hold a pair that cancels, unless its wind is steady.
 // That takes nine samples, which are no farther apart than the wind is smooth.
 fn needs_halving(wind: Wind, patch: Patch) -> Bool {
@@ -99,14 +114,14 @@ fn needs_halving(wind: Wind, patch: Patch) -> Bool {
 
   corners = [patch.south_west, patch.south_east, patch.north_west, patch.north_east]
   mean = (corners[0].wind + corners[1].wind + corners[2].wind + corners[3].wind) * 0.25
-  if corners.any(corner => size > 2.0 * corner.smooth_distance or corner.strays_from(mean)) {
-    return true
-  }
+  if corners.any(corner => size > 2.0 * corner.smooth_distance) { return true }
 
   // The wind can be alike at the corners, and still dip to nothing on a side or in the middle.
-  [(0, 3), (0, 1), (0, 2), (1, 3), (2, 3)].any(
-    ((from, to)) => midway(wind, corners[from], corners[to]).strays_from(mean)
-  )
+  strays = corners.any(corner => corner.strays_from(mean))
+    or [(0, 3), (0, 1), (0, 2), (1, 3), (2, 3)].any(
+      ((from, to)) => midway(wind, corners[from], corners[to]).strays_from(mean)
+    )
+  strays and not square.is_quiet(wind, patch.middle(), patch.radius())
 }
 
 fn Sample.strays_from(self, mean: Vec2<F64>) -> Bool {

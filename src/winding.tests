@@ -97,6 +97,29 @@ test "a nearly calm equator isn't taken for a row of calm points" {
   expect knots.size == 2 and has_knot(knots, north, 1) and has_knot(knots, south, 1)
 }
 
+// The whirls blow along the equator on both sides, so it's calm where nothing blows across it.
+test "a nearly calm equator has a calm point wherever the wind across it turns back" (seed: u32) {
+  set_time_limit(120s)
+  var rng = random.new(seed)
+  (north, faintness) = (point_at(90.0, 0.0), 1e-4 * 1e-3.pow(rng.float()))
+  faint = List.filled_by(1 + rng.below(6), _ => {
+    center = point_at(40.0 * rng.float() - 20.0, 90.0 * rng.float())
+    whirl(center, 5.0 + 60.0 * rng.float(), faintness * (rng.float() - 0.5), 90.0 * rng.float())
+  })
+
+  wind = Wind { gusts: faint + [whirl(north), whirl(north * -1.0)] }
+  (knots, across) = (find_knots(wind), Wind { gusts: faint })
+  turns = List
+    .filled_by(3600, step => F64(step) / 10.0)
+    .filter(east => across.at(point_at(0.0, east)).z * across.at(point_at(0.0, east + 0.1)).z < 0.0)
+    .map(east => point_at(0.0, east + 0.05))
+  if turns.any(a => turns.count(b => degrees_apart(a, b) < 1.0) > 1) { return }
+  expect knots.size == turns.size + 2
+  for turn in turns {
+    expect knots.any(knot => degrees_apart(knot.point, turn) < 0.5)
+  }
+}
+
 // The breeze blows into this ring on one side and out on the other, and along it in between.
 test "a small, nearly calm ring has one pair" {
   knots = find_knots(nearly_calm_ring())

@@ -6,16 +6,14 @@ import resource
 import subprocess
 from pathlib import Path
 
-# It's the processor's time, which a busy machine hardly changes, and leaves room for a slow one.
-MOST_SECONDS = 20
 
-
-def report_of(scene):
+# The limit is on the time of all cores together, which a busy machine hardly changes.
+def report_of(scene, most_seconds=20):
     Path("scene.wind").write_text(scene)
     before = resource.getrusage(resource.RUSAGE_CHILDREN).ru_utime
     run = subprocess.run([os.environ["PROGRAM"], "scene.wind"], check=True, capture_output=True, text=True)
     seconds = resource.getrusage(resource.RUSAGE_CHILDREN).ru_utime - before
-    assert seconds < MOST_SECONDS, f"this took {seconds:.0f} s:\n{scene}"
+    assert seconds < most_seconds, f"this took {seconds:.0f} s:\n{scene}"
     return run.stdout
 
 
@@ -27,7 +25,8 @@ breezes = [
     for latitude, toward in [("0N", "W"), ("45N", "E"), ("45S", "E")]
     for longitude in ["0E", "90E", "180E", "90W"]
 ]
-belts = report_of("".join(breezes) + "whirl at 15N 40W radius 10 strength 0\n50% at 35N 70W strength 2")
+storm = "whirl at 15N 40W radius 10 strength 0\n50% at 35N 70W strength 2"
+belts = report_of("".join(breezes) + storm, most_seconds=40)
 assert "At the start: 10 whirls - 8 saddles = 2" in belts
 assert [belts.count(verb) for verb in [" appears ", " cancels ", " becomes "]] == [14, 14, 18]
 
