@@ -995,3 +995,30 @@ test "one change of kind gets one line, though its mirror image happens with it"
     ]
   })
 }
+
+test "a pair that appears in a sudden change is listed where it meets" with scenarios {
+  set_time_limit(120s)
+  scene = """
+    breeze at 0N 0E radius 180
+    whirl at 10N 0E radius 20 strength 0
+      40% strength 0
+      40.00000001% strength 3
+    """
+  expected = """
+    Wind on a Hairy Globe
+
+    At the start: 1 source + 1 sink = 2
+      #1 source +1 at 0.0N 90.0W
+      #2 sink +1 at 0.0N 90.0E
+
+    During the loop:
+      40.00%  #3 whirl +1 appears at 22.0N 0.0E
+      40.00%  #4 saddle -1 appears at 22.0N 0.0E
+      77.66%  #3 whirl +1 cancels at 22.0N 0.0E
+      77.66%  #4 saddle -1 cancels at 22.0N 0.0E
+
+    Calm points in a frame: 2 to 4. Their winding numbers always total 2.
+
+    """
+  with_scenes(() => { expect report_of(scene) == expected })
+}

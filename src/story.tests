@@ -574,6 +574,30 @@ test "two whirls that trade places between two looks keep their numbers" {
   }
 }
 
+// Far from the breeze, all of this happens within a billionth of the loop.
+test "calm points that rush together as a whirl reverses cancel once, where they meet" {
+  set_time_limit(240s)
+  (strength, time) = each((1.0, 1), (0.01, 50))
+  scene = parse("""
+    breeze at 0N 0E radius 2 strength {strength}
+    whirl at 90N 0E radius 120
+      {time}% strength -1
+    """)
+  story = follow(scene, 1)
+  expect_close_pairs(story)
+  pairs = story.events.filter(event => event.change is :appears | :cancels).chunks(2)
+  reversal = pairs.filter(pair => pair[0].time.is_near(F64(time) / 200.0, 1e-5))
+  expect reversal.map(pair => (pair[0].change, pair[0].point.id, pair[1].point.id)) == [
+    (Change.appears, 3, 4),
+    (Change.cancels, 1, 4),
+    (Change.appears, 5, 6),
+    (Change.appears, 7, 8),
+  ]
+  for at, (north, east) in [(0.0, 180.0), (24.1, 180.0), (72.3, 0.0), (-69.5, 0.0)] {
+    expect degrees_apart(reversal[at][0].place(), point_at(north, east)) < 0.05
+  }
+}
+
 // Twin whirls make two calm points a degree or so apart, and one follows in the other's tracks.
 test "a number never passes to a calm point that's just like its own" (seed: FewSeeds) {
   set_time_limit(120s)
