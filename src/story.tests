@@ -598,6 +598,57 @@ test "calm points that rush together as a whirl reverses cancel once, where they
   }
 }
 
+// Both stories go through the same winds, and are halfway at their second frame. The quick one may
+// miss a brief pair, but has nothing else to tell.
+fn expect_same_course(slow: Story, quick: Story) {
+  expect_close_pairs(quick)
+  var unclaimed = copy slow.events
+  for event in quick.events.filter(each => each.change is :appears | :cancels) {
+    at = unclaimed.find_where(each => {
+      each.change == event.change and degrees_apart(each.place(), event.place()) < 0.1
+    })
+
+    _ = unclaimed.remove(at else panic("this doesn't happen, or not so often"))
+  }
+
+  for first in slow.censuses[0].points {
+    later = slow.censuses[1].points.first_where(each => each.id == first.id) else continue
+    same = quick.censuses[0].points.min_by(each => distance(each.calm, first.calm))
+    expect quick.censuses[1].points.any(
+      each => each.id == same?.id and distance(each.calm, later.calm) < max_drift
+    )
+  }
+}
+
+test "a change has the same pairs and numbers if it takes only a few instants" (seed: FewSeeds) {
+  set_time_limit(480s)
+  var rng = random.new(seed), scene = random_scene(seed)
+  slow = follow(scene, 2)
+  for edit role in scene.roles {
+    role.poses = [role.poses[0], role.poses[0], role.poses[1], role.poses[1]]
+  }
+
+  (start, span) = (0.4 * rng.float(), 1e-11 * 1000.0.pow(rng.float()))
+  for edit role in scene.roles {
+    for at, time in [start, start + span, 1.0 - span] { role.poses[at + 1].time = time }
+  }
+
+  expect_same_course(slow, follow(scene, 2))
+}
+
+// The faint gust only matters while the other is as faint, so the points move as much faster.
+test "a reversal has the same pairs and numbers however faint the gust beside it" (seed: FewSeeds) {
+  set_time_limit(480s)
+  var rng = random.new(seed)
+  shapes = [rng.below(2), rng.below(2)].map(at => Shape.all[at].name)
+  small = "{shapes[0]} at {60.0 * rng.float()}N 0E radius {15.0 * 12.0.pow(rng.float())}"
+  large = "{shapes[1]} at 50S {180.0 * rng.float()}E radius 120\n50% strength {-0.5 - rng.float()}"
+  stories = [1e-3, 1e-7 * 1e-3.pow(rng.float())].map(
+    strength => follow(parse("{small} strength {strength}\n{large}"), 2)
+  )
+  expect_same_course(stories[0], stories[1])
+}
+
 // Twin whirls make two calm points a degree or so apart, and one follows in the other's tracks.
 test "a number never passes to a calm point that's just like its own" (seed: FewSeeds) {
   set_time_limit(120s)
