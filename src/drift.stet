@@ -13,9 +13,15 @@ const most_strides = 20_000
 
 // Returns where two calm points meet, which are close together at `time` and coming together on the
 // way to `end`. That needn't be halfway between them. If they only pass close by, halfway will do.
-pub fn meeting(scene: Scene, first: Vector, second: Vector, time: F64, end: F64) -> Vector {
-  a = carry(scene, Fix { time, point: first }, end).point
-  b = carry(scene, Fix { time, point: second }, end).point
+pub fn meeting(
+  first: Vector,
+  second: Vector,
+  time: F64,
+  end: F64,
+  wind_at: fn(F64) -> Wind,
+) -> Vector {
+  a = carry_through(Fix { time, point: first }, end, wind_at).point
+  b = carry_through(Fix { time, point: second }, end, wind_at).point
   sphere.unit(
     if (a - b).length() < (first - second).length() / 2.0 { a + b } else { first + second }
   )
@@ -29,13 +35,16 @@ pub fn Fix.is_at(self, point: Vector) -> Bool { (point - @point).length() < long
 // Goes forward or backward to the time `end`. It stops sooner if the wind loses its slope at the
 // point, as it does where a pair meets and in an instant of calm.
 pub fn carry(scene: Scene, start: Fix, end: F64) -> Fix {
+  carry_through(start, end, time => scene.wind_at(time))
+}
+
+fn carry_through(start: Fix, end: F64, wind_at: fn(F64) -> Wind) -> Fix {
   var here = start, step = (end - start.time) / 16.0
-  var slopes = Slopes.at(scene.wind_at(start.time), start.point)
+  var slopes = (calm_beside(wind_at(start.time), start.point) else return start).1
   for _ in 0..most_strides {
     if here.time == end or step.abs() < instant / 16.0 { break }
     time = if step.abs() < (end - here.time).abs() { here.time + step } else { end }
-    if calm_beside(scene.wind_at(time), here.point) is some((point, next))
-        and next.are_like(slopes) {
+    if calm_beside(wind_at(time), here.point) is some((point, next)) and next.are_like(slopes) {
       here = Fix { time, point }
       slopes = next
       step *= 1.25
@@ -51,11 +60,10 @@ pub fn carry(scene: Scene, start: Fix, end: F64) -> Fix {
 fn calm_beside(wind: Wind, start: Vector) -> (Vector, Slopes)? {
   var point = start
   for _ in 0..8 {
-    slopes = Slopes.at(wind, point)
-    move = slopes.move_to_calm(Spot.at(wind, point).share)
+    move = Slopes.at(wind, point).move_to_calm(Spot.at(wind, point).share)
     if not ((point + move - start).length() < longest_stride) { return none }
     point = sphere.unit(point + move)
-    if move.length() < 1e-7 { return (point, slopes) }
+    if move.length() < 1e-7 { return (point, Slopes.at(wind, point)) }
   }
 
   none

@@ -5,6 +5,10 @@ import ./sphere { Vector }
 // Between two looks, a calm point may drift this far, in radians, and still be recognized.
 pub const max_drift = 0.05
 
+// One that changes its kind may only drift this far. Where three count as one, it can hop nearly as
+// far from one of them to another, however short the step is.
+const max_change_drift = 0.005
+
 // The two of a pair are closer than this, just after they appear or just before they cancel.
 pub const max_parting = 0.017
 
@@ -180,7 +184,8 @@ pub fn only_drifts(before: [Calm], after: [Calm], origins: [Int?]) -> Bool {
   }
 }
 
-// Whether a calm point has gone too far to be recognized, or came or went with no partner close by.
+// Whether a calm point has gone too far to be recognized, or to say where it changed its kind, or
+// came or went with no partner close by. A pair that goes as another comes may be the same one.
 pub fn has_jump(before: [Calm], after: [Calm], origins: [Int?]) -> Bool {
   var gone = List<Calm>(), new = List<Calm>()
   for index, calm in before {
@@ -189,12 +194,15 @@ pub fn has_jump(before: [Calm], after: [Calm], origins: [Int?]) -> Bool {
 
   for index, calm in after {
     match origins[index] {
-      some(origin) => if distance(before[origin], calm) > max_drift { return true }
+      some(origin) => {
+        limit = if before[origin].kind == calm.kind { max_drift } else { max_change_drift }
+        if distance(before[origin], calm) > limit { return true }
+      }
       none => new.push(calm)
     }
   }
 
-  not (are_in_pairs(gone) and are_in_pairs(new))
+  not (are_in_pairs(gone) and are_in_pairs(new) and (gone.is_empty() or new.is_empty()))
 }
 
 fn are_in_pairs(calms: [Calm]) -> Bool {

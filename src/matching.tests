@@ -37,3 +37,16 @@ test "it's a jump if a calm point goes far, or a pair is far apart as it appears
     expect has_jump(after, before, match_up(after, before)) == is_jump
   }
 }
+
+test "it's a jump if a pair goes as another comes, or a point that changes its kind has moved" {
+  before = along_equator([(:whirl, 0.0), (:whirl, 180.0), (:sink, 90.0), (:saddle, 90.5)])
+  for (moved, pair_east, is_jump) in [(0.2, 92.0, false), (0.4, 92.0, true), (0.2, 120.0, true)] {
+    after = along_equator([
+      (:sink, moved),
+      (:whirl, 180.0),
+      (:sink, pair_east),
+      (:saddle, pair_east + 0.5),
+    ])
+    expect has_jump(before, after, match_up(before, after)) == is_jump
+  }
+}

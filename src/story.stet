@@ -1,4 +1,6 @@
 // Follows the calm points around the loop, as they appear, drift and cancel.
+part dash
+
 import ./calm { Calm }
 import ./drift { Fix }
 import ./forecast
@@ -64,6 +66,11 @@ spec fn is_frame(scene: Scene, frame: Int, frame_count: Int, census: Census) -> 
 // However few frames there are, we look this often, and up to this often when something happens.
 const longest_step = 1.0 / 200.0
 pub const shortest_step = 1e-5
+
+// While calm points jump, we look up to this often. A gust's change that's `sudden`, or quicker,
+// would have too few such steps, so it's taken as an instant.
+const finest_step = instant / 400.0
+const sudden = instant / 10.0
 
 // However quickly a gust goes from one pose to its next, we look this many times on the way, but no
 // more often than the shortest step.
@@ -157,33 +164,37 @@ fn Look.look_at(self, weather: Weather, time: F64) -> Look {
   Look { time, wind, calms }
 }
 
-// Says where each of these pairs of its calm points meets. They aren't there at `other_time`, which
-// is just before or after. Across an instant of calm, or while the gusts cancel, they don't meet.
-fn Look.with_meetings(
-  self,
-  weather: Weather,
-  take pairs: List<Pair>,
-  other_time: F64,
-) -> List<Pair> {
-  if pairs.is_empty() or weather.has_lull(min(@time, other_time), max(@time, other_time)) {
+// Says where each of these pairs of its calm points meets. They aren't there in `other`, which is
+// just before or after. Across an instant of calm, or while the gusts cancel, they don't meet.
+fn Look.with_meetings(self, weather: Weather, take pairs: List<Pair>, other: Look) -> List<Pair> {
+  if pairs.is_empty() or weather.has_lull(min(@time, other.time), max(@time, other.time)) {
     return pairs
-  }
-
-  // They go on for a little while after they're too close to be told apart.
-  end = if other_time > @time {
-    min(@time + longest_step, 1.0)
-  } else {
-    max(@time - longest_step, 0.0)
   }
 
   for edit pair in pairs {
     (plus, minus) = (@calms[pair.plus], @calms[pair.minus])
     if distance(plus, minus) < matching.max_parting {
-      pair.meeting = drift.meeting(weather.scene, plus.point, minus.point, @time, end)
+      pair.meeting = @meeting(weather.scene, plus.point, minus.point, other)
     }
   }
 
   pairs
+}
+
+// The two go on for a little while after they're too close to be told apart.
+fn Look.meeting(self, scene: Scene, plus: Vector, minus: Vector, other: Look) -> Vector {
+  // Times are too coarse for a pair this quick, so it's carried for a thousand such steps instead.
+  if (other.time - @time).abs() < 100.0 * instant {
+    return drift.meeting(plus, minus, 0.0, 1000.0, steps => @wind.mix(other.wind, steps))
+  }
+
+  end = if other.time > @time {
+    min(@time + longest_step, 1.0)
+  } else {
+    max(@time - longest_step, 0.0)
+  }
+
+  drift.meeting(plus, minus, @time, end, time => scene.wind_at(time))
 }
 
 // `due` has the times at which the forecast says to look. `censuses` has one for each frame up to
@@ -255,7 +266,11 @@ fn Follower.advance(edit self, look: Look) {
     passed.push(Census { time, wind: seen.wind, points })
   }
 
-  @record(look, origins, passed)
+  if passed.is_empty() {
+    for mixed in dash_looks(@weather, @latest, look, origins) { @record(mixed, passed) }
+  }
+
+  @record(look, passed)
 }
 
 // These are the frames after those in `censuses`. They come before `end`, and have the ledger's ids
@@ -273,19 +288,22 @@ fn Follower.frame_time(self, frame: Size) -> F64? {
 }
 
 // Moves straight on to `look`. `passed` has the frames on the way.
-fn Follower.record(edit self, look: Look, origins: [Int?], passed: [Census]) {
+fn Follower.record(edit self, look: Look, passed: [Census]) {
   proved require @latest.time < look.time <= 1.0
-  proved require look.time == 1.0 or shows(@weather.scene, look.time, look.wind)
-  proved require matching.is_sound(@latest.calms, look.calms, origins)
+  proved require look.time == 1.0
+    or shows(@weather.scene, look.time, look.wind)
+    or @censuses.size + passed.size == @frame_count
+    or look.time < F64(@censuses.size + passed.size) / F64(@frame_count)
   proved require @are_next_frames(passed, look.time)
   proved require @censuses.size + passed.size == @frame_count
     or look.time <= F64(@censuses.size + passed.size) / F64(@frame_count)
   claim identical(@latest, look) and identical(@censuses[0], old @censuses[0])
   claim identical(@weather, old @weather) and @frame_count == old @frame_count
 
+  origins = match_up(@latest.calms, look.calms)
   is_on_frame = @frame_time(@censuses.size + passed.size) == look.time
-  gone = @latest.with_meetings(@weather, matching.pairs_gone(@latest.calms, origins), look.time)
-  new = look.with_meetings(@weather, matching.pairs_new(look.calms, origins), @latest.time)
+  gone = @latest.with_meetings(@weather, matching.pairs_gone(@latest.calms, origins), look)
+  new = look.with_meetings(@weather, matching.pairs_new(look.calms, origins), @latest)
   @ledger.record(look.time, look.calms, origins, gone, new)
   @censuses.extend(passed)
   prove every frame, census in @censuses { is_frame(@weather.scene, frame, @frame_count, census) }
@@ -325,7 +343,8 @@ fn closer_time(weather: Weather, due: [F64], from: Look, to: Look, origins: [Int
   claim if result is some(time) { from.time < time < to.time }
 
   step = to.time - from.time
-  longest = min(longest_step, weather.scene.quickest_change(from.time, to.time) / looks_in_change)
+  quickest = weather.scene.quickest_change(from.time, to.time)
+  longest = min(longest_step, quickest / looks_in_change)
   if step > max(longest, shortest_step) { return halfway(from.time, to.time) }
   if due.first_where(each => from.time < each < to.time) is some(time) { return time }
   is_eventful = not only_drifts(from.calms, to.calms, origins)
@@ -338,24 +357,32 @@ fn closer_time(weather: Weather, due: [F64], from: Look, to: Look, origins: [Int
   if is_eventful and any_frame_between(from.time, to.time) is some(time) { return time }
 
   // Where the gusts nearly cancel, a calm point can cross the globe within the shortest step. Then
-  // we look closer until nothing jumps.
-  is_racing = step > instant
-    and (has_jump(from.calms, to.calms, origins) or has_mix_up(weather.scene, from, to, origins))
-    and not weather.has_lull(from.time, to.time)
-  if is_racing { halfway(from.time, to.time) } else { none }
+  // we look closer until nothing jumps, and until the wind changes evenly across each event.
+  if step <= finest_step or step <= instant and quickest < sudden { return none }
+  is_racing = has_jump(from.calms, to.calms, origins)
+    or is_eventful and step > quickest / 1000.0
+    or has_mix_up(weather.scene, from, to, origins)
+  if is_racing and not weather.has_lull(from.time, to.time) {
+    halfway(from.time, to.time)
+  } else {
+    none
+  }
 }
 
-// Whether a calm point, carried from one look to the other, turns out to be another than its match.
+// Whether a calm point, carried from one look to the other, turns out to be another than its match,
+// or rushes away from it until it's too fast to carry.
 fn has_mix_up(scene: Scene, from: Look, to: Look, origins: [Int?]) -> Bool {
   if from.wind.is_same(to.wind) { return false }
   for index, calm in to.calms {
     origin = origins[index] else continue
     last = drift.carry(scene, Fix { time: from.time, point: from.calms[origin].point }, to.time)
-    if last.time == to.time
-        and not last.is_at(calm.point)
-        and to.calms.any(other => last.is_at(other.point)) {
-      return true
+    is_astray = if last.time == to.time {
+      not last.is_at(calm.point) and to.calms.any(other => last.is_at(other.point))
+    } else {
+      sphere.angle_between(last.point, calm.point) > max_drift
     }
+
+    if is_astray { return true }
   }
 
   false
@@ -373,7 +400,7 @@ fn any_frame_between(from: F64, to: F64) -> F64? {
 }
 
 fn halfway(from: F64, to: F64) -> F64 {
-  proved require 0.0 <= from < to <= 1.0 and to - from > instant
+  proved require 0.0 <= from < to <= 1.0 and to - from > finest_step
   claim from < result < to
 
   to - (to - from) / 2.0

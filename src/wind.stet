@@ -150,6 +150,24 @@ pub fn Wind.amplified(self) -> Wind {
   }
 }
 
+// Returns the wind that's `share` of the way to one that's only a moment away, or beyond it.
+pub fn Wind.mix(self, other: Wind, share: F64) -> Wind {
+  require @gusts.size == other.gusts.size
+
+  Wind { gusts: List.filled_by(@gusts.size, at => @gusts[at].mix(other.gusts[at], share)) }
+}
+
+fn Gust.mix(self, other: Gust, share: F64) -> Gust {
+  (pull, spin) = (@pull.mix(other.pull, share), @spin.mix(other.spin, share))
+  Gust {
+    center: @center.mix(other.center, share).normalize() else @center,
+    reach: @reach + (other.reach - @reach) * share,
+    force: pull.length().hypot(spin.length()),
+    pull,
+    spin,
+  }
+}
+
 // Returns each gust's center, and the point opposite.
 pub fn Wind.axis_ends(self) -> List<Vector> {
   @gusts.flat_map(gust => [1.0, -1.0].map(sense => gust.center * sense))
