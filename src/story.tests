@@ -346,6 +346,22 @@ test "a whirl that splits in three does so at its center" {
   expect events.all(event => degrees_apart(event.place(), point_at(0.0, 0.0)) < 0.01)
 }
 
+// On each side of the globe a source, a saddle and a sink close up into one whirl, and part again.
+test "three points that close up into one change its kind once, wherever they are" (
+  seed: FewSeeds,
+) {
+  set_time_limit(240s)
+  east = 9 * seed
+  scene = parse("""
+    breeze at 0N {east}E
+    breeze at 0N {180 - east}W
+    whirl at 30S {east}E strength 0.3
+      50% strength 0.7
+    """)
+  changes = follow(scene, 1).events.filter(event => event.change is :becomes(_))
+  expect changes.map(event => event.change == :becomes(:whirl)) == [true, true, false, false]
+}
+
 // Around 39.05% and 60.95% the breezes nearly cancel along a line. A pair appears on it, and its
 // saddle rushes 18 degrees to cancel the sink that was there before.
 test "a calm point that races along a nearly calm line keeps its number" {
