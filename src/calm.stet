@@ -25,18 +25,20 @@ pub fn find_calms(wind: Wind) -> List<Calm> {
   amplified = wind.amplified()
   knots = winding.find_knots(amplified)
   var calms = List<Calm>()
-  for knot in knots { calms.append(calms_of(amplified, knot)) }
+  for knot in knots { calms.append(calms_of(amplified, knot, knots)) }
 
   calms
 }
 
 // A knot that winds several times is that many calm points in one place. One that winds twice
 // forward is a dipole, where the air leaves on one side and returns on the other.
-fn calms_of(wind: Wind, knot: Knot) -> List<Calm> {
+fn calms_of(wind: Wind, knot: Knot, knots: [Knot]) -> List<Calm> {
   claim result.sum(calm => calm.winding()) == knot.winding
 
   if knot.winding == 1 {
-    return [Calm { point: knot.point, kind: classify(wind, pinpoint(wind, knot.point)) }]
+    own = Calm { point: knot.point, kind: classify(wind, pinpoint(wind, knot.point)) }
+    is_alone = knots.count(other => (other.point - knot.point).length() < row_length) == 1
+    return if is_alone { [leader_of_row(wind, own) else own] } else { [own] }
   }
 
   var calms = List<Calm>()
@@ -47,6 +49,38 @@ fn calms_of(wind: Wind, knot: Knot) -> List<Calm> {
 
   calms
 }
+
+// In radians. Three calm points in a row that count as one are no farther apart than this.
+const row_length = 0.005
+
+// A knot may be two +1s with a saddle between, and the search stops at either by chance. If their
+// kinds differ, this returns the steeper one, which is the farther from the saddle. A source wins
+// unless it's much flatter, so that mirror images don't tie.
+fn leader_of_row(wind: Wind, found: Calm) -> Calm? {
+  claim if result is some(calm) { calm.winding() == 1 }
+
+  along = found.point.cross(Slopes.at(wind, found.point).steepest()) * row_length
+  first = try end_of_row(wind, found.point, along)
+  last = try end_of_row(wind, found.point, along * -1.0)
+  between = slide_across(wind, sphere.unit(first.point + last.point))
+  if first.kind == last.kind or steepness(wind, between) >= 0.0 { return none }
+  leads = [first, last].map(
+    end => steepness(wind, end.point) * if end.kind is :source { 3.0 } else { 1.0 }
+  )
+  if leads[0] > leads[1] { first } else { last }
+}
+
+// From outside a row, Newton's method comes to its nearer end.
+fn end_of_row(wind: Wind, found: Vector, along: Vector) -> Calm? {
+  claim if result is some(calm) { calm.winding() == 1 }
+
+  start = slide_across(wind, sphere.unit(found + along))
+  point = slide_across(wind, try drift.home_in(wind, start, 2.0 * row_length))
+  if (point - found).length() > row_length or steepness(wind, point) <= 0.0 { return none }
+  Calm { point, kind: classify(wind, point) }
+}
+
+fn steepness(wind: Wind, point: Vector) -> F64 { Slopes.at(wind, point).determinant() }
 
 // In radians. A calm point is no farther than this from where the search stops.
 const search_error = 0.001
