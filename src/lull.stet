@@ -30,6 +30,9 @@ const stride = 0.0004
 const line_strides = 1000
 const blur_strides = 10
 
+// Where the line goes on, this many strides are taken at once.
+const longest_leap = 64
+
 pub fn has_no_wind(wind: Wind) -> Bool { probes.all(point => Spot.at(wind, point).is_calm()) }
 
 pub fn clarity(wind: Wind) -> Clarity {
@@ -100,22 +103,32 @@ fn is_steady(spots: [Spot; 6]) -> Bool {
 fn calm_strides(wind: Wind, start: Vector) -> Int {
   var here = settle(wind, start) else return 0
   var heading = here.cross(Slopes.at(wind, here).steepest())
-  for count in 0..line_strides {
-    ahead = here + (heading.normalize() else return count) * stride
-    next = settle(wind, ahead) else return count
-    if (next - ahead).length() > stride / 2.0 { return count }
-
-    // Some lone calm points are so flat that they have room to walk about in. A line is thin.
-    heading = next - here
-    aside = next.cross(heading) * 0.5
-    if Spot.at(wind, next + aside).is_calm() or Spot.at(wind, next - aside).is_calm() {
-      return count
+  var count = 0, leap = 1
+  while count < line_strides {
+    if walk_on(wind, here, heading, leap) is some(next) {
+      (here, heading, count) = (next, next - here, count + leap)
+      leap = min(min(2 * leap, longest_leap), line_strides - count)
+    } else if leap > 1 {
+      leap /= 2
+    } else {
+      break
     }
-
-    here = next
   }
 
-  line_strides
+  count
+}
+
+// Goes this many strides along a calm line, if it's still there.
+fn walk_on(wind: Wind, here: Vector, heading: Vector, strides: Int) -> Vector? {
+  length = stride * F64(strides)
+  ahead = here + (try heading.normalize()) * length
+  next = try settle(wind, ahead)
+  if (next - ahead).length() > length / 2.0 { return none }
+
+  // Some lone calm points are so flat that they have room to walk about in. A line is thin.
+  aside = next.cross(next - here) * (0.5 / F64(strides))
+  if Spot.at(wind, next + aside).is_calm() or Spot.at(wind, next - aside).is_calm() { return none }
+  next
 }
 
 // Slides straight down to a calm line by Newton's method, which at least halves the wind each time.
