@@ -28,6 +28,8 @@ None.
 ## Other rules
 - A spiral is a whirl while it goes round at least as fast as it goes in or out, to a millionth. So an
   inflow of exactly 45 or -45 is a whirl.
+- Three points that count as one are named after the +1 that's farther from their saddle. Of a source and a
+  sink that are about as far, that's the source.
 - A lone point that winds twice is shown as a source and a sink in one place.
 - Gusts count as canceling where less than a trillionth of what they bring to that place is left.
   A strength that's under about 1e-300 of the scene's greatest is lost in rounding.
@@ -42,13 +44,14 @@ None.
   across it is reported at the first of those, which is a little early if the wind fades very slowly.
 - If the wind returns with a calm point somewhere else, it leaps there and keeps its number, since
   it can't cancel alone. That's no event, and it leaves no trail unless it's under 3 degrees.
-- A change that's over within 1e-11 of the loop counts as an instant, even if the gusts never cancel.
+- A gust's change that's over within 1e-12 of the loop counts as an instant, even if the gusts never cancel.
 - What differs across an instant at the start of the loop is reported at 100.00%.
 - The report looks at least 200 times in a loop, and at least 10 times between two times that a gust
   is given, down to steps of 0.001%. It also looks between any two times at which a pair may meet, except
   within 0.001% of an instant of calm. README.md says what that can miss.
 - A pair's +1 often changes kind just after it appears or before it cancels. The report lists that too,
-  from when the two are a tenth of a degree apart.
+  from when the two are a tenth of a degree apart, or up to a degree if they part within 1e-8 of the loop.
+- A point that crosses the globe in a flash may be a third of a degree past where its change of kind is listed.
 - A streak ends half a spacing from a neighbor or from its own earlier turn, at a bend that's too
   tight to follow, or about eight spacings from where it was seeded.
 - A title is the whole rest of its line, so a `#` in it doesn't start a comment.

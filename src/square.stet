@@ -1,5 +1,6 @@
-// Tells whether a pair could meet in a small square of the globe. None can if the wind there is
-// steady, since then it isn't calm, or if its slope is, since then it's calm at one point at most.
+// Tells whether a pair could hide or meet in a small square of the globe. None can if the wind
+// there is steady, since then it isn't calm, or if its slope is, since then it's calm at one point
+// at most.
 import ./sphere { Vector }
 import ./spot { Slopes, calm_share }
 import ./wind { Blend, Wind }
