@@ -266,6 +266,7 @@ fn Follower.advance(edit self, look: Look) {
     passed.push(Census { time, wind: seen.wind, points })
   }
 
+  // A mixed look is never a frame. No frame is ever within a step that has a jump.
   if passed.is_empty() {
     for mixed in dash_looks(@weather, @latest, look, origins) { @record(mixed, passed) }
   }

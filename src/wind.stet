@@ -1,5 +1,4 @@
 // The wind over the whole globe at one instant, which is the sum of its breezes and whirls.
-import arrays
 import ./sphere { Vector }
 
 // A smaller gust would be hidden by its own marker, and would slow the search for calm points.
@@ -111,16 +110,10 @@ pub fn Wind.share_slopes(self, point: Vector, directions: [Vector; 2]) -> [Vecto
   }
 
   if here.force == 0.0 { return [Vector.zero(); 2] }
-  velocity = here.velocity(point)
-  arrays.map([0, 1], at => {
-    (direction, change) = (directions[at], changes[at])
-    turning = here.spin.cross(direction)
-      - direction * here.pull.dot(point)
-      - point * here.pull.dot(direction)
-    (change.velocity(point) + turning - velocity * (change.force / here.force)).map(
-      part => part / here.force
-    )
-  })
+  [
+    here.share_slope(changes[0], point, directions[0]),
+    here.share_slope(changes[1], point, directions[1]),
+  ]
 }
 
 // Gusts added up, each with a weight.
@@ -134,6 +127,13 @@ fn Sum.add(edit self, gust: Gust, weight: F64) {
 
 fn Sum.velocity(self, point: Vector) -> Vector {
   sphere.along_surface(@pull, point) + @spin.cross(point)
+}
+
+// `change` is how fast the weights change this sum. The surface turns under it too.
+fn Sum.share_slope(self, change: Sum, point: Vector, direction: Vector) -> Vector {
+  turning = @spin.cross(direction) - direction * @pull.dot(point) - point * @pull.dot(direction)
+  slope = change.velocity(point) + turning - @velocity(point) * (change.force / @force)
+  slope.map(part => part / @force)
 }
 
 // Returns the same wind, scaled so that its greatest force is 1. The speeds of a very faint wind
