@@ -1,13 +1,17 @@
 // Follows calm points that still jump within the finest step. Times are too coarse to go on with,
 // but over so short a step the wind changes evenly, so it can be mixed from that of the two ends.
-part of story
+import ./look { Look }
+import ./lull
+import ./matching { has_jump, match_up }
+import ./pace { sudden }
+import ./weather { Weather }
 
 // What hasn't been resolved after this many halvings is an instant.
 const most_halvings = 100
 
 // Returns looks that lead from one to the other with no jump, or nothing if that takes none or
 // can't be done. Their times only put them in order.
-fn dash_looks(weather: Weather, from: Look, to: Look, origins: [Int?]) -> List<Look> {
+pub fn looks(weather: Weather, from: Look, to: Look, origins: [Int?]) -> List<Look> {
   claim every at, look in result {
     (if at == 0 { from.time } else { result[at - 1].time }) < look.time < to.time
   }
@@ -19,15 +23,15 @@ fn dash_looks(weather: Weather, from: Look, to: Look, origins: [Int?]) -> List<L
   }
 
   mixed = mixed_looks(from, to, most_halvings) else return []
-  var looks = List<Look>(), last = from.time
+  var timed = List<Look>(), last = from.time
   for at, look in mixed {
     time = from.time + (to.time - from.time) * F64(at + 1) / F64(mixed.size + 1)
     if not (last < time < to.time) { return [] }
-    looks.push(Look { ..look, time })
+    timed.push(look.with_time(time))
     last = time
   }
 
-  looks
+  timed
 }
 
 // Returns none if the gusts all but cancel on the way.
@@ -35,7 +39,7 @@ fn mixed_looks(from: Look, to: Look, halvings: Int) -> List<Look>? {
   if not has_jump(from.calms, to.calms, match_up(from.calms, to.calms)) { return [] }
   wind = from.wind.mix(to.wind, 0.5)
   if halvings == 0 or lull.clarity(wind) is not :clear { return none }
-  middle = Look { time: from.time, wind, calms: calm.find_calms(wind) }
+  middle = Look(from.time, wind)
   before = try mixed_looks(from, middle, halvings - 1)
   before + [middle] + try mixed_looks(middle, to, halvings - 1)
 }

@@ -4,9 +4,10 @@ import ./calm
 import ./drift { Fix }
 import ./ledger
 import ./matching { max_drift }
+import ./pace { shortest_step }
 import ./scene { Scene }
 import ./sphere { Vector }
-import ./story { Census, Story, shortest_step }
+import ./story { Census, Story }
 import ./wind { Wind }
 
 // Whatever lasts for 0.01% of the loop is there at a multiple of this.

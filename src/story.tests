@@ -1,4 +1,5 @@
 import random
+import ./calm { Calm }
 import ./ledger { Change }
 import ./models { Sighting, carry }
 import ./report

@@ -1,0 +1,199 @@
+// Follows the calm points around the loop, from one look to the next, and fills in the frames.
+part of story
+
+// Fails if the scene has no calm points to follow for a stretch of time.
+pub fn follow(scene: Scene, frame_count: Int) -> Story {
+  require 1 <= frame_count <= most_frames
+  claim if succeeds {
+    identical(result.weather.scene, scene) and result.censuses.size == frame_count + 1
+  }
+
+  claim if fails { cancels_twice_running(scene) }
+
+  weather = Weather.of(scene)
+  start = Look(0.0, weather.wind_at(0.0))
+  var follower = Follower(weather, frame_count, start)
+  follower.advance(start.with_time(1.0))
+  follower.finish()
+}
+
+fn time_of(frame: Int, frame_count: Int) -> F64 {
+  proved require 0 <= frame < frame_count <= most_frames
+  claim result == F64(frame) / F64(frame_count) and 0.0 <= result < 1.0
+  claim frame == 0 or F64(frame - 1) / F64(frame_count) < result
+
+  F64(frame) / F64(frame_count)
+}
+
+// `due` has the times at which the forecast says to look. `censuses` has one for each frame up to
+// the latest look.
+type Follower {
+  weather: Weather,
+  due: List<F64>,
+  frame_count: Int,
+  latest: Look,
+  ledger: Ledger,
+  censuses: List<Census>,
+  looks: List<Census>,
+  leaps: List<Leap> = [],
+}
+  claim 0.0 <= @latest.time == @ledger.time
+  claim identical(@latest.calms, ledger.calms_of(@ledger.points))
+  claim 1 <= @censuses.size <= @frame_count <= most_frames
+  claim identical(@censuses[0].points, @ledger.start)
+  claim @censuses.size == @frame_count or @latest.time < F64(@censuses.size) / F64(@frame_count)
+  claim every frame, census in @censuses { is_frame(@weather.scene, frame, @frame_count, census) }
+  claim every census in @censuses {
+    census.time <= @ledger.time
+      and ledger.accounts_for(@ledger.start, @ledger.events, census.time, census.points)
+  }
+
+fn Follower.new(weather: Weather, frame_count: Int, start: Look) -> Follower {
+  proved require 1 <= frame_count <= most_frames
+  proved require start.time == 0.0 and shows(weather.scene, start.time, start.wind)
+  claim identical(result.weather, weather) and result.frame_count == frame_count
+  claim identical(result.latest, start) and identical(result.censuses[0].wind, start.wind)
+
+  ledger = Ledger(start.calms)
+  first = Census { time: start.time, wind: start.wind, points: ledger.points }
+  due = forecast.times_to_look(weather)
+  Follower { weather, due, frame_count, latest: start, ledger, censuses: [first], looks: [first] }
+}
+
+// Moves on to `look`, by way of any closer looks that it takes to pin down what happens. Those
+// don't depend on the frames, unless one shows something that they've missed.
+fn Follower.advance(edit self, look: Look) {
+  proved require @latest.time < look.time <= 1.0
+  proved require look.time == 1.0 or shows(@weather.scene, look.time, look.wind)
+  claim identical(@latest, look) and identical(@censuses[0], old @censuses[0])
+  claim identical(@weather, old @weather) and @frame_count == old @frame_count
+
+  origins = match_up(@latest.calms, look.calms)
+  if pace.closer_time(@weather, @due, @latest, look, origins) is some(time) {
+    @advance(@latest.look_at(@weather, time))
+    @advance(look)
+    return
+  }
+
+  var passed = List<Census>()
+  while @frame_time(@censuses.size + passed.size) is some(time) and time < look.time {
+    invariant identical(self, old self) and @are_next_frames(passed, look.time)
+    invariant @censuses.size + passed.size == @frame_count
+      or @latest.time < F64(@censuses.size + passed.size) / F64(@frame_count)
+
+    seen = @latest.look_at(@weather, time)
+    sources = match_up(@latest.calms, seen.calms)
+    if not only_drifts(@latest.calms, seen.calms, sources)
+        or pace.has_mix_up(@weather.scene, @latest, seen, sources) {
+      @advance(seen)
+      @advance(look)
+      return
+    }
+
+    points = @ledger.glimpse(time, seen.calms, sources)
+    passed.push(Census { time, wind: seen.wind, points })
+  }
+
+  // A mixed look is never a frame. No frame is ever within a step that has a jump.
+  if passed.is_empty() {
+    for mixed in dash.looks(@weather, @latest, look, origins) { @record(mixed, passed) }
+  }
+
+  @record(look, passed)
+}
+
+// These are the frames after those in `censuses`. They come before `end`, and have the ledger's ids
+// and kinds.
+spec fn Follower.are_next_frames(self, passed: [Census], end: F64) -> Bool {
+  @censuses.size + passed.size <= @frame_count and every at, census in passed {
+    is_frame(@weather.scene, @censuses.size + at, @frame_count, census)
+      and census.time < end
+      and ledger.accounts_for(@ledger.start, @ledger.events, census.time, census.points)
+  }
+}
+
+fn Follower.frame_time(self, frame: Size) -> F64? {
+  if frame < @frame_count { time_of(frame, @frame_count) } else { none }
+}
+
+// Moves straight on to `look`. `passed` has the frames on the way.
+fn Follower.record(edit self, look: Look, passed: [Census]) {
+  proved require @latest.time < look.time <= 1.0
+  proved require look.time == 1.0
+    or shows(@weather.scene, look.time, look.wind)
+    or @censuses.size + passed.size == @frame_count
+    or look.time < F64(@censuses.size + passed.size) / F64(@frame_count)
+  proved require @are_next_frames(passed, look.time)
+  proved require @censuses.size + passed.size == @frame_count
+    or look.time <= F64(@censuses.size + passed.size) / F64(@frame_count)
+  claim identical(@latest, look) and identical(@censuses[0], old @censuses[0])
+  claim identical(@weather, old @weather) and @frame_count == old @frame_count
+
+  origins = match_up(@latest.calms, look.calms)
+  is_on_frame = @frame_time(@censuses.size + passed.size) == look.time
+  gone = with_meetings(@latest, @weather, matching.pairs_gone(@latest.calms, origins), look)
+  new = with_meetings(look, @weather, matching.pairs_new(look.calms, origins), @latest)
+  @ledger.record(look.time, look.calms, origins, gone, new)
+  @censuses.extend(passed)
+  prove every frame, census in @censuses { is_frame(@weather.scene, frame, @frame_count, census) }
+  if is_on_frame {
+    prove look.time == F64(@censuses.size) / F64(@frame_count) and look.time < 1.0
+    @censuses.push(Census { time: look.time, wind: look.wind, points: @ledger.points })
+  }
+
+  // A calm point that has still gone far, after so close a look, took no route.
+  for index, calm in look.calms {
+    if origins[index] is some(origin) and distance(@latest.calms[origin], calm) > max_drift {
+      @leaps.push(Leap { time: look.time, id: @ledger.points[index].id })
+    }
+  }
+
+  @looks.push(Census { time: look.time, wind: look.wind, points: @ledger.points })
+  @latest = look
+}
+
+fn Follower.finish(take self) -> Story {
+  proved require has_no_lasting_calm(@weather.scene)
+  proved require @latest.time == 1.0 and identical(@latest.wind, @censuses[0].wind)
+  claim identical(result.weather, @weather) and result.censuses.size == @frame_count + 1
+
+  Follower { weather, frame_count, latest, ledger, censuses, looks, leaps, .. } = take self
+
+  // No frame is left, since each comes before the end of the loop.
+  prove censuses.size == frame_count or time_of(censuses.size, frame_count) < 1.0
+  end = Census { time: 1.0, wind: latest.wind, points: ledger.points }
+  Story { weather, censuses: censuses + [end], looks, events: ledger.events, leaps }
+}
+
+// Says where each of these pairs of `here`'s calm points meets. They aren't there in `other`, which
+// is just before or after. Across an instant of calm, or while the gusts cancel, they don't meet.
+fn with_meetings(here: Look, weather: Weather, take pairs: List<Pair>, other: Look) -> List<Pair> {
+  if pairs.is_empty() or weather.has_lull(min(here.time, other.time), max(here.time, other.time)) {
+    return pairs
+  }
+
+  for edit pair in pairs {
+    (plus, minus) = (here.calms[pair.plus], here.calms[pair.minus])
+    if distance(plus, minus) < matching.max_parting {
+      pair.meeting = meeting(here, weather.scene, plus.point, minus.point, other)
+    }
+  }
+
+  pairs
+}
+
+// The two go on for a little while after they're too close to be told apart.
+fn meeting(here: Look, scene: Scene, plus: Vector, minus: Vector, other: Look) -> Vector {
+  // Times are too coarse for a pair this quick, so it's carried for a thousand such steps instead.
+  if (other.time - here.time).abs() < 100.0 * instant {
+    return drift.meeting(plus, minus, 0.0, 1000.0, steps => here.wind.mix(other.wind, steps))
+  }
+
+  end = if other.time > here.time {
+    min(here.time + pace.longest_step, 1.0)
+  } else {
+    max(here.time - pace.longest_step, 0.0)
+  }
+
+  drift.meeting(plus, minus, here.time, end, time => scene.wind_at(time))
+}
