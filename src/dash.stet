@@ -2,31 +2,32 @@
 // but over so short a step the wind changes evenly, so it can be mixed from that of the two ends.
 import ./look { Look }
 import ./lull
-import ./matching { has_jump, match_up }
 import ./pace { sudden }
+import ./step { Step }
 import ./weather { Weather }
 
 // What hasn't been resolved after this many halvings is an instant.
 const most_halvings = 100
 
-// Returns looks that lead from one to the other with no jump, or nothing if that takes none or
+// Returns looks that lead through the step with no jump, or nothing if that takes none or
 // can't be done. Their times only put them in order.
-pub fn looks(weather: Weather, from: Look, to: Look, origins: [Int?]) -> List<Look> {
+pub fn looks(weather: Weather, step: Step) -> List<Look> {
   claim every at, look in result {
-    (if at == 0 { from.time } else { result[at - 1].time }) < look.time < to.time
+    (if at == 0 { step.from.time } else { result[at - 1].time }) < look.time < step.to.time
   }
 
-  if not has_jump(from.calms, to.calms, origins)
-      or weather.scene.quickest_change(from.time, to.time) < sudden
-      or weather.has_lull(from.time, to.time) {
+  (from, to) = (step.from.time, step.to.time)
+  if not step.has_jump()
+      or weather.scene.quickest_change(from, to) < sudden
+      or weather.has_lull(from, to) {
     return []
   }
 
-  mixed = mixed_looks(from, to, most_halvings) else return []
-  var timed = List<Look>(), last = from.time
+  mixed = mixed_looks(step.from, step.to, most_halvings) else return []
+  var timed = List<Look>(), last = from
   for at, look in mixed {
-    time = from.time + (to.time - from.time) * F64(at + 1) / F64(mixed.size + 1)
-    if not (last < time < to.time) { return [] }
+    time = from + step.length() * F64(at + 1) / F64(mixed.size + 1)
+    if not (last < time < to) { return [] }
     timed.push(look.with_time(time))
     last = time
   }
@@ -36,7 +37,7 @@ pub fn looks(weather: Weather, from: Look, to: Look, origins: [Int?]) -> List<Lo
 
 // Returns none if the gusts all but cancel on the way.
 fn mixed_looks(from: Look, to: Look, halvings: Int) -> List<Look>? {
-  if not has_jump(from.calms, to.calms, match_up(from.calms, to.calms)) { return [] }
+  if not Step(from, to).has_jump() { return [] }
   wind = from.wind.mix(to.wind, 0.5)
   if halvings == 0 or lull.clarity(wind) is not :clear { return none }
   middle = Look(from.time, wind)

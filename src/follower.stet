@@ -68,8 +68,8 @@ fn Follower.advance(edit self, look: Look) {
   claim identical(@latest, look) and identical(@censuses[0], old @censuses[0])
   claim identical(@weather, old @weather) and @frame_count == old @frame_count
 
-  origins = match_up(@latest.calms, look.calms)
-  if pace.closer_time(@weather, @due, @latest, look, origins) is some(time) {
+  step = Step(@latest, look)
+  if pace.closer_time(@weather, @due, step) is some(time) {
     @advance(@latest.look_at(@weather, time))
     @advance(look)
     return
@@ -82,21 +82,20 @@ fn Follower.advance(edit self, look: Look) {
       or @latest.time < F64(@censuses.size + passed.size) / F64(@frame_count)
 
     seen = @latest.look_at(@weather, time)
-    sources = match_up(@latest.calms, seen.calms)
-    if not only_drifts(@latest.calms, seen.calms, sources)
-        or pace.has_mix_up(@weather.scene, @latest, seen, sources) {
+    to_frame = Step(@latest, seen)
+    if not to_frame.is_plain(@weather.scene) {
       @advance(seen)
       @advance(look)
       return
     }
 
-    points = @ledger.glimpse(time, seen.calms, sources)
+    points = @ledger.glimpse(time, seen.calms, to_frame.origins)
     passed.push(Census { time, wind: seen.wind, points })
   }
 
   // A mixed look is never a frame. No frame is ever within a step that has a jump.
   if passed.is_empty() {
-    for mixed in dash.looks(@weather, @latest, look, origins) { @record(mixed, passed) }
+    for mixed in dash.looks(@weather, step) { @record(mixed, passed) }
   }
 
   @record(look, passed)

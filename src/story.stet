@@ -1,5 +1,4 @@
-// What the calm points do in one loop, as they appear, drift and cancel. follower.stet works it
-// out.
+// The finished story of what the calm points do in one loop. follower.stet works it out.
 part follower
 
 import ./drift
@@ -7,10 +6,11 @@ import ./dash
 import ./forecast
 import ./ledger { Event, Ledger, Tracked }
 import ./look { Look, are_calms_of }
-import ./matching { Pair, distance, match_up, max_drift, only_drifts }
+import ./matching { Pair, distance, match_up, max_drift }
 import ./pace { most_frames }
 import ./scene { Scene, instant }
 import ./sphere { Vector }
+import ./step { Step }
 import ./weather { Weather, cancels_twice_running, has_no_lasting_calm, shows }
 import ./wind { Wind }
 
