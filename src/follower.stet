@@ -128,10 +128,10 @@ fn Follower.record(edit self, look: Look, passed: [Census]) {
   claim identical(@latest, look) and identical(@censuses[0], old @censuses[0])
   claim identical(@weather, old @weather) and @frame_count == old @frame_count
 
-  origins = match_up(@latest.calms, look.calms)
+  step = Step(@latest, look)
+  origins = step.origins
   is_on_frame = @frame_time(@censuses.size + passed.size) == look.time
-  gone = with_meetings(@latest, @weather, matching.pairs_gone(@latest.calms, origins), look)
-  new = with_meetings(look, @weather, matching.pairs_new(look.calms, origins), @latest)
+  (gone, new) = (meeting.pairs_gone(@weather, step), meeting.pairs_new(@weather, step))
   @ledger.record(look.time, look.calms, origins, gone, new)
   @censuses.extend(passed)
   prove every frame, census in @censuses { is_frame(@weather.scene, frame, @frame_count, census) }
@@ -162,37 +162,4 @@ fn Follower.finish(take self) -> Story {
   prove censuses.size == frame_count or time_of(censuses.size, frame_count) < 1.0
   end = Census { time: 1.0, wind: latest.wind, points: ledger.points }
   Story { weather, censuses: censuses + [end], looks, events: ledger.events, leaps }
-}
-
-// Says where each of these pairs of `here`'s calm points meets. They aren't there in `other`, which
-// is just before or after. Across an instant of calm, or while the gusts cancel, they don't meet.
-fn with_meetings(here: Look, weather: Weather, take pairs: List<Pair>, other: Look) -> List<Pair> {
-  if pairs.is_empty() or weather.has_lull(min(here.time, other.time), max(here.time, other.time)) {
-    return pairs
-  }
-
-  for edit pair in pairs {
-    (plus, minus) = (here.calms[pair.plus], here.calms[pair.minus])
-    if distance(plus, minus) < matching.max_parting {
-      pair.meeting = meeting(here, weather.scene, plus.point, minus.point, other)
-    }
-  }
-
-  pairs
-}
-
-// The two go on for a little while after they're too close to be told apart.
-fn meeting(here: Look, scene: Scene, plus: Vector, minus: Vector, other: Look) -> Vector {
-  // Times are too coarse for a pair this quick, so it's carried for a thousand such steps instead.
-  if (other.time - here.time).abs() < 100.0 * instant {
-    return drift.meeting(plus, minus, 0.0, 1000.0, steps => here.wind.mix(other.wind, steps))
-  }
-
-  end = if other.time > here.time {
-    min(here.time + pace.longest_step, 1.0)
-  } else {
-    max(here.time - pace.longest_step, 0.0)
-  }
-
-  drift.meeting(plus, minus, here.time, end, time => scene.wind_at(time))
 }

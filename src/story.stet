@@ -1,14 +1,14 @@
 // The finished story of what the calm points do in one loop. follower.stet works it out.
 part follower
 
-import ./drift
 import ./dash
 import ./forecast
 import ./ledger { Event, Ledger, Tracked }
 import ./look { Look, are_calms_of }
-import ./matching { Pair, distance, match_up, max_drift }
+import ./matching { distance, max_drift }
+import ./meeting
 import ./pace { most_frames }
-import ./scene { Scene, instant }
+import ./scene { Scene }
 import ./sphere { Vector }
 import ./step { Step }
 import ./weather { Weather, cancels_twice_running, has_no_lasting_calm, shows }
