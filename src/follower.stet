@@ -31,46 +31,47 @@ type Follower {
   weather: Weather,
   due: List<F64>,
   frame_count: Int,
-  latest: Look,
-  ledger: Ledger,
+  journal: Journal,
   censuses: List<Census>,
-  looks: List<Census>,
-  leaps: List<Leap> = [],
 }
-  claim 0.0 <= @latest.time == @ledger.time
-  claim identical(@latest.calms, ledger.calms_of(@ledger.points))
   claim 1 <= @censuses.size <= @frame_count <= most_frames
-  claim identical(@censuses[0].points, @ledger.start)
-  claim @censuses.size == @frame_count or @latest.time < F64(@censuses.size) / F64(@frame_count)
+  claim identical(@censuses[0].points, @journal.ledger.start)
+  claim is_before_frame(@journal.latest.time, @censuses.size, @frame_count)
   claim every frame, census in @censuses { is_frame(@weather.scene, frame, @frame_count, census) }
   claim every census in @censuses {
-    census.time <= @ledger.time
-      and ledger.accounts_for(@ledger.start, @ledger.events, census.time, census.points)
+    census.time <= @journal.ledger.time
+      and ledger.accounts_for(
+        @journal.ledger.start, @journal.ledger.events, census.time, census.points,
+      )
   }
+
+// `frame` is the count itself once every frame has been passed.
+spec fn is_before_frame(time: F64, frame: Int, frame_count: Int) -> Bool {
+  frame == frame_count or time < F64(frame) / F64(frame_count)
+}
 
 fn Follower.new(weather: Weather, frame_count: Int, start: Look) -> Follower {
   proved require 1 <= frame_count <= most_frames
   proved require start.time == 0.0 and shows(weather.scene, start.time, start.wind)
   claim identical(result.weather, weather) and result.frame_count == frame_count
-  claim identical(result.latest, start) and identical(result.censuses[0].wind, start.wind)
+  claim identical(result.journal.latest, start) and identical(result.censuses[0].wind, start.wind)
 
-  ledger = Ledger(start.calms)
-  first = Census { time: start.time, wind: start.wind, points: ledger.points }
+  journal = Journal(start)
   due = forecast.times_to_look(weather)
-  Follower { weather, due, frame_count, latest: start, ledger, censuses: [first], looks: [first] }
+  Follower { weather, due, frame_count, journal, censuses: [journal.census()] }
 }
 
 // Moves on to `look`, by way of any closer looks that it takes to pin down what happens. Those
 // don't depend on the frames, unless one shows something that they've missed.
 fn Follower.advance(edit self, look: Look) {
-  proved require @latest.time < look.time <= 1.0
+  proved require @journal.latest.time < look.time <= 1.0
   proved require look.time == 1.0 or shows(@weather.scene, look.time, look.wind)
-  claim identical(@latest, look) and identical(@censuses[0], old @censuses[0])
+  claim identical(@journal.latest, look) and identical(@censuses[0], old @censuses[0])
   claim identical(@weather, old @weather) and @frame_count == old @frame_count
 
-  step = Step(@latest, look)
+  step = Step(@journal.latest, look)
   if pace.closer_time(@weather, @due, step) is some(time) {
-    @advance(@latest.look_at(@weather, time))
+    @advance(@journal.latest.look_at(@weather, time))
     @advance(look)
     return
   }
@@ -78,24 +79,23 @@ fn Follower.advance(edit self, look: Look) {
   var passed = List<Census>()
   while @frame_time(@censuses.size + passed.size) is some(time) and time < look.time {
     invariant identical(self, old self) and @are_next_frames(passed, look.time)
-    invariant @censuses.size + passed.size == @frame_count
-      or @latest.time < F64(@censuses.size + passed.size) / F64(@frame_count)
+    invariant is_before_frame(@journal.latest.time, @censuses.size + passed.size, @frame_count)
 
-    seen = @latest.look_at(@weather, time)
-    to_frame = Step(@latest, seen)
+    seen = @journal.latest.look_at(@weather, time)
+    to_frame = Step(@journal.latest, seen)
     if not to_frame.is_plain(@weather.scene) {
       @advance(seen)
       @advance(look)
       return
     }
 
-    points = @ledger.glimpse(time, seen.calms, to_frame.origins)
+    points = @journal.ledger.glimpse(time, seen.calms, to_frame.origins)
     passed.push(Census { time, wind: seen.wind, points })
   }
 
-  // A mixed look is never a frame. No frame is ever within a step that has a jump.
+  // No frame is ever within a step that has a jump.
   if passed.is_empty() {
-    for mixed in dash.looks(@weather, step) { @record(mixed, passed) }
+    for mixed in dash.looks(@weather, step) { @record_mixed(mixed) }
   }
 
   @record(look, passed)
@@ -107,7 +107,9 @@ spec fn Follower.are_next_frames(self, passed: [Census], end: F64) -> Bool {
   @censuses.size + passed.size <= @frame_count and every at, census in passed {
     is_frame(@weather.scene, @censuses.size + at, @frame_count, census)
       and census.time < end
-      and ledger.accounts_for(@ledger.start, @ledger.events, census.time, census.points)
+      and ledger.accounts_for(
+        @journal.ledger.start, @journal.ledger.events, census.time, census.points,
+      )
   }
 }
 
@@ -115,51 +117,47 @@ fn Follower.frame_time(self, frame: Size) -> F64? {
   if frame < @frame_count { time_of(frame, @frame_count) } else { none }
 }
 
-// Moves straight on to `look`. `passed` has the frames on the way.
+// Moves straight on to a look at the scene's own wind, which may be a frame. `passed` has the
+// frames on the way.
 fn Follower.record(edit self, look: Look, passed: [Census]) {
-  proved require @latest.time < look.time <= 1.0
-  proved require look.time == 1.0
-    or shows(@weather.scene, look.time, look.wind)
-    or @censuses.size + passed.size == @frame_count
-    or look.time < F64(@censuses.size + passed.size) / F64(@frame_count)
+  proved require @journal.latest.time < look.time <= 1.0
+  proved require look.time == 1.0 or shows(@weather.scene, look.time, look.wind)
   proved require @are_next_frames(passed, look.time)
   proved require @censuses.size + passed.size == @frame_count
     or look.time <= F64(@censuses.size + passed.size) / F64(@frame_count)
-  claim identical(@latest, look) and identical(@censuses[0], old @censuses[0])
+  claim identical(@journal.latest, look) and identical(@censuses[0], old @censuses[0])
   claim identical(@weather, old @weather) and @frame_count == old @frame_count
 
-  step = Step(@latest, look)
-  origins = step.origins
   is_on_frame = @frame_time(@censuses.size + passed.size) == look.time
-  (gone, new) = (meeting.pairs_gone(@weather, step), meeting.pairs_new(@weather, step))
-  @ledger.record(look.time, look.calms, origins, gone, new)
+  @journal.record(@weather, look)
   @censuses.extend(passed)
   prove every frame, census in @censuses { is_frame(@weather.scene, frame, @frame_count, census) }
   if is_on_frame {
     prove look.time == F64(@censuses.size) / F64(@frame_count) and look.time < 1.0
-    @censuses.push(Census { time: look.time, wind: look.wind, points: @ledger.points })
+    @censuses.push(@journal.census())
   }
+}
 
-  // A calm point that has still gone far, after so close a look, took no route.
-  for index, calm in look.calms {
-    if origins[index] is some(origin) and distance(@latest.calms[origin], calm) > max_drift {
-      @leaps.push(Leap { time: look.time, id: @ledger.points[index].id })
-    }
-  }
+// Moves straight on to one of dash.stet's looks. Its wind isn't the scene's, so it's never a frame.
+fn Follower.record_mixed(edit self, look: Look) {
+  proved require @journal.latest.time < look.time
+    and is_before_frame(look.time, @censuses.size, @frame_count)
+  claim identical(@journal.latest, look) and identical(@censuses, old @censuses)
+  claim identical(@weather, old @weather) and @frame_count == old @frame_count
 
-  @looks.push(Census { time: look.time, wind: look.wind, points: @ledger.points })
-  @latest = look
+  @journal.record(@weather, look)
 }
 
 fn Follower.finish(take self) -> Story {
   proved require has_no_lasting_calm(@weather.scene)
-  proved require @latest.time == 1.0 and identical(@latest.wind, @censuses[0].wind)
+  proved require @journal.latest.time == 1.0 and identical(@journal.latest.wind, @censuses[0].wind)
   claim identical(result.weather, @weather) and result.censuses.size == @frame_count + 1
 
-  Follower { weather, frame_count, latest, ledger, censuses, looks, leaps, .. } = take self
+  Follower { weather, frame_count, journal, censuses, .. } = take self
 
   // No frame is left, since each comes before the end of the loop.
   prove censuses.size == frame_count or time_of(censuses.size, frame_count) < 1.0
-  end = Census { time: 1.0, wind: latest.wind, points: ledger.points }
+  end = journal.census()
+  Journal { ledger, looks, leaps, .. } = take journal
   Story { weather, censuses: censuses + [end], looks, events: ledger.events, leaps }
 }

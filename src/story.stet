@@ -1,5 +1,5 @@
 // The finished story of what the calm points do in one loop. follower.stet works it out.
-part follower
+part follower, journal
 
 import ./dash
 import ./forecast
