@@ -1,34 +1,32 @@
-import ./samples { degrees_apart, ringed_scene }
+import ./samples { TwelveSeeds, degrees_apart, passing_storm, ringed_scene }
 import ./scene_file { parse }
 
-type FewSeeds = u32 where it < 12
-
-fn told(text: Str) -> List<Text> {
+fn crossing_lines(text: Str) -> List<Text> {
   traffic = follow(story.follow(parse(text), 4)) else panic("it has a ring")
   traffic.crossings.map(each => "{(each.time * 100.0).to_fixed(2)} {each.point.label()} {each.way}")
 }
 
-// A pair appears at 11.7N 0E at 19.18%, parts along that meridian, and cancels there at 80.82%.
-const storm = "breeze at 0N 0E radius 180\nwhirl at 0N 0E radius 20 strength 0\n50% strength 3"
-
 test "a pair that appears and cancels inside, or right along the ring, is no crossing" {
-  expect told("{storm}\n{each("ring at 10N 0E radius 50", "ring at 0N 90E radius 90")}").is_empty()
+  expect crossing_lines(
+    "{passing_storm}\n{each("ring at 10N 0E radius 50", "ring at 0N 90E radius 90")}"
+  ).is_empty()
 }
 
 test "of a pair that appears and cancels astride the ring, the one inside enters and leaves" {
   (center, name) =
     each(("90N 0E radius 78.3", "#4 saddle -1"), ("90S 0E radius 101.7", "#3 whirl +1"))
-  expect told("{storm}\nring at {center}") == ["19.18 {name} enters", "80.82 {name} leaves"]
+  expect crossing_lines("{passing_storm}\nring at {center}")
+    == ["19.18 {name} enters", "80.82 {name} leaves"]
 }
 
 test "a crossing has the point's kind at that moment" {
-  expect told(
+  expect crossing_lines(
     "whirl at 0N 0E\n20% inflow 90\n40% inflow 90\n60% inflow 0\nring at 0N 40E radius 30\n50% radius 50"
   ) == ["25.00 #2 sink +1 enters", "75.00 #2 whirl +1 leaves"]
 }
 
 test "a point that leaps the ring and changes its kind has the kind that it lands with" {
-  expect told("""
+  expect crossing_lines("""
     whirl at 0N 0E
       30% strength 0
       70% strength 0
@@ -43,7 +41,7 @@ test "a point that leaps the ring and changes its kind has the kind that it land
 
 // The crossings are found with one frame, so the frames that they're compared with had no say.
 test "the crossings say just which points are inside in any frame, whatever the frames" (
-  seed: FewSeeds,
+  seed: TwelveSeeds,
 ) {
   set_time_limit(120s)
   scene = ringed_scene(seed)

@@ -3,7 +3,7 @@ import ./brief
 import ./calm { Calm, Kind }
 import ./ledger { Tracked }
 import ./picture { Picture }
-import ./samples { degrees_apart }
+import ./samples { degrees_apart, passing_storm }
 import ./scene_file { parse }
 
 fn settings_for(frame_count: Int, turns: Int = 1) -> Settings {
@@ -42,8 +42,7 @@ test "a title can't break the file" {
 }
 
 test "in every frame, the labels that are drawn add up to two, as the tally says" {
-  film =
-    film_of("breeze at 0N 0E radius 180\nwhirl at 0N 0E radius 20 strength 0\n50% strength 3", 4)
+  film = film_of(passing_storm, 4)
   for index in 0..4 {
     svg = film.draw(index).text()
     expect svg.count(" +1</text>") - svg.count(" −1</text>") == 2
@@ -93,9 +92,8 @@ test "a frame with no wind has the streaks of the wind just after it" {
 }
 
 test "a ring adds to a frame, and changes nothing that's there without it" {
-  storm = "breeze at 0N 0E radius 180\nwhirl at 0N 0E radius 20 strength 0\n50% strength 3"
-  plain = film_of(storm, 3)
-  ringed = film_of("ring at 0N 0E radius 9\n19.2% radius 12\n19.21% at 30N 0E\n{storm}", 3)
+  plain = film_of(passing_storm, 3)
+  ringed = film_of("ring at 0N 0E radius 9\n19.2% radius 12\n19.21% at 30N 0E\n{passing_storm}", 3)
   expect ringed.story.events == plain.story.events
   for index in 0..3 {
     census = ringed.story.censuses[index]

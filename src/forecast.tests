@@ -1,3 +1,4 @@
+import ./samples { passing_storm }
 import ./scene_file { parse }
 
 fn times_for(text: Str) -> List<F64> { times_to_look(Weather.of(parse(text))) }
@@ -12,8 +13,7 @@ test "there's no need to look while calm points only drift, change their kinds o
 }
 
 test "it says to look as a pair appears, as it cancels, and once in between" {
-  times =
-    times_for("breeze at 0N 0E radius 180\nwhirl at 0N 0E radius 20 strength 0\n50% strength 3")
+  times = times_for(passing_storm)
   var percents = times.map(time => (time * 100.0).to_fixed(2))
   percents.dedup()
   expect percents == ["19.18", "50.00", "80.82"]

@@ -4,17 +4,12 @@ import server/scenarios { CommandResult, read_file, run_command, write_file }
 import ./calm
 import ./picture { Picture }
 import ./samples {
-  calm_circle, calm_everywhere, degrees_apart, random_scene, ringed_scene, scene_text,
+  TwelveSeeds, calm_circle, calm_everywhere, calm_parallel, degrees_apart, passing_storm,
+  random_scene, ringed_scene, scene_text, storm_at_start,
 }
 
-const storm = """
-  title A passing storm
-  breeze at 0N 0E radius 180
-  whirl at 0N 0E radius 20 strength 0
-    50% strength 3
-  """
-
 fn with_scenes(body: fn()) {
+  storm = "title A passing storm\n{passing_storm}"
   files = [("storm", storm), ("spin", "whirl at 90N 0E"), ("bad", "whirl at 0N 0E\n50% radius 0")]
   scenarios.run(main, autostart: false, files: files.map(x => (x.0, x.1.bytes)), body)
 }
@@ -136,12 +131,10 @@ test "each saved frame shows the scene's wind at its time, as the options ask" (
   })
 }
 
-const calm_ring = "whirl at 90N 0E radius 30 strength -1\nwhirl at 90N 0E radius 120"
-
 test "gusts that cancel for a stretch of time are refused, and the folder is left alone"
     with scenarios {
   (text, words) = each(
-    (calm_ring, "along a line"),
+    (calm_parallel, "along a line"),
     ("breeze at 0N 0E\nbreeze at 0N 180E", "along a line"),
     ("whirl at 30N 0E\n40% strength 0\n60% strength 0", "no wind"),
   )
@@ -385,12 +378,9 @@ test "a pair in a faint wind is told from its first moment to its last" with sce
   with_scenes(() => { expect report_of(scene) == expected })
 }
 
-// The storm that's there at the start cancels at 31%, and the one that's born at 69% is the same
-// storm in the next loop.
 test "a label begins with the report's number, which starts afresh with each loop" with scenarios {
-  scene = "breeze at 0N 0E radius 180\nwhirl at 0N 0E radius 20 strength 3\n50% strength 0"
   with_scenes(() => {
-    text = report_of(scene, "-o film --frames 4 --spacing 30")
+    text = report_of(storm_at_start, "-o film --frames 4 --spacing 30")
     for (frame, labels) in [
       (0, ["#1 source +1", "#2 saddle -1", "#3 whirl +1", "#4 sink +1"]),
       (3, ["#1 source +1", "#6 saddle -1", "#5 whirl +1", "#4 sink +1"]),
@@ -545,10 +535,8 @@ test "crossings that show the same time go by number, and the counts follow the 
   expect_ring_report(scene, expected)
 }
 
-type FewSeeds = u32 where it < 12
-
 // Returns the count that a report's lines give for the ring at a time.
-fn count_told(text: Str, time: F64) -> Int? {
+fn reported_count(text: Str, time: F64) -> Int? {
   lines = text.lines().filter(line => {
     line.starts_with("The ring")
       or line.contains(", count ")
@@ -559,7 +547,7 @@ fn count_told(text: Str, time: F64) -> Int? {
   lines.last()?.cut_text("count ").1?.cut(',').0.to_int()
 }
 
-test "the dial, the calm points inside and the report agree in each saved frame" (seed: FewSeeds)
+test "the dial, the calm points inside and the report agree in each saved frame" (seed: TwelveSeeds)
     with scenarios {
   set_time_limit(120s)
   scene = ringed_scene(seed + 100)
@@ -579,7 +567,7 @@ test "the dial, the calm points inside and the report agree in each saved frame"
 
       picture.expect_ring(wind, circle)
       if nearest < 0.115 { continue }
-      expect picture.dial_count(wind, circle) == sum and count_told(text, time) == sum
+      expect picture.dial_count(wind, circle) == sum and reported_count(text, time) == sum
     }
   })
 }
@@ -833,7 +821,7 @@ fn lines_of_points(text: Str) -> List<Text> {
   text.lines().filter(line => line.contains("  #")).map(line => "{line.cut(',').0}")
 }
 
-test "--min-life takes just the brief points' lines out of a random report" (seed: FewSeeds)
+test "--min-life takes just the brief points' lines out of a random report" (seed: TwelveSeeds)
     with scenarios {
   set_time_limit(120s)
   var rng = random.new(seed)

@@ -1,10 +1,8 @@
 import ./models { Sighting }
-import ./samples { degrees_apart, point_at, random_scene }
+import ./samples { TenSeeds, degrees_apart, point_at, random_scene }
 import ./scene_file { parse }
 
-type FewSeeds = u32 where it < 10
-
-test "a route has a fix at every tick, where a slow model carries its point" (seed: FewSeeds) {
+test "a route has a fix at every tick, where a slow model carries its point" (seed: TenSeeds) {
   set_time_limit(120s)
   scene = random_scene(seed)
   for Route { fixes, .. } in routes(story.follow(scene, 1)) {

@@ -4,6 +4,29 @@ import ./scene { Pose, Role, Scene, Shape }
 import ./sphere { Place, Vector }
 import ./wind { Gust, Wind }
 
+// A slow test draws its scene from just these seeds.
+pub type TenSeeds = u32 where it < 10
+pub type TwelveSeeds = u32 where it < 12
+pub type TwentySeeds = u32 where it < 20
+
+// A pair appears at 11.7N 0E at 19.18%, parts along that meridian, and cancels there at 80.82%.
+pub const passing_storm = """
+  breeze at 0N 0E radius 180
+  whirl at 0N 0E radius 20 strength 0
+    50% strength 3
+  """
+
+// The same storm, half a loop later. The pair that's there at the start cancels at 31%, and the one
+// that's born at 69% is the same pair in the next loop.
+pub const storm_at_start = """
+  breeze at 0N 0E radius 180
+  whirl at 0N 0E radius 20 strength 3
+    50% strength 0
+  """
+
+// The two cancel along a parallel.
+pub const calm_parallel = "whirl at 90N 0E radius 30 strength -1\nwhirl at 90N 0E radius 120"
+
 pub fn point_at(latitude: F64, longitude: F64) -> Vector { Place { latitude, longitude }.point() }
 
 pub fn degrees_apart(a: Vector, b: Vector) -> F64 { sphere.angle_between(a, b).to_degrees() }

@@ -4,19 +4,11 @@ import ./ledger { Change }
 import ./models { Sighting, carry }
 import ./report
 import ./samples {
-  Standoff, calm_circle, calm_everywhere, degrees_apart, point_at, random_scene, turning_tide,
+  Standoff, TwentySeeds, calm_circle, calm_everywhere, calm_parallel, degrees_apart, passing_storm,
+  point_at, random_scene, storm_at_start, turning_tide,
 }
 import ./scene { Pose, Role, Shape }
 import ./scene_file { parse }
-
-const passing_storm = """
-  breeze at 0N 0E radius 180
-  whirl at 0N 0E radius 20 strength 0
-    50% strength 3
-  """
-
-// For the slowest of the tests that draw scenes.
-type FewSeeds = u32 where it < 20
 
 test "in a steady wind nothing happens" {
   story = follow(parse("whirl at 0N 30W\nwhirl at 0N 30E"), 3)
@@ -41,16 +33,17 @@ test "a storm is born with a saddle, and the same two cancel" {
 }
 
 // All that the report tells, but for the count in its last line.
-fn told(story: Story) -> List<Text> {
+fn report_without_counts(story: Story) -> List<Text> {
   lines = report.report("", story).lines().map(line => "{line}")
   lines[..lines.size - 1]
 }
 
 test "a storm's story is the same with 1 frame as with 333" {
-  expect told(follow(parse(passing_storm), 1)) == told(follow(parse(passing_storm), 333))
+  expect report_without_counts(follow(parse(passing_storm), 1))
+    == report_without_counts(follow(parse(passing_storm), 333))
 }
 
-test "the story doesn't depend on the number of frames" (seed: FewSeeds) {
+test "the story doesn't depend on the number of frames" (seed: TwentySeeds) {
   set_time_limit(480s)
   var rng = random.new(seed), scene = random_scene(seed)
 
@@ -66,7 +59,7 @@ test "the story doesn't depend on the number of frames" (seed: FewSeeds) {
   }
 
   (few, many) = (follow(scene, 1), follow(scene, frame_count))
-  expect told(few) == told(many)
+  expect report_without_counts(few) == report_without_counts(many)
   expect few.events == many.events
 }
 
@@ -81,11 +74,7 @@ test "a whirl keeps its id as it races over the pole" {
 }
 
 test "a trail goes back over the start of the loop, as far as the birth" {
-  // This storm is born at 69%, and cancels at 31% of the next loop.
-  story = follow(
-    parse("breeze at 0N 0E radius 180\nwhirl at 0N 0E radius 20 strength 3\n50% strength 0"),
-    10,
-  )
+  story = follow(parse(storm_at_start), 10)
   saddle = story.censuses[1].points.first_where(point => point.calm.kind is :saddle)
     else panic("it's there")
   expected = [1, 0, 9, 8, 7].flat_map(
@@ -200,8 +189,7 @@ fn happenings(story: Story) -> List<Text> {
 }
 
 test "what differs across an instant's calm line is reported, whether or not a frame lands on it" {
-  ring = "whirl at 90N 0E radius 30 strength -1\nwhirl at 90N 0E radius 120"
-  scene = parse("{ring}\nbreeze at 0N 0E strength 0.3\n49%\n51% strength -0.3\n98%")
+  scene = parse("{calm_parallel}\nbreeze at 0N 0E strength 0.3\n49%\n51% strength -0.3\n98%")
   story = follow(scene, each(2, 3))
   for event in story.events.filter(each => each.time.is_near(0.5, 1e-4)) {
     expect event.place() == event.point.calm.point
@@ -349,7 +337,7 @@ test "a whirl that splits in three does so at its center" {
 
 // On each side of the globe a source, a saddle and a sink close up into one whirl, and part again.
 test "three points that close up into one change its kind once, wherever they are" (
-  seed: FewSeeds,
+  seed: TwentySeeds,
 ) {
   set_time_limit(240s)
   east = 9 * seed
@@ -426,7 +414,7 @@ test "a lone whirl keeps its number as it moves through an instant with no wind"
   expect_true_numbers(scene, follow(scene, 4))
 }
 
-test "calm points that replace each other quickly have numbers of their own" (seed: FewSeeds) {
+test "calm points that replace each other quickly have numbers of their own" (seed: TwentySeeds) {
   set_time_limit(120s)
   scene = turning_tide(seed)
   story = follow(scene, 4)
@@ -511,7 +499,7 @@ test "a storm that blows up and dies away between two frames is reported" {
 }
 
 // Returns the kinds of the calm points that the events leave at `time`, in order of name.
-fn kinds_told(story: Story, time: F64) -> List<Str> {
+fn kinds_by_events(story: Story, time: F64) -> List<Str> {
   var kinds = Map.of(story.censuses[0].points, point => (point.id, point.calm.kind))
   for event in story.events.filter(each => each.time <= time) {
     match event.change {
@@ -545,7 +533,7 @@ test "whatever lasts for a tenth of a change is told, however quick the change i
     times.map(time => calm.find_calms(scene.wind_at(time)).map(calm => calm.kind.name).sorted())
   for at in 2..times.size - 2 {
     if found[at - 2..at + 3].all(kinds => kinds == found[at]) {
-      expect kinds_told(story, times[at]) == found[at]
+      expect kinds_by_events(story, times[at]) == found[at]
     }
   }
 }
@@ -637,7 +625,7 @@ fn expect_same_course(slow: Story, quick: Story) {
   }
 }
 
-test "a change has the same pairs and numbers if it takes only a few instants" (seed: FewSeeds) {
+test "a change has the same pairs and numbers if it takes only a few instants" (seed: TwentySeeds) {
   set_time_limit(480s)
   var rng = random.new(seed), scene = random_scene(seed)
   slow = follow(scene, 2)
@@ -654,7 +642,9 @@ test "a change has the same pairs and numbers if it takes only a few instants" (
 }
 
 // The faint gust only matters while the other is as faint, so the points move as much faster.
-test "a reversal has the same pairs and numbers however faint the gust beside it" (seed: FewSeeds) {
+test "a reversal has the same pairs and numbers however faint the gust beside it" (
+  seed: TwentySeeds,
+) {
   set_time_limit(480s)
   var rng = random.new(seed)
   shapes = [rng.below(2), rng.below(2)].map(at => Shape.all[at].name)
@@ -667,7 +657,7 @@ test "a reversal has the same pairs and numbers however faint the gust beside it
 }
 
 // Twin whirls make two calm points a degree or so apart, and one follows in the other's tracks.
-test "a number never passes to a calm point that's just like its own" (seed: FewSeeds) {
+test "a number never passes to a calm point that's just like its own" (seed: TwentySeeds) {
   set_time_limit(120s)
   var rng = random.new(seed)
   (gap, journey) = (2.35 + 0.2 * rng.float(), 100.0 + 70.0 * rng.float())

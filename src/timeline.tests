@@ -1,7 +1,8 @@
+import ./samples { passing_storm }
 import ./scene_file { parse }
 
 test "a passing storm adds a bar above the axis and one below, for as long as it lasts" {
-  scene = parse("breeze at 0N 0E radius 180\nwhirl at 0N 0E radius 20 strength 0\n50% strength 3")
+  scene = parse(passing_storm)
   bars = bars_of(story.follow(scene, 10))
   expect bars.sorted_by(bar => bar.row) == [
     Bar { row: -1, kind: :saddle, first: 2, end: 9 },

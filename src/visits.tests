@@ -10,7 +10,7 @@ fn visits_of(text: Str, frame_count: Int = 1) -> List<Visits> {
 }
 
 // Has a line for each calm point that's ever inside.
-fn told(text: Str, frame_count: Int = 1) -> List<Text> {
+fn visit_lines(text: Str, frame_count: Int = 1) -> List<Text> {
   visits_of(text, frame_count)
     .filter(visits => visits.starts_inside or not visits.times.is_empty())
     .map(visits => {
@@ -20,25 +20,25 @@ fn told(text: Str, frame_count: Int = 1) -> List<Text> {
 }
 
 test "a point that's exactly on the ring is inside" {
-  expect told("whirl at 0N 0E\nring at 0N 40E") == ["in"]
-  expect told("whirl at 0N 0E\nring at 0N 40E radius 39.999") == []
-  expect told("whirl at 0N 0E\nring at 0N 40E\n50% radius 39") == ["in 0.00 100.00"]
-  expect told(
+  expect visit_lines("whirl at 0N 0E\nring at 0N 40E") == ["in"]
+  expect visit_lines("whirl at 0N 0E\nring at 0N 40E radius 39.999") == []
+  expect visit_lines("whirl at 0N 0E\nring at 0N 40E\n50% radius 39") == ["in 0.00 100.00"]
+  expect visit_lines(
     "whirl at 0N 0E\nring at 0N 40E radius 30\n20% radius 40\n40%\n50% radius 50\n60% radius 40\n80%"
   ) == ["out 20.00 80.00"]
 }
 
 test "a point that travels along the ring stays inside, through an instant of calm too" {
   whirl = "whirl at 0N 0E\n50% at 0N 50E strength -1"
-  expect told("{whirl}\nring at 90N 0E radius 90", 8) == ["in", "in"]
-  expect told("{whirl}\nring at 0N 40E\n50% at 0N 90E", 8) == ["in"]
+  expect visit_lines("{whirl}\nring at 90N 0E radius 90", 8) == ["in", "in"]
+  expect visit_lines("{whirl}\nring at 0N 40E\n50% at 0N 90E", 8) == ["in"]
 }
 
 // The whirls leave two saddles in one place at each pole.
 test "a flat point is placed well enough to be on the ring, and to time its crossings" {
   gusts = samples.wreath("whirl", 6).join("\n")
-  expect told("{gusts}\nring at 70N 0E radius 20") == ["in", "in"]
-  expect told("{gusts}\nring at 70N 0E radius 10\n50% radius 30")
+  expect visit_lines("{gusts}\nring at 70N 0E radius 20") == ["in", "in"]
+  expect visit_lines("{gusts}\nring at 70N 0E radius 10\n50% radius 30")
     == List.filled(2, "out 25.00 75.00")
 }
 
@@ -66,8 +66,8 @@ test "a visit of 0.01% of the loop is found, whether the ring or the point moves
 
 test "a visit that's too brief to be sure of is found if a frame shows it" {
   text = "whirl at 0N 0E\nring at 0N 50E\n33.333%\n33.3333% radius 60\n33.3336% radius 40"
-  expect told(text, 1).is_empty()
-  expect told(text, 3) == ["out 33.33 33.33"]
+  expect visit_lines(text, 1).is_empty()
+  expect visit_lines(text, 3) == ["out 33.33 33.33"]
 }
 
 test "a short leap is timed at the start of the calm, wherever the frames fall" {
@@ -81,5 +81,5 @@ test "a short leap is timed at the start of the calm, wherever the frames fall" 
       90% strength 0
     ring at 0N 10W radius 11
     """
-  expect told(text, each(1, 2, 10)) == ["in 49.90 90.00"]
+  expect visit_lines(text, each(1, 2, 10)) == ["in 49.90 90.00"]
 }
