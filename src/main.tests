@@ -3,6 +3,7 @@ import random
 import server/scenarios { CommandResult, read_file, run_command, write_file }
 import ./calm
 import ./picture { Picture }
+import ./reports { source_and_sink, storm_events, two_whirls, whole_report }
 import ./samples {
   TwelveSeeds, calm_circle, calm_everywhere, calm_parallel, degrees_apart, passing_storm,
   random_scene, ringed_scene, scene_text, storm_at_start,
@@ -15,40 +16,20 @@ fn with_scenes(body: fn()) {
 }
 
 test "a steady wind's report" with scenarios {
-  expected = """
-    Wind on a Hairy Globe
-
-    At the start: 2 whirls = 2
-      #1 whirl +1 at 90.0N 0.0E
-      #2 whirl +1 at 90.0S 0.0E
-
-    None appears, cancels or changes its kind.
-
-    Calm points in a frame: 2. Their winding numbers always total 2.
-
-    """
+  expected = whole_report(two_whirls())
   with_scenes(() => {
     expect run_command("spin --frames 1") == CommandResult { stdout: expected }
   })
 }
 
 test "a changing wind's report" with scenarios {
-  expected = """
-    A passing storm
-
-    At the start: 1 source + 1 sink = 2
-      #1 source +1 at 0.0N 90.0W
-      #2 sink +1 at 0.0N 90.0E
-
-    During the loop:
-      19.18%  #3 whirl +1 appears at 11.7N 0.0E
-      19.18%  #4 saddle -1 appears at 11.7N 0.0E
-      80.82%  #3 whirl +1 cancels at 11.7N 0.0E
-      80.82%  #4 saddle -1 cancels at 11.7N 0.0E
-
-    Calm points in a frame: 2 to 4. Their winding numbers always total 2.
-
+  events = """
+    19.18%  #3 whirl +1 appears at 11.7N 0.0E
+    19.18%  #4 saddle -1 appears at 11.7N 0.0E
+    80.82%  #3 whirl +1 cancels at 11.7N 0.0E
+    80.82%  #4 saddle -1 cancels at 11.7N 0.0E
     """
+  expected = whole_report(source_and_sink, events, counts: "2 to 4", title: "A passing storm")
   with_scenes(() => {
     expect run_command("storm --frames 2") == CommandResult { stdout: expected }
   })
@@ -151,20 +132,14 @@ test "gusts that cancel for a stretch of time are refused, and the folder is lef
 }
 
 test "a scene that only comes close to a calm line is drawn" with scenarios {
-  expected = """
-    Wind on a Hairy Globe
-
-    At the start: 3 whirls - 1 saddle = 2
+  start = """
+    3 whirls - 1 saddle = 2
       #1 whirl +1 at 42.4N 0.0E
       #2 whirl +1 at 19.9N 0.0E
       #3 saddle -1 at 2.0S 0.0E
       #4 whirl +1 at 21.1S 180.0E
-
-    None appears, cancels or changes its kind.
-
-    Calm points in a frame: 4. Their winding numbers always total 2.
-
     """
+  expected = whole_report(start, counts: "4")
   with_scenes(() => {
     write_file("close", "whirl at 20N 0E radius 15\nwhirl at 21N 0E radius 60 strength -0.5")
     expect run_command("close") == CommandResult { stdout: expected }
@@ -197,25 +172,10 @@ fn report_of(text: Str, options: Str = "") -> Text {
   result.stdout
 }
 
-fn quiet_report(first: Str, second: Str) -> Text {
-  """
-    Wind on a Hairy Globe
-
-    At the start: 2 whirls = 2
-      #1 whirl +1 at {first}
-      #2 whirl +1 at {second}
-
-    None appears, cancels or changes its kind.
-
-    Calm points in a frame: 2. Their winding numbers always total 2.
-
-    """
-}
-
 test "an instant with no wind adds no event" with scenarios {
   set_time_limit(120s)
   with_scenes(() => {
-    standing = quiet_report("30.0N 0.0E", "30.0S 180.0E")
+    standing = whole_report(two_whirls("30.0N 0.0E", "30.0S 180.0E"))
     expect report_of("whirl at 30N 0E strength 0\n50% strength 1") == standing
     expect report_of("whirl at 30N 0E\n50% strength -1", "--frames 8") == standing
 
@@ -225,28 +185,19 @@ test "an instant with no wind adds no event" with scenarios {
       whirl at 0N 40E radius 20 strength -1
         50% at 0N 0E
       """
-    expect report_of(meeting) == quiet_report("0.0N 40.3W", "0.0N 40.3E")
+    expect report_of(meeting) == whole_report(two_whirls("0.0N 40.3W", "0.0N 40.3E"))
   })
 }
 
 test "when a breeze reverses, its source and sink change their kinds where they stand"
     with scenarios {
-  expected = """
-    Wind on a Hairy Globe
-
-    At the start: 1 source + 1 sink = 2
-      #1 source +1 at 0.0N 90.0W
-      #2 sink +1 at 0.0N 90.0E
-
-    During the loop:
-      25.00%  #1 source +1 becomes a sink at 0.0N 90.0W
-      25.00%  #2 sink +1 becomes a source at 0.0N 90.0E
-      75.00%  #1 sink +1 becomes a source at 0.0N 90.0W
-      75.00%  #2 source +1 becomes a sink at 0.0N 90.0E
-
-    Calm points in a frame: 2. Their winding numbers always total 2.
-
+  events = """
+    25.00%  #1 source +1 becomes a sink at 0.0N 90.0W
+    25.00%  #2 sink +1 becomes a source at 0.0N 90.0E
+    75.00%  #1 sink +1 becomes a source at 0.0N 90.0W
+    75.00%  #2 source +1 becomes a sink at 0.0N 90.0E
     """
+  expected = whole_report(source_and_sink, events)
   with_scenes(() => {
     expect report_of("breeze at 0N 0E radius 180\n50% strength -1") == expected
   })
@@ -270,34 +221,16 @@ test "a storm's report is the same for a rehearsal as for the film" with scenari
   scene = "whirl at 90N 0E radius 120\nwhirl at 30N 40W radius 25 strength 0\n30% strength -2"
   with_scenes(() => {
     expect report_of(scene, each("", "--frames 24"))
-      == storm_report("12.74", "70.28", "14.2N 40.0W")
+      == whole_report(two_whirls(), storm_events("12.74", "70.28", "14.2N 40.0W"), counts: "2 to 4")
   })
 }
 
 test "both lines of a pair give the place where the two meet" with scenarios {
   scene = "whirl at 90N 0E radius 90\nwhirl at 50N 20W radius 25 strength 0\n30% strength -2"
   with_scenes(() => {
-    expect report_of(scene, "--frames 7") == storm_report("13.85", "67.69", "34.6N 20.0W")
+    expect report_of(scene, "--frames 7")
+      == whole_report(two_whirls(), storm_events("13.85", "67.69", "34.6N 20.0W"), counts: "2 to 4")
   })
-}
-
-fn storm_report(start: Str, end: Str, place: Str) -> Text {
-  """
-    Wind on a Hairy Globe
-
-    At the start: 2 whirls = 2
-      #1 whirl +1 at 90.0N 0.0E
-      #2 whirl +1 at 90.0S 0.0E
-
-    During the loop:
-      {start}%  #3 whirl +1 appears at {place}
-      {start}%  #4 saddle -1 appears at {place}
-      {end}%  #3 whirl +1 cancels at {place}
-      {end}%  #4 saddle -1 cancels at {place}
-
-    Calm points in a frame: 2 to 4. Their winding numbers always total 2.
-
-    """
 }
 
 // For 0.11% of the loop the source is gone, and then another is where it was.
@@ -309,34 +242,30 @@ test "a source that cancels and soon returns has a new number" with scenarios {
     whirl at 0N 65E radius 120 inflow -90
       50% strength -3
     """
-  expected = """
-    Wind on a Hairy Globe
-
-    At the start: 1 source + 1 sink = 2
+  start = """
+    1 source + 1 sink = 2
       #1 sink +1 at 0.0N 115.0W
       #2 source +1 at 0.0N 65.0E
-
-    During the loop:
-      13.96%  #3 source +1 appears at 0.0N 0.7W
-      13.96%  #4 saddle -1 appears at 0.0N 0.7W
-      16.26%  #2 source +1 cancels at 0.0N 53.8E
-      16.26%  #4 saddle -1 cancels at 0.0N 53.8E
-      16.37%  #5 source +1 appears at 0.0N 53.8E
-      16.37%  #6 saddle -1 appears at 0.0N 53.8E
-      18.51%  #3 source +1 cancels at 0.0N 0.7W
-      18.51%  #6 saddle -1 cancels at 0.0N 0.7W
-      81.49%  #7 source +1 appears at 0.0N 0.7W
-      81.49%  #8 saddle -1 appears at 0.0N 0.7W
-      83.63%  #5 source +1 cancels at 0.0N 53.8E
-      83.63%  #8 saddle -1 cancels at 0.0N 53.8E
-      83.74%  #9 source +1 appears at 0.0N 53.8E
-      83.74%  #10 saddle -1 appears at 0.0N 53.8E
-      86.04%  #7 source +1 cancels at 0.0N 0.7W
-      86.04%  #10 saddle -1 cancels at 0.0N 0.7W
-
-    Calm points in a frame: {counts}. Their winding numbers always total 2.
-
     """
+  events = """
+    13.96%  #3 source +1 appears at 0.0N 0.7W
+    13.96%  #4 saddle -1 appears at 0.0N 0.7W
+    16.26%  #2 source +1 cancels at 0.0N 53.8E
+    16.26%  #4 saddle -1 cancels at 0.0N 53.8E
+    16.37%  #5 source +1 appears at 0.0N 53.8E
+    16.37%  #6 saddle -1 appears at 0.0N 53.8E
+    18.51%  #3 source +1 cancels at 0.0N 0.7W
+    18.51%  #6 saddle -1 cancels at 0.0N 0.7W
+    81.49%  #7 source +1 appears at 0.0N 0.7W
+    81.49%  #8 saddle -1 appears at 0.0N 0.7W
+    83.63%  #5 source +1 cancels at 0.0N 53.8E
+    83.63%  #8 saddle -1 cancels at 0.0N 53.8E
+    83.74%  #9 source +1 appears at 0.0N 53.8E
+    83.74%  #10 saddle -1 appears at 0.0N 53.8E
+    86.04%  #7 source +1 cancels at 0.0N 0.7W
+    86.04%  #10 saddle -1 cancels at 0.0N 0.7W
+    """
+  expected = whole_report(start, events, counts)
   with_scenes(() => { expect report_of(scene, options) == expected })
 }
 
@@ -347,34 +276,30 @@ test "a pair in a faint wind is told from its first moment to its last" with sce
     whirl at 0N 80E radius 120 strength 3 inflow -90
       50% strength -1
     """
-  expected = """
-    Wind on a Hairy Globe
-
-    At the start: 1 source + 1 sink = 2
+  start = """
+    1 source + 1 sink = 2
       #1 sink +1 at 0.0N 100.0W
       #2 source +1 at 0.0N 80.0E
-
-    During the loop:
-      31.76%  #3 source +1 appears at 0.0N 1.8W
-      31.76%  #4 saddle -1 appears at 0.0N 1.8W
-      33.66%  #2 source +1 cancels at 0.0N 69.6E
-      33.66%  #4 saddle -1 cancels at 0.0N 69.6E
-      33.71%  #5 source +1 appears at 0.0N 69.6E
-      33.71%  #6 saddle -1 appears at 0.0N 69.6E
-      35.73%  #3 source +1 cancels at 0.0N 1.8W
-      35.73%  #6 saddle -1 cancels at 0.0N 1.8W
-      64.27%  #7 source +1 appears at 0.0N 1.8W
-      64.27%  #8 saddle -1 appears at 0.0N 1.8W
-      66.29%  #5 source +1 cancels at 0.0N 69.6E
-      66.29%  #8 saddle -1 cancels at 0.0N 69.6E
-      66.34%  #9 source +1 appears at 0.0N 69.6E
-      66.34%  #10 saddle -1 appears at 0.0N 69.6E
-      68.24%  #7 source +1 cancels at 0.0N 1.8W
-      68.24%  #10 saddle -1 cancels at 0.0N 1.8W
-
-    Calm points in a frame: 2 to 4. Their winding numbers always total 2.
-
     """
+  events = """
+    31.76%  #3 source +1 appears at 0.0N 1.8W
+    31.76%  #4 saddle -1 appears at 0.0N 1.8W
+    33.66%  #2 source +1 cancels at 0.0N 69.6E
+    33.66%  #4 saddle -1 cancels at 0.0N 69.6E
+    33.71%  #5 source +1 appears at 0.0N 69.6E
+    33.71%  #6 saddle -1 appears at 0.0N 69.6E
+    35.73%  #3 source +1 cancels at 0.0N 1.8W
+    35.73%  #6 saddle -1 cancels at 0.0N 1.8W
+    64.27%  #7 source +1 appears at 0.0N 1.8W
+    64.27%  #8 saddle -1 appears at 0.0N 1.8W
+    66.29%  #5 source +1 cancels at 0.0N 69.6E
+    66.29%  #8 saddle -1 cancels at 0.0N 69.6E
+    66.34%  #9 source +1 appears at 0.0N 69.6E
+    66.34%  #10 saddle -1 appears at 0.0N 69.6E
+    68.24%  #7 source +1 cancels at 0.0N 1.8W
+    68.24%  #10 saddle -1 cancels at 0.0N 1.8W
+    """
+  expected = whole_report(start, events, counts: "2 to 4")
   with_scenes(() => { expect report_of(scene) == expected })
 }
 
@@ -598,18 +523,16 @@ const flash = """
     44% strength 0
   """
 
-fn quiet_report_without(numbers: Str) -> Text {
-  quiet_report("90.0N 0.0E", "90.0S 0.0E")
-    .replace("kind.\n", "kind.\nLeft out as brief: {numbers}\n")
-}
-
 test "a pair is left out if it lives for less than --min-life" with scenarios {
   set_time_limit(120s)
   with_scenes(() => {
-    expect report_of(flash, "--min-life 5") == quiet_report_without("#3 #4")
+    expect report_of(flash, "--min-life 5") == whole_report(two_whirls(), left_out: "#3 #4")
     for min_life in ["2.3", "0"] {
-      expect report_of(flash, "--min-life {min_life}")
-        == storm_report("40.85", "43.15", "14.2N 40.0W")
+      expect report_of(flash, "--min-life {min_life}") == whole_report(
+        two_whirls(),
+        storm_events("40.85", "43.15", "14.2N 40.0W"),
+        counts: "2 to 4",
+      )
     }
   })
 }
@@ -628,39 +551,27 @@ test "a point that's left out has no change of kind, and the rest keep their num
       80% strength 0
     """
   short = """
-      10.86%  #3 sink +1 appears at 16.9N 31.2W
-      10.86%  #4 saddle -1 appears at 16.9N 31.2W
-      10.87%  #3 sink +1 becomes a whirl at 18.1N 32.0W
-      13.13%  #3 whirl +1 becomes a sink at 18.1N 32.0W
-      13.14%  #3 sink +1 cancels at 16.9N 31.2W
-      13.14%  #4 saddle -1 cancels at 16.9N 31.2W
+    10.86%  #3 sink +1 appears at 16.9N 31.2W
+    10.86%  #4 saddle -1 appears at 16.9N 31.2W
+    10.87%  #3 sink +1 becomes a whirl at 18.1N 32.0W
+    13.13%  #3 whirl +1 becomes a sink at 18.1N 32.0W
+    13.14%  #3 sink +1 cancels at 16.9N 31.2W
+    13.14%  #4 saddle -1 cancels at 16.9N 31.2W
     """
   long = """
-      48.62%  #5 sink +1 appears at 16.9N 31.2W
-      48.62%  #6 saddle -1 appears at 16.9N 31.2W
-      48.66%  #5 sink +1 becomes a whirl at 18.1N 32.0W
-      71.34%  #5 whirl +1 becomes a sink at 18.1N 32.0W
-      71.38%  #5 sink +1 cancels at 16.9N 31.2W
-      71.38%  #6 saddle -1 cancels at 16.9N 31.2W
-    """
-  outline = """
-    Wind on a Hairy Globe
-
-    At the start: 2 whirls = 2
-      #1 whirl +1 at 90.0N 0.0E
-      #2 whirl +1 at 90.0S 0.0E
-
-    During the loop:
-    EVENTS
-
-    Calm points in a frame: 2 to 4. Their winding numbers always total 2.
-
+    48.62%  #5 sink +1 appears at 16.9N 31.2W
+    48.62%  #6 saddle -1 appears at 16.9N 31.2W
+    48.66%  #5 sink +1 becomes a whirl at 18.1N 32.0W
+    71.34%  #5 whirl +1 becomes a sink at 18.1N 32.0W
+    71.38%  #5 sink +1 cancels at 16.9N 31.2W
+    71.38%  #6 saddle -1 cancels at 16.9N 31.2W
     """
   with_scenes(() => {
-    expect report_of(scene, "--min-life 2.28") == outline.replace("EVENTS", "{short}\n{long}")
+    expect report_of(scene, "--min-life 2.28")
+      == whole_report(two_whirls(), "{short}\n{long}", counts: "2 to 4")
     expect report_of(scene, "--min-life 2.29")
-      == outline.replace("EVENTS", "{long}\nLeft out as brief: #3 #4")
-    expect report_of(scene, "--min-life 25") == quiet_report_without("#3 #4 #5 #6")
+      == whole_report(two_whirls(), long, counts: "2 to 4", left_out: "#3 #4")
+    expect report_of(scene, "--min-life 25") == whole_report(two_whirls(), left_out: "#3 #4 #5 #6")
   })
 }
 
@@ -675,25 +586,20 @@ test "the points of the start and the end stay, however brief" with scenarios {
       52% strength 0
       98% strength 0
     """
-  expected = """
-    Wind on a Hairy Globe
-
-    At the start: 3 whirls - 1 saddle = 2
+  start = """
+    3 whirls - 1 saddle = 2
       #1 whirl +1 at 82.5N 140.0E
       #2 saddle -1 at 20.4S 40.0W
       #3 whirl +1 at 26.4N 40.0W
       #4 whirl +1 at 80.1S 40.0W
-
-    During the loop:
-       1.15%  #3 whirl +1 cancels at 14.2N 40.0W
-       1.15%  #2 saddle -1 cancels at 14.2N 40.0W
-      98.85%  #7 whirl +1 appears at 14.2N 40.0W
-      98.85%  #8 saddle -1 appears at 14.2N 40.0W
-    Left out as brief: #5 #6
-
-    Calm points in a frame: 2 to 4. Their winding numbers always total 2.
-
     """
+  events = """
+    1.15%  #3 whirl +1 cancels at 14.2N 40.0W
+    1.15%  #2 saddle -1 cancels at 14.2N 40.0W
+    98.85%  #7 whirl +1 appears at 14.2N 40.0W
+    98.85%  #8 saddle -1 appears at 14.2N 40.0W
+    """
+  expected = whole_report(start, events, counts: "2 to 4", left_out: "#5 #6")
   with_scenes(() => { expect report_of(scene, "--min-life 100") == expected })
 }
 
@@ -717,7 +623,7 @@ test "a brief point stays if a partner does" with scenarios {
     expect report_of(swapping_storms, "--frames 15 --min-life 12.48")
       == report_of(swapping_storms, "--frames 15")
     expect report_of(swapping_storms, "--frames 15 --min-life 12.49")
-      == quiet_report_without("#3 #4 #5 #6")
+      == whole_report(two_whirls(), left_out: "#3 #4 #5 #6")
   })
 }
 
@@ -836,23 +742,6 @@ test "--min-life takes just the brief points' lines out of a random report" (see
   })
 }
 
-// The report of a scene that starts with two whirls.
-fn turning_report(places: [Str], events: Str, counts: Str) -> Text {
-  """
-    Wind on a Hairy Globe
-
-    At the start: 2 whirls = 2
-      #1 whirl +1 at {places[0]}
-      #2 whirl +1 at {places[1]}
-
-    During the loop:
-    {events.lines().map(line => "  {line}").join("\n")}
-
-    Calm points in a frame: {counts}. Their winding numbers always total 2.
-
-    """
-}
-
 fn report_under_whirl(breeze: Str) -> Text {
   report_of("whirl at 90N 0E radius 120\n{breeze}", "--frames 20")
 }
@@ -872,7 +761,11 @@ test "a breeze that faces about has the same story farther east" with scenarios 
     """
   with_scenes(() => {
     expect report_under_whirl("breeze at 30N {30 + east}E toward NE strength 2\n50% toward SW")
-      == turning_report(["85.6N {126 - east}.9W", "85.3S {119 - east}.8W"], events, "2 to 4")
+      == whole_report(
+        two_whirls("85.6N {126 - east}.9W", "85.3S {119 - east}.8W"),
+        events,
+        counts: "2 to 4",
+      )
   })
 }
 
@@ -890,7 +783,7 @@ test "a breeze that faces about as it moves turns clockwise" with scenarios {
     """
   with_scenes(() => {
     expect report_under_whirl("breeze at 0N 10E toward N strength 2\n50% at 30N 10E toward S")
-      == turning_report(["90.0N 0.0E", "90.0S 0.0E"], events, "2 to 6")
+      == whole_report(two_whirls(), events, counts: "2 to 6")
   })
 }
 
@@ -916,28 +809,22 @@ test "a breeze that turns a degree short of facing about goes the shorter way" w
     """
   with_scenes(() => {
     expect report_under_whirl("breeze at 30N 30E toward NE strength 2\n50% toward 226")
-      == turning_report(["85.6N 126.9W", "85.3S 119.8W"], events, "2 to 4")
+      == whole_report(two_whirls("85.6N 126.9W", "85.3S 119.8W"), events, counts: "2 to 4")
   })
 }
 
 test "a source and a sink beside a nearly calm line aren't labeled as whirls" with scenarios {
   set_time_limit(120s)
-  expected = """
-    Wind on a Hairy Globe
-
-    At the start: 2 whirls + 1 source + 1 sink - 2 saddles = 2
+  start = """
+    2 whirls + 1 source + 1 sink - 2 saddles = 2
       #1 saddle -1 at 0.0N 180.0E
       #2 whirl +1 at 90.0N 0.0E
       #3 source +1 at 0.0N 90.0W
       #4 whirl +1 at 90.0S 0.0E
       #5 saddle -1 at 8.1S 0.0E
       #6 sink +1 at 0.0N 90.0E
-
-    None appears, cancels or changes its kind.
-
-    Calm points in a frame: 6. Their winding numbers always total 2.
-
     """
+  expected = whole_report(start, counts: "6")
   with_scenes(() => {
     expect report_of("whirl at 90N 0E\nwhirl at 90S 0E\nbreeze at 0N 0E radius 5") == expected
   })
@@ -946,18 +833,12 @@ test "a source and a sink beside a nearly calm line aren't labeled as whirls" wi
 test "a source and a sink keep their kinds next to an instant's calm line" with scenarios {
   set_time_limit(240s)
   turn = each("50% toward N", "2% toward N\n98% toward N")
-  expected = """
-    Wind on a Hairy Globe
-
-    At the start: 1 source + 1 sink = 2
+  start = """
+    1 source + 1 sink = 2
       #1 sink +1 at 90.0N 0.0E
       #2 source +1 at 90.0S 0.0E
-
-    None appears, cancels or changes its kind.
-
-    Calm points in a frame: 2. Their winding numbers always total 2.
-
     """
+  expected = whole_report(start)
   with_scenes(() => {
     expect report_of("breeze at 45N 0E\n{turn}\nbreeze at 45N 180E\n{turn}") == expected
   })
@@ -992,21 +873,12 @@ test "a pair that appears in a sudden change is listed where it meets" with scen
       40% strength 0
       40.00000001% strength 3
     """
-  expected = """
-    Wind on a Hairy Globe
-
-    At the start: 1 source + 1 sink = 2
-      #1 source +1 at 0.0N 90.0W
-      #2 sink +1 at 0.0N 90.0E
-
-    During the loop:
-      40.00%  #3 whirl +1 appears at 22.0N 0.0E
-      40.00%  #4 saddle -1 appears at 22.0N 0.0E
-      77.66%  #3 whirl +1 cancels at 22.0N 0.0E
-      77.66%  #4 saddle -1 cancels at 22.0N 0.0E
-
-    Calm points in a frame: 2 to 4. Their winding numbers always total 2.
-
+  events = """
+    40.00%  #3 whirl +1 appears at 22.0N 0.0E
+    40.00%  #4 saddle -1 appears at 22.0N 0.0E
+    77.66%  #3 whirl +1 cancels at 22.0N 0.0E
+    77.66%  #4 saddle -1 cancels at 22.0N 0.0E
     """
+  expected = whole_report(source_and_sink, events, counts: "2 to 4")
   with_scenes(() => { expect report_of(scene) == expected })
 }
