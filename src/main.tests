@@ -53,3 +53,14 @@ test "each failure has a message and an exit code" with scenarios {
     expect run_command("spin --frames 1 -o storm").exit_code == 1
   })
 }
+
+test "a move to the opposite side, or a missing scene, gets a message and no report"
+    with scenarios {
+  (name, exit_code, words) =
+    each(("scene.wind", 2, "opposite"), ("missing.wind", 1, "missing.wind"))
+  with_scenes(() => {
+    write_file("scene.wind", "whirl at 30N 40W\n50% at 30S 140E")
+    result = run_command(name)
+    expect result.exit_code == exit_code and result.stdout == "" and result.stderr.contains(words)
+  })
+}

@@ -32,6 +32,11 @@ fn aligned(event: Str) -> Text {
   "{time.pad_start(7)}%{rest}"
 }
 
+// The ring's lines come before the last.
+pub fn with_ring(report: Str, lines: Str) -> Text {
+  report.replace("\n\nCalm points", "\n\n{lines}\n\nCalm points")
+}
+
 // These are starts.
 pub fn two_whirls(first: Str = "90.0N 0.0E", second: Str = "90.0S 0.0E") -> Text {
   "2 whirls = 2\n  #1 whirl +1 at {first}\n  #2 whirl +1 at {second}"

@@ -125,6 +125,19 @@ test "a reversal at the start of the loop is reported once, at its end" {
   ]
 }
 
+test "the report gives a reversal at the start of the loop as 100.00%" with scenarios {
+  scene = "breeze at 0N 0E strength 0\n25% strength 1\n75% strength -1"
+  events = """
+    50.00%  #1 source +1 becomes a sink at 0.0N 90.0W
+    50.00%  #2 sink +1 becomes a source at 0.0N 90.0E
+    100.00%  #1 sink +1 becomes a source at 0.0N 90.0W
+    100.00%  #2 source +1 becomes a sink at 0.0N 90.0E
+    """
+  with_scenes(() => {
+    expect report_of(scene, "--frames 4") == whole_report(source_and_sink, events)
+  })
+}
+
 test "what differs across an instant's calm line is reported, whether or not a frame lands on it" {
   scene = parse("{calm_parallel}\nbreeze at 0N 0E strength 0.3\n49%\n51% strength -0.3\n98%")
   story = follow(scene, each(2, 3))

@@ -1,7 +1,7 @@
 // A change of kind is listed once, and only if it really happens.
 import server/scenarios
 import /src/main { report_of, with_scenes }
-import /src/reports { whole_report }
+import /src/reports { two_whirls, whole_report }
 import /src/samples { TwentySeeds }
 import /src/scene_file { parse }
 import /src/story { follow }
@@ -13,6 +13,18 @@ test "a whirl that tightens becomes a sink, and its opposite a source" {
     expect event.time.is_near(0.25, 1e-3)
     expect event.change == :becomes(if event.point.calm.point.x > 0.0 { :sink } else { :source })
   }
+}
+
+test "a spiral's changes of kind are listed as its inflow passes 45" with scenarios {
+  events = """
+    33.68%  #1 whirl +1 becomes a sink at 90.0N 0.0E
+    33.68%  #2 whirl +1 becomes a source at 90.0S 0.0E
+    66.32%  #1 sink +1 becomes a whirl at 90.0N 0.0E
+    66.32%  #2 source +1 becomes a whirl at 90.0S 0.0E
+    """
+  with_scenes(() => {
+    expect report_of("whirl at 90N 0E\n50% inflow 60") == whole_report(two_whirls(), events)
+  })
 }
 
 test "one change of kind gets one line, though its mirror image happens with it" with scenarios {

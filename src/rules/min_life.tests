@@ -2,7 +2,7 @@
 import random
 import server/scenarios { read_file, run_command }
 import /src/main { report_of, with_scenes }
-import /src/reports { storm_events, two_whirls, whole_report }
+import /src/reports { storm_events, two_whirls, whole_report, with_ring }
 import /src/samples { TwelveSeeds }
 import ./ring { expect_ring_report }
 
@@ -175,6 +175,24 @@ test "a brief point stays if a partner does" with scenarios {
   })
 }
 
+test "points that stay for a partner's sake have all their lines" with scenarios {
+  set_time_limit(120s)
+  events = """
+    42.21%  #3 whirl +1 appears at 22.8N 40.0W
+    42.21%  #4 saddle -1 appears at 22.8N 40.0W
+    45.61%  #5 whirl +1 appears at 26.7N 20.4W
+    45.61%  #6 saddle -1 appears at 26.7N 20.4W
+    47.39%  #3 whirl +1 cancels at 26.7N 34.6W
+    47.39%  #6 saddle -1 cancels at 26.7N 34.6W
+    54.69%  #5 whirl +1 cancels at 22.8N 15.0W
+    54.69%  #4 saddle -1 cancels at 22.8N 15.0W
+    """
+  with_scenes(() => {
+    expect report_of(swapping_storms, "--frames 15 --min-life 10")
+      == whole_report(two_whirls(), events, counts: "2 to 6")
+  })
+}
+
 test "--min-life takes just the brief points' lines out of a random report" (seed: TwelveSeeds)
     with scenarios {
   set_time_limit(120s)
@@ -213,6 +231,15 @@ test "a brief pair is left out even if it crosses the ring, and has no crossing"
   )
   expected = "The ring at the start: {start}\nNothing enters or leaves."
   expect_ring_report("{flash}\nring at {place}", expected, "--frames 12 --min-life 5")
+}
+
+test "a report with a ring still names the pair that's left out" with scenarios {
+  set_time_limit(120s)
+  ring = "The ring at the start: count 0, around nothing\nNothing enters or leaves."
+  with_scenes(() => {
+    expect report_of("{flash}\nring at 30N 40W radius 22", "--frames 12 --min-life 5")
+      == with_ring(whole_report(two_whirls(), left_out: "#3 #4"), ring)
+  })
 }
 
 // Frame 5 is at 41.67%, when the pair is there.

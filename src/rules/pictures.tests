@@ -4,6 +4,7 @@ import server/scenarios { read_file, run_command, write_file }
 import /src/calm
 import /src/main { report_of, with_scenes }
 import /src/picture { Picture }
+import /src/reports { two_whirls, whole_report }
 import /src/samples { random_scene, scene_text }
 import /src/sphere { Place }
 
@@ -51,6 +52,22 @@ test "a label that's crowded at the edge of the globe isn't cut off" with scenar
     _ = report_of(scene, "-o film --frames 1 --spacing 30 --latitude 0 --longitude 90")
     svg = read_file("film/frame-0000.svg") else panic("it wasn't saved")
     Picture { svg, eye: Place { latitude: 0.0, longitude: 90.0 }.compass() }.expect_labels_in_view()
+  })
+}
+
+test "the report and every picture have the title, with any # in it" with scenarios {
+  scene = """
+    title Drain #1
+    # the steepest spiral that is still a whirl
+
+    whirl at 90N 0E inflow 45   # a tie
+    """
+  with_scenes(() => {
+    expect report_of(scene, "-o film --frames 2 --spacing 30")
+      == whole_report(two_whirls(), title: "Drain #1")
+    for name in ["frame-0000.svg", "frame-0001.svg", "loop.svg"] {
+      expect read_file("film/{name}") is some(svg) and svg.contains(">Drain #1</text>")
+    }
   })
 }
 

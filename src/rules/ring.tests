@@ -3,12 +3,13 @@ import server/scenarios { read_file }
 import /src/calm
 import /src/main { report_of, with_scenes }
 import /src/picture { Picture }
+import /src/reports { two_whirls, whole_report, with_ring }
 import /src/samples { TwelveSeeds, degrees_apart, ringed_scene, scene_text }
 import /src/sphere { Place }
 
 const ring_sample: Str = embed "../../scenes/ring.wind"
 
-// The ring's lines come before the last, and the rest of the report is as it is without the ring.
+// The rest of the report is as it is without the ring.
 pub fn expect_ring_report(text: Str, expected: Str, options: Str = "") {
   var gusts = "", is_ring = false
   for line in text.lines() {
@@ -17,8 +18,7 @@ pub fn expect_ring_report(text: Str, expected: Str, options: Str = "") {
   }
 
   with_scenes(() => {
-    expect report_of(text, options)
-      == report_of(gusts, options).replace("\n\nCalm points", "\n\n{expected}\n\nCalm points")
+    expect report_of(text, options) == with_ring(report_of(gusts, options), expected)
   })
 }
 
@@ -137,6 +137,31 @@ test "a point that leaps the ring across an instant of calm leaves and enters" w
       75.00%  #2 whirl +1 enters, count 1
     """
   expect_ring_report(scene, expected, "--frames 7")
+}
+
+test "a point that changes its kind inside the ring leaves as the new kind" with scenarios {
+  scene = """
+    whirl at 90N 0E
+      20% inflow 90
+      40%
+      60% inflow 0
+    ring at 50N 0E radius 30
+      50% radius 50
+    """
+  events = """
+    10.00%  #1 whirl +1 becomes a sink at 90.0N 0.0E
+    10.00%  #2 whirl +1 becomes a source at 90.0S 0.0E
+    50.00%  #1 sink +1 becomes a whirl at 90.0N 0.0E
+    50.00%  #2 source +1 becomes a whirl at 90.0S 0.0E
+    """
+  ring = """
+    The ring at the start: count 0, around nothing
+      25.00%  #1 sink +1 enters, count 1
+      75.00%  #1 whirl +1 leaves, count 0
+    """
+  with_scenes(() => {
+    expect report_of(scene, "--frames 4") == with_ring(whole_report(two_whirls(), events), ring)
+  })
 }
 
 // The saddle is reached a hair before the whirls.
