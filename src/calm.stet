@@ -1,5 +1,5 @@
 // Names the calm points of a wind by what it does around each.
-import ./drift
+import ./slide
 import ./sphere { Vector }
 import ./spot { Slopes }
 import ./wind { Wind }
@@ -75,7 +75,7 @@ fn end_of_row(wind: Wind, found: Vector, along: Vector) -> Calm? {
   claim if result is some(calm) { calm.winding() == 1 }
 
   start = slide_across(wind, sphere.unit(found + along))
-  point = slide_across(wind, try drift.home_in(wind, start, 2.0 * row_length))
+  point = slide_across(wind, try slide.to_point_exactly(wind, start, 2.0 * row_length))
   if (point - found).length() > row_length or steepness(wind, point) <= 0.0 { return none }
   Calm { point, kind: classify(wind, point) }
 }
@@ -92,19 +92,12 @@ fn pinpoint(wind: Wind, found: Vector) -> Vector {
     (end - found).length() < search_error and wind.share_at(end).length() < 1e-14
   })
 
-  axis_end else slide_across(wind, drift.home_in(wind, found, search_error) else found)
+  axis_end else slide_across(wind, slide.to_point_exactly(wind, found, search_error) else found)
 }
 
 // Even if a point is too flat to be placed along a nearly calm line, it can be put right on it.
 fn slide_across(wind: Wind, start: Vector) -> Vector {
-  var point = start
-  for _ in 0..3 {
-    move = Slopes.at(wind, point).move_across(wind.share_at(point)) else break
-    if move.length() > search_error { break }
-    point = sphere.unit(point + move)
-  }
-
-  point
+  slide.toward_line(wind, start, search_error)
 }
 
 // Without this, rounding would decide a tie, and an inflow of 45 could flicker between two kinds.

@@ -1,12 +1,12 @@
 // Carries one calm point through time, to tell what the looks before and after can't.
-import ./lull
 import ./scene { Scene, instant }
+import ./slide
 import ./sphere { Vector }
-import ./spot { Slopes, Spot }
+import ./spot { Slopes }
 import ./wind { Wind }
 
 // In radians. Two calm points that can be told apart are twice as far apart as this.
-const longest_stride = 0.001
+pub const longest_stride = 0.001
 
 // This is enough to go round the globe. A point that needs more is too flat to be placed.
 const most_strides = 20_000
@@ -56,30 +56,8 @@ fn carry_through(start: Fix, end: F64, wind_at: fn(F64) -> Wind) -> Fix {
   here
 }
 
-// Finds a calm point within a stride of `start` by Newton's method, and the slopes there.
+// Finds a calm point within a stride of `start`, and the slopes there.
 fn calm_beside(wind: Wind, start: Vector) -> (Vector, Slopes)? {
-  var point = start
-  for _ in 0..8 {
-    move = Slopes.at(wind, point).move_to_calm(Spot.at(wind, point).share)
-    if not ((point + move - start).length() < longest_stride) { return none }
-    point = sphere.unit(point + move)
-    if move.length() < 1e-7 { return (point, Slopes.at(wind, point)) }
-  }
-
-  none
-}
-
-// Finds a calm point within `reach` of `start`, as exactly as rounding allows. Unlike the function
-// above, it waits for a flat point, which Newton's method nears only slowly.
-pub fn home_in(wind: Wind, start: Vector, reach: F64 = longest_stride) -> Vector? {
-  if lull.has_no_wind(wind) { return none }
-  var spot = Spot.at(wind, start)
-  for _ in 0..40 {
-    if spot.share.length() < 2e-14 { return spot.point }
-    next = spot.point + Slopes.at(wind, spot.point).move_to_calm(spot.share)
-    if not ((next - start).length() < reach) { return none }
-    spot = Spot.at(wind, next)
-  }
-
-  none
+  point = try slide.to_point_quickly(wind, start, longest_stride)
+  (point, Slopes.at(wind, point))
 }

@@ -5,6 +5,7 @@
 // steady. From each of the smallest it slides down to a calm spot, and tries to walk on from there.
 import parallel
 import vectors { vec3 }
+import ./slide
 import ./sphere { Vector }
 import ./spot { Slopes, Spot }
 import ./square
@@ -33,10 +34,8 @@ const blur_strides = 10
 // Where the line goes on, this many strides are taken at once.
 const longest_leap = 64
 
-pub fn has_no_wind(wind: Wind) -> Bool { probes.all(point => Spot.at(wind, point).is_calm()) }
-
 pub fn clarity(wind: Wind) -> Clarity {
-  if has_no_wind(wind) { return :no_wind }
+  if spot.has_no_wind(wind) { return :no_wind }
   var octants = List<Cell>()
   for (x, y) in [(1.0, 1.0), (1.0, -1.0), (-1.0, 1.0), (-1.0, -1.0)] {
     (a, b) = (Spot.at(wind, vec3(x, 0.0, 0.0)), Spot.at(wind, vec3(0.0, y, 0.0)))
@@ -46,8 +45,6 @@ pub fn clarity(wind: Wind) -> Clarity {
   parallel.map(octants, octant => search(wind, octant)).min_by(found => Int(found))
     else panic("there are eight")
 }
-
-const probes: List<Vector> = sphere.even_points(64)
 
 // The corners of a triangle.
 type Cell = [Spot; 3]
@@ -101,7 +98,7 @@ fn is_steady(spots: [Spot; 6]) -> Bool {
 
 // Returns how far a calm line near `start` can be followed, up to `line_strides`.
 fn calm_strides(wind: Wind, start: Vector) -> Int {
-  var here = settle(wind, start) else return 0
+  var here = slide.onto_calm_line(wind, start) else return 0
   var heading = here.cross(Slopes.at(wind, here).steepest())
   var count = 0, leap = 1
   while count < line_strides {
@@ -122,25 +119,11 @@ fn calm_strides(wind: Wind, start: Vector) -> Int {
 fn walk_on(wind: Wind, here: Vector, heading: Vector, strides: Int) -> Vector? {
   length = stride * F64(strides)
   ahead = here + (try heading.normalize()) * length
-  next = try settle(wind, ahead)
+  next = try slide.onto_calm_line(wind, ahead)
   if (next - ahead).length() > length / 2.0 { return none }
 
   // Some lone calm points are so flat that they have room to walk about in. A line is thin.
   aside = next.cross(next - here) * (0.5 / F64(strides))
   if Spot.at(wind, next + aside).is_calm() or Spot.at(wind, next - aside).is_calm() { return none }
   next
-}
-
-// Slides straight down to a calm line by Newton's method, which at least halves the wind each time.
-// It gives up when that stops, as it does at the bottom of a line that's only nearly calm.
-fn settle(wind: Wind, start: Vector) -> Vector? {
-  var spot = Spot.at(wind, start)
-  while not spot.is_calm() {
-    move = try Slopes.at(wind, spot.point).move_across(spot.share)
-    next = Spot.at(wind, spot.point + move)
-    if next.share.length() > spot.share.length() / 2.0 { return none }
-    spot = next
-  }
-
-  spot.point
 }

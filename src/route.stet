@@ -1,11 +1,12 @@
 // Fills in where each calm point of a story goes between its looks. That's far cheaper than looking
 // more often, and it leaves the story as it was.
 import ./calm
-import ./drift { Fix }
+import ./drift { Fix, longest_stride }
 import ./ledger
 import ./matching { max_drift }
 import ./pace { shortest_step }
 import ./scene { Scene }
+import ./slide
 import ./sphere { Vector }
 import ./story { Census, Story }
 import ./wind { Wind }
@@ -37,7 +38,7 @@ pub fn routes(story: Story) -> List<Route> {
 
 // The search stops a little way off, which is too far to tell whether a point is right on a line.
 fn fix_in(wind: Wind, time: F64, found: Vector) -> Fix {
-  Fix { time, point: drift.home_in(wind, found) else found }
+  Fix { time, point: slide.to_point_exactly(wind, found, longest_stride) else found }
 }
 
 // Returns each tick between two looks with its wind, or nothing if the wind is steady.
@@ -81,7 +82,7 @@ pub fn guess(from: Fix, to: Fix, time: F64) -> Fix {
 }
 
 fn on_course(wind: Wind, from: Fix, to: Fix, time: F64) -> Fix? {
-  Fix { time, point: try drift.home_in(wind, guess(from, to, time).point) }
+  Fix { time, point: try slide.to_point_exactly(wind, guess(from, to, time).point, longest_stride) }
 }
 
 fn carried(scene: Scene, from: Fix, time: F64) -> Fix? {

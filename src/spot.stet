@@ -15,6 +15,11 @@ pub fn Spot.at(wind: Wind, near: Vector) -> Spot {
 
 pub fn Spot.is_calm(self) -> Bool { @share.length() < calm_share }
 
+// Whether the gusts cancel everywhere.
+pub fn has_no_wind(wind: Wind) -> Bool { all_over.all(point => Spot.at(wind, point).is_calm()) }
+
+const all_over: List<Vector> = sphere.even_points(64)
+
 // How fast the wind's share changes, going from a point in two directions at right angles.
 pub type Slopes { right: Vector, up: Vector, rightward: Vector, upward: Vector }
 

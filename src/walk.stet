@@ -2,8 +2,8 @@
 import math { pi, tau }
 import vectors { Vec2, vec2 }
 import ./calm { Calm }
-import ./drift
 import ./ring { Ring }
+import ./slide
 import ./sphere { Vector }
 import ./spot { calm_share }
 import ./wind { Wind }
@@ -103,7 +103,8 @@ fn turn_along(steps: [Step]) -> F64 {
 fn passes_calm(circle: Ring, wind: Wind, steps: [Step]) -> Bool {
   steps.any(step => {
     step.is_calm()
-      or drift.home_in(wind, step.point, 5.0 * ring.margin) is some(point) and circle.touches(point)
+      or slide.to_point_exactly(wind, step.point, 5.0 * ring.margin) is some(point)
+        and circle.touches(point)
   })
 }
 
