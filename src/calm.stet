@@ -1,5 +1,5 @@
 // Names the calm points of a wind by what it does around each.
-import ./slide
+import ./pinpoint { row_length }
 import ./sphere { Vector }
 import ./spot { Slopes }
 import ./wind { Wind }
@@ -36,9 +36,9 @@ fn calms_of(wind: Wind, knot: Knot, knots: [Knot]) -> List<Calm> {
   claim result.sum(calm => calm.winding()) == knot.winding
 
   if knot.winding == 1 {
-    own = Calm { point: knot.point, kind: classify(wind, pinpoint(wind, knot.point)) }
+    own = Calm { point: knot.point, kind: classify(wind, pinpoint.lone_point(wind, knot.point)) }
     is_alone = knots.count(other => (other.point - knot.point).length() < row_length) == 1
-    return if is_alone { [leader_of_row(wind, own) else own] } else { [own] }
+    return if is_alone { [leader_of_row(wind, knot.point) else own] } else { [own] }
   }
 
   var calms = List<Calm>()
@@ -50,54 +50,20 @@ fn calms_of(wind: Wind, knot: Knot, knots: [Knot]) -> List<Calm> {
   calms
 }
 
-// In radians. Three calm points in a row that count as one are no farther apart than this.
-const row_length = 0.005
-
 // A knot may be two +1s with a saddle between, and the search stops at either by chance. If their
 // kinds differ, this returns the steeper one, which is the farther from the saddle. A source wins
 // unless it's much flatter, so that mirror images don't tie.
-fn leader_of_row(wind: Wind, found: Calm) -> Calm? {
+fn leader_of_row(wind: Wind, found: Vector) -> Calm? {
   claim if result is some(calm) { calm.winding() == 1 }
 
-  along = found.point.cross(Slopes.at(wind, found.point).steepest()) * row_length
-  first = try end_of_row(wind, found.point, along)
-  last = try end_of_row(wind, found.point, along * -1.0)
-  between = slide_across(wind, sphere.unit(first.point + last.point))
-  if first.kind == last.kind or steepness(wind, between) >= 0.0 { return none }
+  ends = try pinpoint.ends_of_row(wind, found)
+  first = Calm { point: ends.0, kind: classify(wind, ends.0) }
+  last = Calm { point: ends.1, kind: classify(wind, ends.1) }
+  if first.kind == last.kind { return none }
   leads = [first, last].map(
-    end => steepness(wind, end.point) * if end.kind is :source { 3.0 } else { 1.0 }
+    end => pinpoint.steepness(wind, end.point) * if end.kind is :source { 3.0 } else { 1.0 }
   )
   if leads[0] > leads[1] { first } else { last }
-}
-
-// From outside a row, Newton's method comes to its nearer end.
-fn end_of_row(wind: Wind, found: Vector, along: Vector) -> Calm? {
-  claim if result is some(calm) { calm.winding() == 1 }
-
-  start = slide_across(wind, sphere.unit(found + along))
-  point = slide_across(wind, try slide.to_point_exactly(wind, start, 2.0 * row_length))
-  if (point - found).length() > row_length or steepness(wind, point) <= 0.0 { return none }
-  Calm { point, kind: classify(wind, point) }
-}
-
-fn steepness(wind: Wind, point: Vector) -> F64 { Slopes.at(wind, point).determinant() }
-
-// In radians. A calm point is no farther than this from where the search stops.
-const search_error = 0.001
-
-// The search may stop a little way off. Where the wind has hardly any slope in some direction, the
-// slope that far off can be all of another kind. A whirl's own calm points are known exactly.
-fn pinpoint(wind: Wind, found: Vector) -> Vector {
-  axis_end = wind.axis_ends().first_where(end => {
-    (end - found).length() < search_error and wind.share_at(end).length() < 1e-14
-  })
-
-  axis_end else slide_across(wind, slide.to_point_exactly(wind, found, search_error) else found)
-}
-
-// Even if a point is too flat to be placed along a nearly calm line, it can be put right on it.
-fn slide_across(wind: Wind, start: Vector) -> Vector {
-  slide.toward_line(wind, start, search_error)
 }
 
 // Without this, rounding would decide a tie, and an inflow of 45 could flicker between two kinds.
