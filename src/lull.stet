@@ -74,7 +74,7 @@ fn search(wind: Wind, cell: Cell) -> Clarity {
 
   // Without this, a line that's only nearly calm would be cut into the smallest cells.
   radius = cell.map(corner => (corner.point - middle).length()).max() else panic("it has corners")
-  if square.is_quiet(wind, middle, radius, F64(blur_strides) * stride) { return :clear }
+  if square.has_no_calm_line(wind, middle, radius, F64(blur_strides) * stride) { return :clear }
   if size > smallest_cell {
     return search_all(wind, [[a, ab, ca], [ab, b, bc], [ca, bc, c], [bc, ca, ab]])
   }
