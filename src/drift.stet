@@ -4,9 +4,10 @@ import ./slide
 import ./sphere { Vector }
 import ./spot { Slopes }
 import ./wind { Wind }
+import ./winding { resolution }
 
-// In radians. Two calm points that can be told apart are twice as far apart as this.
-pub const longest_stride = 0.001
+// In radians. It's too short to reach another calm point that can be told apart from this one.
+pub const longest_stride = resolution / 2.0
 
 // This is enough to go round the globe. A point that needs more is too flat to be placed.
 const most_strides = 20_000

@@ -53,7 +53,8 @@ pub fn Film.new(title: Str, story: Story, settings: Settings) -> Film {
   }
 }
 
-fn Settings.time_of(self, index: Int) -> F64 { F64(index) / F64(@frame_count) }
+// The index after the last frame gives the end of the loop.
+fn Film.time_of(self, index: Int) -> F64 { @story.censuses[index].time }
 
 fn Settings.views_at(self, time: F64) -> List<View> {
   eye = Compass.at(
@@ -82,7 +83,7 @@ pub fn Film.draw(self, index: Int) -> Html {
 
   claim before comets.draw(frame, _, _, _) { identical(frame, @frames[index]) }
 
-  time = @settings.time_of(index)
+  time = @time_of(index)
   views = @settings.views_at(time)
   streaks = comets.draw(@frames[index], @settings.spacing, @settings.beats() * time, views)
   points = @story.shown_points(index)
@@ -123,7 +124,7 @@ fn Film.draw_ring(self, index: Int, views: [View]) -> Html {
 // Wraps a frame's drawing so that it shows only during its part of the loop. A viewer that can't
 // animate shows the first frame.
 pub fn Film.timed(self, index: Int, drawing: Html) -> Html {
-  (start, end) = (@settings.time_of(index), @settings.time_of(index + 1))
+  (start, end) = (@time_of(index), @time_of(index + 1))
   display: Literal = if index == 0 { "inline" } else { "none" }
   """
     <g display="{display}">

@@ -2,14 +2,11 @@
 import math { pi }
 import ./calm { Calm }
 import ./sphere { Compass, Vector }
+import ./winding { resolution }
 
 // `radius` is in radians. Places on the ring are given as angles, counterclockwise from
 // `center.east`, so a walk toward greater angles has the inside on its left.
 pub data Ring { center: Compass, radius: F64 }
-
-// In radians. A calm point as near as this is on the ring, as far as a picture can tell. It's the
-// distance within which two calm points count as being in one place.
-pub const margin = 0.002
 
 // Returns where a walker on the ring stands. Their heading is `east`, and their left is `north`.
 pub fn Ring.walker_at(self, place: F64) -> Compass {
@@ -24,7 +21,8 @@ pub fn Ring.depth(self, point: Vector) -> F64 {
   @radius - sphere.angle_between(@center.point, point)
 }
 
-pub fn Ring.touches(self, point: Vector) -> Bool { @depth(point).abs() <= margin }
+// Whether a calm point there is on the ring, as far as a picture can tell.
+pub fn Ring.touches(self, point: Vector) -> Bool { @depth(point).abs() <= resolution }
 
 pub fn Ring.inside(self, calms: [Calm]) -> List<Calm> {
   claim result.sum(calm => calm.winding()) == sum_inside(self, calms)

@@ -6,6 +6,7 @@ import ./scene { instant }
 import ./sphere
 import ./spot { Slopes }
 import ./story { Story }
+import ./winding { resolution }
 
 // The point changes sides at each of `times`, which are in order.
 pub data Visits { starts_inside: Bool, times: List<F64> }
@@ -16,7 +17,7 @@ pub fn Visits.is_inside_at(self, time: F64) -> Bool {
 
 // In radians. A visit that goes no deeper is left out, or else a point that travels along the ring
 // would flicker in and out. It's well within the distance at which a frame gives no count.
-const graze = ring.margin / 2.0
+const graze = resolution / 2.0
 
 // A point is exactly on the ring if it's within this, which is more than rounding can move it.
 const rounding = 1e-10
@@ -128,7 +129,7 @@ fn Lookout.first_missed(self, rings: [Ring], visits: Visits) -> Sighting? {
   for frame, census in @story.censuses {
     point = census.points.first_where(each => each.id == @id) else continue
     seen = Sighting(rings[frame], Fix { time: census.time, point: point.calm.point })
-    if seen.depth.abs() > ring.margin and seen.is_inside != visits.is_inside_at(census.time) {
+    if seen.depth.abs() > resolution and seen.is_inside != visits.is_inside_at(census.time) {
       return seen
     }
   }

@@ -7,6 +7,7 @@ import ./slide
 import ./sphere { Vector }
 import ./spot { calm_share }
 import ./wind { Wind }
+import ./winding { resolution }
 
 // The wind at a place on the ring. `bearing` is its angle to the left of the walker's heading.
 pub data Arrow { place: F64, bearing: F64 }
@@ -103,7 +104,7 @@ fn turn_along(steps: [Step]) -> F64 {
 fn passes_calm(circle: Ring, wind: Wind, steps: [Step]) -> Bool {
   steps.any(step => {
     step.is_calm()
-      or slide.to_point_exactly(wind, step.point, 5.0 * ring.margin) is some(point)
+      or slide.to_point_exactly(wind, step.point, 5.0 * resolution) is some(point)
         and circle.touches(point)
   })
 }

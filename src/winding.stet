@@ -14,8 +14,9 @@ import ./wind { Wind }
 // A tiny patch, and how many times the wind turns counterclockwise on one such walk around it.
 pub data Knot { point: Vector, winding: Int }
 
-// Knots that are closer than this, in radians, count as one. It's less than a pixel.
-const resolution = 0.002
+// Calm points that are closer than this, in radians, count as being in one place. It's about a
+// tenth of a degree, which is less than a pixel.
+pub const resolution = 0.002
 
 // Patches with a winding number are halved down to this size, and edges down to the next.
 const knot_size = 1e-6
