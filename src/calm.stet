@@ -1,7 +1,7 @@
 // Names the calm points of a wind by what it does around each.
 import ./pinpoint { row_length }
+import ./probe { Slopes }
 import ./sphere { Vector }
-import ./spot { Slopes }
 import ./wind { Wind }
 import ./winding { Knot }
 
@@ -25,14 +25,14 @@ pub fn find_calms(wind: Wind) -> List<Calm> {
   amplified = wind.amplified()
   knots = winding.find_knots(amplified)
   var calms = List<Calm>()
-  for knot in knots { calms.append(calms_of(amplified, knot, knots)) }
+  for knot in knots { calms.append(calms_in_knot(amplified, knot, knots)) }
 
   calms
 }
 
 // A knot that winds several times is that many calm points in one place. One that winds twice
 // forward is a dipole, where the air leaves on one side and returns on the other.
-fn calms_of(wind: Wind, knot: Knot, knots: [Knot]) -> List<Calm> {
+fn calms_in_knot(wind: Wind, knot: Knot, knots: [Knot]) -> List<Calm> {
   claim result.sum(calm => calm.winding()) == knot.winding
 
   if knot.winding == 1 {

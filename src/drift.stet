@@ -1,8 +1,8 @@
 // Carries one calm point through time, to tell what the looks before and after can't.
+import ./probe { Slopes }
 import ./scene { Scene, instant }
 import ./slide
 import ./sphere { Vector }
-import ./spot { Slopes }
 import ./wind { Wind }
 import ./winding { resolution }
 

@@ -2,12 +2,13 @@
 // points to count.
 //
 // A line needn't wind, and can be tiny, so this quarters every cell of the globe whose wind isn't
-// steady. From each of the smallest it slides down to a calm spot, and tries to walk on from there.
+// steady. From each of the smallest it slides down to a calm place, and tries to walk on from
+// there.
 import parallel
 import vectors { vec3 }
+import ./probe { Probe, Slopes }
 import ./slide
 import ./sphere { Vector }
-import ./spot { Slopes, Spot }
 import ./square
 import ./wind { Wind }
 
@@ -35,11 +36,11 @@ const blur_strides = 10
 const longest_leap = 64
 
 pub fn clarity(wind: Wind) -> Clarity {
-  if spot.has_no_wind(wind) { return :no_wind }
+  if probe.has_no_wind(wind) { return :no_wind }
   var octants = List<Cell>()
   for (x, y) in [(1.0, 1.0), (1.0, -1.0), (-1.0, 1.0), (-1.0, -1.0)] {
-    (a, b) = (Spot.at(wind, vec3(x, 0.0, 0.0)), Spot.at(wind, vec3(0.0, y, 0.0)))
-    for z in [1.0, -1.0] { octants.push([a, b, Spot.at(wind, vec3(0.0, 0.0, z))]) }
+    (a, b) = (Probe.at(wind, vec3(x, 0.0, 0.0)), Probe.at(wind, vec3(0.0, y, 0.0)))
+    for z in [1.0, -1.0] { octants.push([a, b, Probe.at(wind, vec3(0.0, 0.0, z))]) }
   }
 
   parallel.map(octants, octant => search(wind, octant)).min_by(found => Int(found))
@@ -47,7 +48,7 @@ pub fn clarity(wind: Wind) -> Clarity {
 }
 
 // The corners of a triangle.
-type Cell = [Spot; 3]
+type Cell = [Probe; 3]
 
 fn search_all(wind: Wind, cells: [Cell]) -> Clarity {
   var worst = Clarity.clear
@@ -62,15 +63,15 @@ fn search_all(wind: Wind, cells: [Cell]) -> Clarity {
 
 fn search(wind: Wind, cell: Cell) -> Clarity {
   [a, b, c] = cell
-  ab = Spot.at(wind, a.point + b.point)
-  bc = Spot.at(wind, b.point + c.point)
-  ca = Spot.at(wind, c.point + a.point)
-  spots = [a, b, c, ab, bc, ca]
-  if spots.all(spot => spot.is_calm()) { return :blurred }
+  ab = Probe.at(wind, a.point + b.point)
+  bc = Probe.at(wind, b.point + c.point)
+  ca = Probe.at(wind, c.point + a.point)
+  probes = [a, b, c, ab, bc, ca]
+  if probes.all(probe => probe.is_calm()) { return :blurred }
 
   middle = sphere.unit(a.point + b.point + c.point)
   size = (a.point - b.point).length()
-  if size < 3.0 * wind.smooth_distance(middle) and is_steady(spots) { return :clear }
+  if size < 3.0 * wind.smooth_distance(middle) and is_steady(probes) { return :clear }
 
   // Without this, a line that's only nearly calm would be cut into the smallest cells.
   radius = cell.map(corner => (corner.point - middle).length()).max() else panic("it has corners")
@@ -89,11 +90,11 @@ fn search(wind: Wind, cell: Cell) -> Clarity {
   }
 }
 
-fn is_steady(spots: [Spot; 6]) -> Bool {
+fn is_steady(probes: [Probe; 6]) -> Bool {
   var total = Vector.zero()
-  for spot in spots { total += spot.share }
+  for probe in probes { total += probe.share }
   mean = total * (1.0 / 6.0)
-  spots.all(spot => (spot.share - mean).length_squared() < mean.length_squared() / 4.0)
+  probes.all(probe => (probe.share - mean).length_squared() < mean.length_squared() / 4.0)
 }
 
 // Returns how far a calm line near `start` can be followed, up to `line_strides`.
@@ -124,6 +125,9 @@ fn walk_on(wind: Wind, here: Vector, heading: Vector, strides: Int) -> Vector? {
 
   // Some lone calm points are so flat that they have room to walk about in. A line is thin.
   aside = next.cross(next - here) * (0.5 / F64(strides))
-  if Spot.at(wind, next + aside).is_calm() or Spot.at(wind, next - aside).is_calm() { return none }
+  if Probe.at(wind, next + aside).is_calm() or Probe.at(wind, next - aside).is_calm() {
+    return none
+  }
+
   next
 }

@@ -1,7 +1,7 @@
 // Places a calm point more exactly than the search does, so that its slopes can be trusted.
+import ./probe { Slopes }
 import ./slide
 import ./sphere { Vector }
-import ./spot { Slopes }
 import ./wind { Wind }
 
 // In radians. A calm point is no farther than this from where the search stops.

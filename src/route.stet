@@ -12,10 +12,10 @@ import ./story { Census, Story }
 import ./wind { Wind }
 
 // Whatever lasts for 0.01% of the loop is there at a multiple of this.
-pub const tick = 1.0 / 16_384.0
+pub const fix_interval = 1.0 / 16_384.0
 
-// A calm point has a fix at each look of its life, and at each tick between them, unless the wind
-// is steady then or the point is too flat to be carried along.
+// A calm point has a fix at each look of its life, and at each such multiple between, unless the
+// wind is steady then or the point is too flat to be carried along.
 pub data Route { id: Int, fixes: List<Fix> }
 
 // A point that's left out gets none.
@@ -41,16 +41,16 @@ fn fix_in(wind: Wind, time: F64, found: Vector) -> Fix {
   Fix { time, point: slide.to_point_exactly(wind, found, longest_stride) else found }
 }
 
-// Returns each tick between two looks with its wind, or nothing if the wind is steady.
+// Returns each time for a fix between two looks, with its wind, or nothing if the wind is steady.
 fn winds_between(scene: Scene, from: Census, to: Census) -> List<(F64, Wind)> {
   if from.wind.is_same(to.wind) and from.wind.is_same(scene.wind_at((from.time + to.time) / 2.0)) {
     return []
   }
 
-  var winds = List<(F64, Wind)>(), time = ((from.time / tick).floor() + 1.0) * tick
+  var winds = List<(F64, Wind)>(), time = ((from.time / fix_interval).floor() + 1.0) * fix_interval
   while time < to.time {
     winds.push((time, scene.wind_at(time)))
-    time += tick
+    time += fix_interval
   }
 
   winds

@@ -2,11 +2,11 @@ import ./models { Sighting }
 import ./samples { TenSeeds, degrees_apart, point_at, random_scene }
 import ./scene_file { parse }
 
-test "a route has a fix at every tick, where a slow model carries its point" (seed: TenSeeds) {
+test "a route has a fix at every interval, where a slow model carries its point" (seed: TenSeeds) {
   set_time_limit(120s)
   scene = random_scene(seed)
   for Route { fixes, .. } in routes(story.follow(scene, 1)) {
-    expect every at in 1..fixes.size { 0.0 < fixes[at].time - fixes[at - 1].time <= tick }
+    expect every at in 1..fixes.size { 0.0 < fixes[at].time - fixes[at - 1].time <= fix_interval }
     var here = Sighting { time: fixes[0].time, point: fixes[0].point }
     for at in 1..fixes.size by 97 {
       here = models.carry(scene, here, fixes[at].time)

@@ -3,8 +3,8 @@
 // at most.
 part valley
 
+import ./probe { Slopes, calm_share }
 import ./sphere { Vector }
-import ./spot { Slopes, calm_share }
 import ./wind { Blend, Wind }
 
 // Values are steady if none is off their mean by this share of it. The limit for one wind is

@@ -1,10 +1,10 @@
 // Works out when one calm point is inside the ring.
 import ./drift { Fix }
+import ./probe { Slopes }
 import ./ring { Ring }
-import ./route { Route, tick }
+import ./route { Route, fix_interval }
 import ./scene { instant }
 import ./sphere
-import ./spot { Slopes }
 import ./story { Story }
 import ./winding { resolution }
 
@@ -77,7 +77,7 @@ fn Lookout.sight_end(self, fix: Fix) -> Sighting {
 // where one suggests something new. `end` is the next fix that's no guess.
 fn Lookout.search(self, from: Sighting, to: Sighting, end: Fix, edit sightings: List<Sighting>) {
   step = to.fix.time - from.fix.time
-  if step < instant or step <= tick and (from.is_clear() or to.is_clear()) { return }
+  if step < instant or step <= fix_interval and (from.is_clear() or to.is_clear()) { return }
   reach = @story.weather.scene.ring_sweep(from.fix.time, to.fix.time)
     + sphere.angle_between(from.fix.point, to.fix.point)
   if reach < max(from.depth.abs() + to.depth.abs(), 2.0 * graze) { return }

@@ -2,10 +2,10 @@
 import math { pi, tau }
 import vectors { Vec2, vec2 }
 import ./calm { Calm }
+import ./probe { calm_share }
 import ./ring { Ring }
 import ./slide
 import ./sphere { Vector }
-import ./spot { calm_share }
 import ./wind { Wind }
 import ./winding { resolution }
 
@@ -30,8 +30,8 @@ const arc_count = 24
 // It's a little under a quarter turn, to allow for rounding in the picture.
 const widest_turn = 0.49 * pi
 
-// In radians round the ring. The wind only turns within so short a step if it's calm there.
-const shortest_step = 1e-9
+// In radians round the ring. The wind only turns between stops this close if it's calm there.
+const closest_stops = 1e-9
 
 // `calms` are all the calm points of `wind`.
 pub fn read(circle: Ring, wind: Wind, calms: [Calm]) -> Reading {
@@ -41,88 +41,89 @@ pub fn read(circle: Ring, wind: Wind, calms: [Calm]) -> Reading {
   }
 
   amplified = wind.amplified()
-  arcs = List.filled_by(arc_count, arc => steps_along(circle, amplified, arc))
-  turns = (arcs.sum(steps => turn_along(steps)) / tau).round().to_int() else panic("it's finite")
+  arcs = List.filled_by(arc_count, arc => stops_along(circle, amplified, arc))
+  turns = (arcs.sum(stops => turn_along(stops)) / tau).round().to_int() else panic("it's finite")
   inside = circle.inside(calms)
 
   // The two can only differ if the ring runs between calm points that are too close to be listed.
   is_calm = turns + 1 != inside.sum(calm => calm.winding())
     or calms.any(calm => circle.touches(calm.point))
-    or arcs.any(steps => passes_calm(circle, amplified, steps))
+    or arcs.any(stops => passes_calm(circle, amplified, stops))
   Reading {
-    arrows: arcs.flat_map(steps => arrows_along(steps)),
+    arrows: arcs.flat_map(stops => arrows_along(stops)),
     count: if is_calm { none } else { turns + 1 },
     inside,
   }
 }
 
-// `wind` is its share, as (ahead, left).
-type Step { place: F64, point: Vector, wind: Vec2<F64> }
+// Where the walker stops to feel the wind. `wind` is its share, as (ahead, left).
+type Stop { place: F64, point: Vector, wind: Vec2<F64> }
 
-fn Step.at(circle: Ring, wind: Wind, place: F64) -> Step {
+fn Stop.at(circle: Ring, wind: Wind, place: F64) -> Stop {
   walker = circle.walker_at(place)
   share = wind.share_at(walker.point)
-  Step { place, point: walker.point, wind: vec2(share.dot(walker.east), share.dot(walker.north)) }
+  Stop { place, point: walker.point, wind: vec2(share.dot(walker.east), share.dot(walker.north)) }
 }
 
-fn Step.is_calm(self) -> Bool { @wind.length() < calm_share }
+fn Stop.is_calm(self) -> Bool { @wind.length() < calm_share }
 
-fn Step.turn_to(self, next: Step) -> F64 { @wind.cross(next.wind).atan2(@wind.dot(next.wind)) }
+fn Stop.turn_to(self, next: Stop) -> F64 { @wind.cross(next.wind).atan2(@wind.dot(next.wind)) }
 
-// Returns steps from one end of an arc to the other, so close that the wind changes little in each.
-fn steps_along(circle: Ring, wind: Wind, arc: Int) -> List<Step> {
+// Returns stops from one end of an arc to the other, with little change in the wind between any two
+// that are neighbors.
+fn stops_along(circle: Ring, wind: Wind, arc: Int) -> List<Stop> {
   (start, end) = (tau * F64(arc) / F64(arc_count), tau * F64(arc + 1) / F64(arc_count))
-  var steps: List<Step> = [Step.at(circle, wind, start)]
-  var goals: List<Step> = [Step.at(circle, wind, end)]
+  var stops: List<Stop> = [Stop.at(circle, wind, start)]
+  var goals: List<Stop> = [Stop.at(circle, wind, end)]
   while goals.pop() is some(to) {
-    from = steps[steps.size - 1]
-    middle = Step.at(circle, wind, (from.place + to.place) / 2.0)
-    if to.place - from.place < shortest_step or is_gentle(wind, from, middle, to) {
-      steps.push(to)
+    from = stops[stops.size - 1]
+    middle = Stop.at(circle, wind, (from.place + to.place) / 2.0)
+    if to.place - from.place < closest_stops or is_gentle(wind, from, middle, to) {
+      stops.push(to)
     } else {
       goals.extend([to, middle])
     }
   }
 
-  steps
+  stops
 }
 
-fn is_gentle(wind: Wind, from: Step, middle: Step, to: Step) -> Bool {
+fn is_gentle(wind: Wind, from: Stop, middle: Stop, to: Stop) -> Bool {
   (to.point - from.point).length() <= wind.smooth_distance(middle.point) and [from, to].all(end => {
     (end.wind - middle.wind).length() < middle.wind.length() / 4.0
       or end.is_calm() and middle.is_calm()
   })
 }
 
-fn turn_along(steps: [Step]) -> F64 {
+fn turn_along(stops: [Stop]) -> F64 {
   var turn = 0.0
-  for at in 1..steps.size { turn += steps[at - 1].turn_to(steps[at]) }
+  for at in 1..stops.size { turn += stops[at - 1].turn_to(stops[at]) }
   turn
 }
 
 // This also finds a pair that counts as being in one place, and so has no label.
-fn passes_calm(circle: Ring, wind: Wind, steps: [Step]) -> Bool {
-  steps.any(step => {
-    step.is_calm()
-      or slide.to_point_exactly(wind, step.point, 5.0 * resolution) is some(point)
+fn passes_calm(circle: Ring, wind: Wind, stops: [Stop]) -> Bool {
+  stops.any(stop => {
+    stop.is_calm()
+      or slide.to_point_exactly(wind, stop.point, 5.0 * resolution) is some(point)
         and circle.touches(point)
   })
 }
 
-// The last step is left for the next arc. Where the wind is calm, it has no direction to show.
-fn arrows_along(steps: [Step]) -> List<Arrow> {
-  var shown = List<Step>()
-  for at, step in steps[..steps.size - 1] {
-    if step.is_calm() { continue }
-    if shown.last() is some(last) and could_be_neighbors(last, steps[at + 1]) { continue }
-    shown.push(step)
+// The last stop is left for the next arc. Where the wind is calm, it has no direction to show.
+fn arrows_along(stops: [Stop]) -> List<Arrow> {
+  var shown = List<Stop>()
+  for at, stop in stops[..stops.size - 1] {
+    if stop.is_calm() { continue }
+    if shown.last() is some(last) and could_be_neighbors(last, stops[at + 1]) { continue }
+    shown.push(stop)
   }
 
-  shown.map(step => Arrow { place: step.place, bearing: step.wind.y.atan2(step.wind.x) })
+  shown.map(stop => Arrow { place: stop.place, bearing: stop.wind.y.atan2(stop.wind.x) })
 }
 
 // They have to be alike both to the walker and on the dial, where the walker turns too.
-fn could_be_neighbors(from: Step, to: Step) -> Bool {
+fn could_be_neighbors(from: Stop, to: Stop) -> Bool {
   turn = from.turn_to(to)
   not to.is_calm() and max(turn.abs(), (turn + to.place - from.place).abs()) <= widest_turn
 }

@@ -5,18 +5,19 @@ import ./wind { Wind }
 // Gusts cancel where less than this share of them is left. Rounding leaves up to about 1e-14.
 pub const calm_share = 1e-12
 
-pub data Spot { point: Vector, share: Vector }
+// The wind at a point, as a share of all that the gusts bring there.
+pub data Probe { point: Vector, share: Vector }
 
 // Takes any point near the surface.
-pub fn Spot.at(wind: Wind, near: Vector) -> Spot {
+pub fn Probe.at(wind: Wind, near: Vector) -> Probe {
   point = sphere.unit(near)
-  Spot { point, share: wind.share_at(point) }
+  Probe { point, share: wind.share_at(point) }
 }
 
-pub fn Spot.is_calm(self) -> Bool { @share.length() < calm_share }
+pub fn Probe.is_calm(self) -> Bool { @share.length() < calm_share }
 
 // Whether the gusts cancel everywhere.
-pub fn has_no_wind(wind: Wind) -> Bool { all_over.all(point => Spot.at(wind, point).is_calm()) }
+pub fn has_no_wind(wind: Wind) -> Bool { all_over.all(point => Probe.at(wind, point).is_calm()) }
 
 const all_over: List<Vector> = sphere.even_points(64)
 
