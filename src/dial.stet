@@ -32,8 +32,10 @@ pub fn draw(reading: Reading, center: Pixel) -> Html {
 fn toward(angle: F64) -> Pixel { vec2(angle.cos(), -angle.sin()) }
 
 fn caption(reading: Reading) -> Text {
-  if reading.is_astride { return "a brief pair is astride the ring" }
-  count = reading.count else return "a calm point is on the ring"
-  if reading.inside.is_empty() { return "count {count}, nothing inside" }
-  "count {count} = {report.sum_of(reading.inside)}".replace("-", "−")
+  match reading.count {
+    :calm_on_ring => "a calm point is on the ring"
+    :pair_astride => "a brief pair is astride the ring"
+    :known(count) if reading.inside.is_empty() => "count {count}, nothing inside"
+    :known(count) => "count {count} = {report.sum_of(reading.inside)}".replace("-", "−")
+  }
 }

@@ -104,8 +104,8 @@ fn Film.has_ring(self) -> Bool { not @story.weather.scene.ring.is_empty() }
 fn Film.draw_ring(self, index: Int, views: [View]) -> Html {
   // A count that's shown is the sum of this frame's points that are inside the ring at its time,
   // with or without those that are left out.
-  claim before dial.draw(shown, _) {
-    if shown.count is some(count) {
+  claim before dial.draw(drawn, _) {
+    if drawn.count is :known(count) {
       now = @story.weather.scene.ring_at(@story.censuses[index].time)
       count == ring.sum_inside(now, ledger.calms_of(@story.censuses[index].points))
         and count == ring.sum_inside(now, ledger.calms_of(@story.shown_points(index)))
@@ -115,8 +115,8 @@ fn Film.draw_ring(self, index: Int, views: [View]) -> Html {
   if not @has_ring() { return "" }
   census = @story.censuses[index]
   circle = @story.weather.scene.ring_at(census.time)
-  reading = walk.read(circle, census.wind, ledger.calms_of(census.points))
-    .showing(circle.inside(ledger.calms_of(@story.shown_points(index))))
+  shown = ledger.calms_of(@story.shown_points(index))
+  reading = walk.read(circle, census.wind, ledger.calms_of(census.points), shown)
   center = vec2(globes_width + dial.width / 2.0, 342.0)
   "{hoop.draw(circle, reading.arrows, views)}{dial.draw(reading, center)}"
 }

@@ -7,7 +7,8 @@ import ./wind { Wind }
 
 fn expect_drawn(wind: Wind, circle: Ring, eye: Compass) {
   near = View { eye, center: vectors.vec2(335.0, 342.0), radius: 265.0 }
-  arrows = walk.read(circle, wind, calm.find_calms(wind)).arrows
+  calms = calm.find_calms(wind)
+  arrows = walk.read(circle, wind, calms, calms).arrows
   svg = draw(circle, arrows, [near, near.from_behind(vectors.vec2(945.0, 342.0))]).text()
   Picture { svg, eye }.expect_ring(wind, circle)
 }

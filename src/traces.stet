@@ -26,9 +26,8 @@ pub fn draw(story: Story, frame: Int, views: [View]) -> Html {
     paths.push("<path class='{point.calm.kind.name} trail' d='{outline}'/>")
   }
 
-  for event in story.events {
+  for event in story.shown_events() {
     (radius, opacity) = ripple(event, census.time) else continue
-    if not story.is_shown(event.point.id) { continue }
     ring = circle(event.point.calm.point, radius)
     line = views.map(view => view.line(ring)).join("")
     paths.push(

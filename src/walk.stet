@@ -12,16 +12,12 @@ import ./winding { resolution }
 // The wind at a place on the ring. `bearing` is its angle to the left of the walker's heading.
 pub data Arrow { place: F64, bearing: F64 }
 
-// There's no count while the wind is calm on the ring, or a pair that's left out is astride it.
-// `inside` has the calm points inside it.
-pub data Reading { arrows: List<Arrow>, count: Int?, inside: List<Calm>, is_astride: Bool = false }
+// There's no count while the wind is calm on the ring. Points that are left out turn the arrows all
+// the same, so while a pair of them is astride it, no count is true of both arrows and marks.
+pub type Count = known(Int) | calm_on_ring | pair_astride
 
-// Returns the reading for a picture that shows only these of the points inside. The others turn the
-// arrows all the same, so unless they total 0, no count is true of both the arrows and the marks.
-pub fn Reading.showing(take self, take inside: List<Calm>) -> Reading {
-  is_astride = @count is some(count) and count != inside.sum(calm => calm.winding())
-  Reading { arrows: @arrows, count: if is_astride { none } else { @count }, inside, is_astride }
-}
+// `inside` has the calm points that are shown inside the ring.
+pub data Reading { arrows: List<Arrow>, count: Count, inside: List<Calm> }
 
 // There's an arrow at the start of each of this many equal arcs, and more where the wind turns
 // fast.
@@ -33,27 +29,33 @@ const widest_turn = 0.49 * pi
 // In radians round the ring. The wind only turns between stops this close if it's calm there.
 const closest_stops = 1e-9
 
-// `calms` are all the calm points of `wind`.
-pub fn read(circle: Ring, wind: Wind, calms: [Calm]) -> Reading {
-  claim result.inside.sum(calm => calm.winding()) == ring.sum_inside(circle, calms)
-  claim if result.count is some(count) {
-    count == ring.sum_inside(circle, calms) and ring.is_clear_of(circle, calms)
+// `calms` are all the calm points of `wind`, and `shown` are those that aren't left out.
+pub fn read(circle: Ring, wind: Wind, calms: [Calm], shown: [Calm]) -> Reading {
+  claim result.inside.sum(calm => calm.winding()) == ring.sum_inside(circle, shown)
+  claim if result.count is :known(count) {
+    count == ring.sum_inside(circle, calms)
+      and count == ring.sum_inside(circle, shown)
+      and ring.is_clear_of(circle, calms)
   }
 
   amplified = wind.amplified()
   arcs = List.filled_by(arc_count, arc => stops_along(circle, amplified, arc))
   turns = (arcs.sum(stops => turn_along(stops)) / tau).round().to_int() else panic("it's finite")
-  inside = circle.inside(calms)
 
   // The two can only differ if the ring runs between calm points that are too close to be listed.
-  is_calm = turns + 1 != inside.sum(calm => calm.winding())
+  is_calm = turns + 1 != circle.inside(calms).sum(calm => calm.winding())
     or calms.any(calm => circle.touches(calm.point))
     or arcs.any(stops => passes_calm(circle, amplified, stops))
-  Reading {
-    arrows: arcs.flat_map(stops => arrows_along(stops)),
-    count: if is_calm { none } else { turns + 1 },
-    inside,
+  inside = circle.inside(shown)
+  count: Count = if is_calm {
+    :calm_on_ring
+  } else if turns + 1 != inside.sum(calm => calm.winding()) {
+    :pair_astride
+  } else {
+    :known(turns + 1)
   }
+
+  Reading { arrows: arcs.flat_map(stops => arrows_along(stops)), count, inside }
 }
 
 // Where the walker stops to feel the wind. `wind` is its share, as (ahead, left).

@@ -7,7 +7,10 @@ fn ring_around(center: Vector, radius: F64) -> Ring {
   Ring { center: Place.of(center).compass(), radius: radius.to_radians() }
 }
 
-fn reading_of(wind: Wind, circle: Ring) -> Reading { read(circle, wind, calm.find_calms(wind)) }
+fn reading_of(wind: Wind, circle: Ring) -> Reading {
+  calms = calm.find_calms(wind)
+  read(circle, wind, calms, calms)
+}
 
 test "a ring counts nothing, a whirl, a saddle, both, or everything" {
   strength = each(1.0, -1.0, 1e-200)
@@ -20,13 +23,19 @@ test "a ring counts nothing, a whirl, a saddle, both, or everything" {
     (90.0, 0.0, 178.0, 2),
     (0.0, 180.0, 178.0, 3),
   ] {
-    expect reading_of(wind, ring_around(point_at(north, east), radius)).count == count
+    expect reading_of(wind, ring_around(point_at(north, east), radius)).count == :known(count)
   }
 }
 
 test "there's no count within a tenth of a degree of a calm point, but there are arrows" {
   wind = Wind { gusts: [whirl(point_at(0.0, 40.0))] }
-  cases: List<(F64, Int?)> = [(39.85, 0), (39.9, none), (40.0, none), (40.1, none), (40.15, 1)]
+  cases: List<(F64, Count)> = [
+    (39.85, :known(0)),
+    (39.9, :calm_on_ring),
+    (40.0, :calm_on_ring),
+    (40.1, :calm_on_ring),
+    (40.15, :known(1)),
+  ]
   for (radius, count) in cases {
     reading = reading_of(wind, ring_around(point_at(0.0, 0.0), radius))
     expect reading.count == count and 24 <= reading.arrows.size <= 28
@@ -43,7 +52,7 @@ test "there's no count beside a pair that's too close together to be listed" (se
   var rng = random.new(seed)
   standoff = Standoff.draw(edit rng, 0.03)
   circle = ring_past(standoff.calm, 0.16 * rng.float() - 0.08, edit rng)
-  expect reading_of(standoff.scene().wind_at(0.0), circle).count is none
+  expect reading_of(standoff.scene().wind_at(0.0), circle).count is :calm_on_ring
 }
 
 test "a ring that misses the calm points has a slow walk's count, and arrows that show it" (
@@ -56,8 +65,9 @@ test "a ring that misses the calm points has a slow walk's count, and arrows tha
   circle = ring_past(calms[rng.below(calms.size)].point, depth, edit rng)
   if calms.any(calm => circle.depth(calm.point).to_degrees().abs() < 0.115) { return }
 
-  Reading { arrows, count, .. } = read(circle, wind, calms)
-  expect count == models.count_by_walking(wind, circle.center.point, circle.radius)
+  Reading { arrows, count, .. } = read(circle, wind, calms, calms)
+  walked = models.count_by_walking(wind, circle.center.point, circle.radius)
+  expect count == :known(walked)
   var total = 0.0
   for at, arrow in arrows {
     next = arrows[(at + 1) % arrows.size]
@@ -66,5 +76,5 @@ test "a ring that misses the calm points has a slow walk's count, and arrows tha
     total += on_dial
   }
 
-  expect arrows.size >= 24 and (total / tau).round().to_int() == count
+  expect arrows.size >= 24 and (total / tau).round().to_int() == walked
 }
