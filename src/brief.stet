@@ -2,7 +2,7 @@
 part proofs/brief
 
 import ./ledger { Event, Name, Tracked }
-import ./report
+import ./printed_time
 import ./story { Story }
 
 pub type Percent = F64 where 0.0 <= it <= 100.0, "must be from 0 to 100"
@@ -73,7 +73,7 @@ fn short_lived(events: [Event], min_life: Percent) -> Set<Int> {
 
 // In percent. Whole numbers are subtracted, so that a life of 2.3 equals an option of 2.3.
 fn life(birth: F64, end: F64) -> F64 {
-  F64(report.printed_hundredths(end) - report.printed_hundredths(birth)) / 100.0
+  F64(printed_time.hundredths(end) - printed_time.hundredths(birth)) / 100.0
 }
 
 // A point can cancel with another than it appeared with. If either of those stays, it has to stay

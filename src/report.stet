@@ -1,8 +1,9 @@
 // Tells the story of the calm points in words.
 import ./calm { Calm, Kind }
 import ./crossing { Crossing, Traffic }
-import ./sphere { Place, Vector }
 import ./ledger { Event, Tracked }
+import ./printed_time
+import ./sphere { Place, Vector }
 import ./story { Story }
 
 pub fn report(title: Str, story: Story) -> Text {
@@ -68,13 +69,7 @@ fn with_counts(traffic: Traffic) -> List<(Crossing, Int)> {
 }
 
 // It's padded, so later times also come later as text.
-fn percent(time: F64) -> Text { "{(time * 100.0).to_fixed(2).pad_start(7)}%" }
-
-// Returns a time as it's printed, in hundredths of a percent. It's read from the text, since
-// rounding the number can go the other way near a tie.
-pub fn printed_hundredths(time: F64) -> Int {
-  percent(time).trim().trim_suffix("%").replace(".", "").to_int() else panic("a time is finite")
-}
+fn percent(time: F64) -> Text { printed_time.text(time).pad_start(8) }
 
 fn summary(story: Story) -> Text {
   claim result.ends_with(" always total 2.\n")

@@ -1,6 +1,7 @@
 // A scene whose calm points can always be counted. Its gusts never cancel for long, and when they
 // do for an instant, it gives the wind just after that.
 import ./lull { Clarity }
+import ./printed_time
 import ./scene { Scene }
 import ./wind { Wind }
 
@@ -11,7 +12,7 @@ pub type Weather { pub readonly scene: Scene }
 pub data LastingCalm { time: F64, is_line: Bool }
 
 pub fn LastingCalm.message(self) -> Text {
-  when = "at {(@time * 100.0).to_fixed(2)}% of the loop and for a while around it"
+  when = "at {printed_time.text(@time)} of the loop and for a while around it"
   if @is_line {
     "the gusts cancel along a line {when}, so move a gust a little or add a breeze"
   } else {
