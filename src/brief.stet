@@ -1,7 +1,7 @@
 // Chooses the calm points that only flash by, so that they can be left out.
 part proofs/brief
 
-import ./ledger { Event, Name, Tracked }
+import ./ledger { Event, Name, Partners, Tracked }
 import ./printed_time
 import ./story { Story }
 
@@ -28,10 +28,10 @@ fn choose(events: [Event], min_life: Percent) -> Set<Int> {
   // At any time, those of them that have appeared and not yet canceled total 0.
   claim every time: F64 { added_by(events, time, result.keys()) == 0 }
 
-  ends = events.filter(event => event.change is :appears | :cancels)
-  ids = in_whole_pairs(short_lived(events, min_life), ends)
+  pairs = ledger.partners_in(events)
+  ids = in_whole_pairs(short_lived(events, min_life), pairs)
   prove every time: F64 { added_by(events, time, ids.keys()) == 0 } by {
-    pairs_add_nothing(ends, time, ids)
+    pairs_add_nothing(events.filter(event => event.change is :appears | :cancels), pairs, time, ids)
     filter_sum(
       events,
       event => event.change is :appears | :cancels,
@@ -78,44 +78,34 @@ fn life(birth: F64, end: F64) -> F64 {
 
 // A point can cancel with another than it appeared with. If either of those stays, it has to stay
 // too, or the rest wouldn't total 2.
-fn in_whole_pairs(brief: Set<Int>, ends: [Event]) -> Set<Int> {
-  require are_paired(ends)
-  claim is_within(result, brief) and parts_no_pair(result, ends)
+fn in_whole_pairs(brief: Set<Int>, pairs: [Partners]) -> Set<Int> {
+  claim is_within(result, brief) and parts_no_pair(result, pairs)
 
   // No more stay than have to.
   claim every other: Set<Int> {
-    if is_within(other, brief) and parts_no_pair(other, ends) { is_within(other, result) }
+    if is_within(other, brief) and parts_no_pair(other, pairs) { is_within(other, result) }
   }
 
-  pairs = List.filled_by(ends.size / 2, at => (ends[2 * at].point.id, ends[2 * at + 1].point.id))
   var ids = brief
-  while pairs.first_where(((a, b)) => ids.has(a) != ids.has(b)) is some((first, second)) {
+  while pairs.first_where(pair => is_parted(pair, ids)) is some(parted) {
     invariant is_within(ids, brief)
     invariant every other: Set<Int> {
-      if is_within(other, brief) and parts_no_pair(other, ends) { is_within(other, ids) }
+      if is_within(other, brief) and parts_no_pair(other, pairs) { is_within(other, ids) }
     }
 
-    ids.swap_remove(first)
-    ids.swap_remove(second)
+    ids.swap_remove(parted.plus.point.id)
+    ids.swap_remove(parted.minus.point.id)
   }
 
   ids
 }
 
-// The ledger lists each that appears or cancels next to its partner.
-fn are_paired(ends: [Event]) -> Bool {
-  ends.size % 2 == 0
-    and every at in 0..ends.size / 2 { are_partners(ends[2 * at], ends[2 * at + 1]) }
+fn is_parted(pair: Partners, ids: Set<Int>) -> Bool {
+  ids.has(pair.plus.point.id) != ids.has(pair.minus.point.id)
 }
 
-fn are_partners(a: Event, b: Event) -> Bool {
-  a.time == b.time and a.change == b.change and a.point.calm.winding() == -b.point.calm.winding()
-}
-
-spec fn parts_no_pair(ids: Set<Int>, ends: [Event]) -> Bool {
-  every at in 0..ends.size / 2 {
-    ids.has(ends[2 * at].point.id) == ids.has(ends[2 * at + 1].point.id)
-  }
+spec fn parts_no_pair(ids: Set<Int>, pairs: [Partners]) -> Bool {
+  every pair in pairs { ids.has(pair.plus.point.id) == ids.has(pair.minus.point.id) }
 }
 
 spec fn is_within(ids: Set<Int>, others: Set<Int>) -> Bool {

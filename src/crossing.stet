@@ -1,5 +1,5 @@
 // Lists the calm points that enter and leave the ring, of those that are shown.
-import ./ledger { Tracked }
+import ./ledger { Partners, Tracked }
 import ./ring { Ring }
 import ./route
 import ./story { Story }
@@ -74,10 +74,9 @@ fn find_traffic(story: Story, rings: [Ring]) -> Traffic {
     }
   }
 
-  // The ledger lists each next to its partner. Only a pair that's astride the ring changes the
-  // count.
-  for pair in story.shown_events().filter(event => event.change is :appears | :cancels).chunks(2) {
-    [event] = pair.filter(each => is_inside(by_id, each.point, each.time)) else continue
+  // Only a pair that's astride the ring changes the count.
+  for Partners { plus, minus } in ledger.partners_in(story.shown_events()) {
+    [event] = [plus, minus].filter(each => is_inside(by_id, each.point, each.time)) else continue
     way: Way = if event.change is :appears { :enters } else { :leaves }
     crossings.push(Crossing { time: event.time, point: event.point, way })
   }

@@ -18,6 +18,29 @@ pub data Event { time: F64, point: Tracked, change: Change, meeting: Vector? = n
 
 pub fn Event.place(self) -> Vector { @meeting else @point.calm.point }
 
+// The events of two calm points that appear together, or cancel together.
+pub data Partners { plus: Event, minus: Event }
+  where plus.time == minus.time
+    and plus.change == minus.change
+    and plus.point.calm.winding() == -minus.point.calm.winding()
+
+// Takes a ledger's events, or those of whole pairs. It lists each that appears or cancels next to
+// its partner, and no other module should rely on that.
+pub fn partners_in(events: [Event]) -> List<Partners> {
+  claim are_paired_off(events.filter(event => event.change is :appears | :cancels), result)
+
+  ends = events.filter(event => event.change is :appears | :cancels)
+  if ends.size % 2 != 0 { panic("each has a partner") }
+  List.filled_by(ends.size / 2, at => Partners { plus: ends[2 * at], minus: ends[2 * at + 1] })
+}
+
+// Each of `ends` is in just one of `pairs`.
+pub spec fn are_paired_off(ends: [Event], pairs: [Partners]) -> Bool {
+  ends.size == 2 * pairs.size and every at, pair in pairs {
+    identical(pair.plus, ends[2 * at]) and identical(pair.minus, ends[2 * at + 1])
+  }
+}
+
 // `events` lead from `start`, at time 0, to `points`, at `time`.
 pub type Ledger {
   pub readonly start: List<Tracked>,

@@ -40,4 +40,6 @@ test "pairs that come or go together are listed one by one, each with its +1 fir
   expect ledger.points.map(point => point.id) == [6, 4, 3, 5, 1, 2]
   ledger.move_on(0.4, steady)
   expect ledger.events.map(event => event.point.id) == [3, 4, 5, 6, 3, 4, 5, 6]
+  expect partners_in(ledger.events).map(pair => (pair.plus.point.id, pair.minus.point.id))
+    == [(3, 4), (5, 6), (3, 4), (5, 6)]
 }

@@ -19,14 +19,15 @@ spec fn total_with(points: [Tracked], ids: [Int]) -> Int {
   points.sum(point => if ids.has(point.id) { point.calm.winding() } else { 0 })
 }
 
-proof fn pairs_add_nothing(ends: [Event], time: F64, ids: Set<Int>) {
-  require are_paired(ends) and parts_no_pair(ids, ends)
+proof fn pairs_add_nothing(ends: [Event], pairs: [Partners], time: F64, ids: Set<Int>) {
+  require ledger.are_paired_off(ends, pairs) and parts_no_pair(ids, pairs)
   claim added_by(ends, time, ids.keys()) == 0
 
-  if ends.size > 0 {
-    last = ends.size / 2 - 1
-    pairs_add_nothing(ends[..2 * last], time, ids)
-    prove added(ends[2 * last], time, ids.keys()) + added(ends[2 * last + 1], time, ids.keys()) == 0
+  if pairs.size > 0 {
+    last = pairs.size - 1
+    pairs_add_nothing(ends[..2 * last], pairs[..last], time, ids)
+    prove added(pairs[last].plus, time, ids.keys()) + added(pairs[last].minus, time, ids.keys())
+      == 0
   }
 }
 
