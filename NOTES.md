@@ -11,7 +11,8 @@
 6. The animation loops without a jump.
 7. Every streak, label and event comes from the scene's gusts alone, and a ring has no say in them. Each
    listed event really happens, once.
-8. A scene isn't refused just because its wind is faint, in one place or at one time.
+8. A scene isn't refused just because its wind is faint, in one place or at one time. Whether it's refused
+   doesn't depend on `--frames`.
 9. The number of frames doesn't change the story, unless one shows something that README.md says may be
    missed.
 10. Moving a whole scene east moves its story east, apart from numbering, ties and README.md's limits.
@@ -24,6 +25,7 @@
 ### Calm points
 - A spiral is a whirl while it goes round at least as fast as it goes in or out, to a millionth. So an
   inflow of exactly 45 or -45 is a whirl.
+- A pair is there only while its two are far enough apart not to count as being in one place.
 - Three points that count as one are named after the +1 that's farther from their saddle. Of a source and a
   sink that are about as far, that's the source.
 - A lone point that winds twice is shown as a source and a sink in one place.
@@ -44,7 +46,9 @@
   is given, down to steps of 0.001%. It also looks between any two times at which a pair may meet, except
   within 0.001% of an instant of calm.
 - The report and the frames have both of a pair by the time that they're a degree apart, however fast
-  they move. Across an instant of calm, or while the gusts cancel over a patch, they can be farther apart.
+  they move. Both its lines give the place where the two meet. Across an instant of calm, or while the
+  gusts cancel over a patch, they can be farther apart, and each line has its own place.
+- The +1 of a pair is listed first, and gets the lower number when they appear.
 - Of what happens at one time, pairs that cancel are listed first, then changes of kind, and then pairs
   that appear. There the nearest +1 and saddle count as partners.
 - A pair's +1 often changes kind just after it appears or before it cancels. The report lists that too,
@@ -55,6 +59,9 @@
 
 ### Scenes
 - A title is the whole rest of its line, so a `#` in it doesn't start a comment.
+- A breeze faces about if its new direction is opposite to the old one, to a millionth of a degree. Then it
+  turns as from N through E to S, on the way back to its start too. If it also moves, the old direction is
+  the one that it carries along its route without turning.
 - A gust or a ring can't move straight to the opposite side of the globe, since no route is the
   shortest. The scene has to give a place on the way.
 
@@ -65,12 +72,19 @@
 - Labels and the chart's rows are laid out as if the points that are left out weren't there.
 
 ### The ring
+- A ring has no settings but its center and radius. A point that's exactly on it is inside.
+- A pair that appears or cancels inside is no crossing. If it does so astride the ring, the one inside enters
+  or leaves. It's astride if its two are on different sides when they're first or last told apart.
 - Of the ring's lines that show the same time, each gives the count after the lines above it and itself.
 - A visit that goes no more than about a twentieth of a degree past the ring isn't listed, so that a point
   which travels along the ring doesn't flicker in and out.
-- A pair is astride the ring if its two are on different sides when they're first or last told apart.
-- A point that leaps the ring across an instant of calm is listed with the kind that it has afterwards.
-- The dial has north at the top at each time that the ring is given, and turns smoothly in between, by the
-  same rule as a breeze.
+- A point that leaps the ring across an instant of calm enters or leaves, with the kind that it has afterwards.
+- The dial is on the right of a wider picture. It has north at the top at each time that the ring is given,
+  and turns smoothly in between, by the same rule as a breeze.
 - There's no arrow at a place on the ring where the wind is calm, since it has no direction there.
+- While the wind is calm within about a tenth of a degree of the ring, the caption says so and gives no count.
+  That includes a pair that's too close together to have labels, a point that's left out, and a patch where
+  the gusts cancel.
+- The dial's arrows show the whole wind. While the points that are left out inside the ring don't total 0, the
+  caption is "a brief pair is astride the ring".
 - With only saddles inside, the caption is like "count −1 = −1 saddle".

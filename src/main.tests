@@ -3,6 +3,8 @@ import server/scenarios { CommandResult, run_command, write_file }
 import ./reports { source_and_sink, two_whirls, whole_report }
 import ./samples { passing_storm }
 
+const readme: Str = embed "../README.md"
+
 // Starts a machine that has the scene files storm, spin and bad.
 pub fn with_scenes(body: fn()) {
   storm = "title A passing storm\n{passing_storm}"
@@ -15,6 +17,12 @@ pub fn report_of(text: Str, options: Str = "") -> Text {
   result = run_command("scene {options}")
   expect result.exit_code == 0
   result.stdout
+}
+
+// Returns the indented lines between two paragraphs, without their indent.
+fn readme_block(before: Str, after: Str) -> Text {
+  (_, some(rest)) = readme.cut_text("{before}\n\n") else panic("README.md has those words")
+  rest.cut_text("\n{after}").0.lines().map(line => "{line.trim_prefix("    ")}\n").join("")
 }
 
 test "a steady wind's report" with scenarios {
@@ -34,6 +42,13 @@ test "a changing wind's report" with scenarios {
   expected = whole_report(source_and_sink, events, counts: "2 to 4", title: "A passing storm")
   with_scenes(() => {
     expect run_command("storm --frames 2") == CommandResult { stdout: expected }
+  })
+}
+
+test "the first scene in README.md has the report that's shown there" with scenarios {
+  with_scenes(() => {
+    expect report_of(readme_block("fades again.", "Build the command"))
+      == readme_block("percentages of the loop:", "The storm can't")
   })
 }
 
