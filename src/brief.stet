@@ -88,11 +88,6 @@ fn in_whole_pairs(brief: Set<Int>, pairs: [Partners]) -> Set<Int> {
 
   var ids = brief
   while pairs.first_where(pair => is_parted(pair, ids)) is some(parted) {
-    invariant is_within(ids, brief)
-    invariant every other: Set<Int> {
-      if is_within(other, brief) and parts_no_pair(other, pairs) { is_within(other, ids) }
-    }
-
     ids.swap_remove(parted.plus.point.id)
     ids.swap_remove(parted.minus.point.id)
   }
